@@ -1,0 +1,142 @@
+// What a jay sees, remembers and raids. This file knows nothing of the real mushrooms, so a jay
+// has only its own memory to go on.
+import ./wood { Cache, Perch, overlooks }
+
+pub const flight_steps = 8
+
+// A jay arrives on its first day, changes perch after each stay, and sets off on a raid at the same
+// time every day. It gives up once it has tried so many hiding places.
+pub table Name | label: Str | first_day: Int | stay: Int | raid_time: Int | tries: Size {
+  pip          | "Pip"      | 0              | 9         | 48             | 1
+  madge        | "Madge"    | 1              | 13        | 18             | 1
+  gall         | "Old Gall" | 2              | 17        | 32             | 2
+}
+
+// What the squirrel appears to do at a hiding place, which may be a pretense.
+pub type Use = put_in(count: Size) | took_out(count: Size)
+
+pub data Raid { target: Cache, came_from: Cache?, steps_left: Size, tries_left: Size }
+
+pub type Activity = away | watching | sheltering | raiding(Raid)
+
+pub type Jay {
+  pub readonly name: Name,
+  pub readonly perch: Perch,
+  pub readonly activity: Activity,
+  // Each hiding place that it has seen used, and how many mushrooms it believes are there.
+  memory: Map<Cache, Size>,
+}
+  claim if @activity is :raiding(raid) { @saw_used(raid.target) and @is_richest(raid.target) }
+
+pub fn Jay.new(name: Name, perch: Perch) -> Jay {
+  claim every cache: Cache { not result.saw_used(cache) }
+
+  Jay { name, perch, activity: :away, memory: Map() }
+}
+
+pub fn Jay.saw_used(self, cache: Cache) -> Bool { @memory.has(cache) }
+
+pub fn Jay.belief(self, cache: Cache) -> Size { @memory.get(cache) else 0 }
+
+pub spec fn Jay.is_richest(self, cache: Cache) -> Bool {
+  @belief(cache) > 0 and every other: Cache { @belief(other) <= @belief(cache) }
+}
+
+pub fn Jay.sees(self, cache: Cache) -> Bool { @activity == :watching and overlooks(@perch, cache) }
+
+pub fn Jay.target(self) -> Cache? {
+  if @activity is :raiding(raid) { raid.target } else { none }
+}
+
+// The place that it believes is richest. In a tie, it prefers the one that it saw used first.
+pub fn Jay.favorite(self) -> Cache? {
+  claim if result is some(cache) { @is_richest(cache) }
+  claim if result is none {
+    every cache: Cache { @belief(cache) == 0 }
+  }
+
+  var best: Cache? = none, most = 0
+  for cache, count in @memory {
+    invariant if best is some(found) { @belief(found) == most > 0 } else { most == 0 }
+    invariant every other: Cache { _rest.has(other) or @belief(other) <= most }
+
+    if count > most { (best, most) = (cache, count) }
+  }
+
+  best
+}
+
+// This is the only way that a jay learns of a place.
+pub fn Jay.witness(edit self, cache: Cache, use: Use) {
+  spec is_seen = old @activity == :watching and overlooks(old @perch, cache)
+  claim if is_seen { @saw_used(cache) } else { identical(self, old self) }
+  claim if is_seen and use is :put_in(count) { @belief(cache) == old @belief(cache) + count }
+  claim if is_seen and use is :took_out(count) {
+    @belief(cache) == max(old @belief(cache) - count, 0)
+  }
+
+  claim every other: Cache {
+    other == cache or @memory.get(other) == (old @memory).get(other)
+  }
+
+  if not @sees(cache) { return }
+  @memory[cache] = match use {
+    :put_in(count) => @belief(cache) + count
+    :took_out(count) => max(@belief(cache) - count, 0)
+  }
+}
+
+// A jay that's out raiding will come back to the new perch.
+pub fn Jay.move_to(edit self, perch: Perch) {
+  claim identical(@memory, old @memory)
+
+  @perch = perch
+}
+
+// A perched jay keeps watch, except that it tucks its head in during a shower.
+pub fn Jay.settle(edit self, is_raining: Bool) {
+  claim identical(@memory, old @memory)
+
+  if @activity is :raiding(_) { return }
+  @activity = if is_raining { :sheltering } else { :watching }
+}
+
+// A jay that knows of nothing to steal stays where it is.
+pub fn Jay.begin_raid(edit self) {
+  claim identical(@memory, old @memory)
+  claim every cache: Cache {
+    if @belief(cache) > 0 { @target() is not none }
+  }
+
+  @set_off(none, @name.tries)
+}
+
+fn Jay.set_off(edit self, came_from: Cache?, tries_left: Size) {
+  target = @favorite() else return
+  @activity = :raiding(Raid { target, came_from, steps_left: flight_steps, tries_left })
+}
+
+// Flies for a step, and returns the hiding place if it has landed there.
+pub fn Jay.fly(edit self) -> Cache? {
+  claim identical(@memory, old @memory)
+  claim if result is some(cache) { @saw_used(cache) and @is_richest(cache) }
+
+  :raiding(raid) = @activity else return none
+  if raid.steps_left <= 1 { return raid.target }
+  @activity = :raiding(Raid { ..raid, steps_left: raid.steps_left - 1 })
+  none
+}
+
+// Having searched its target, the jay knows that nothing is left there. If it found nothing and
+// has tries left, it goes on to the next richest place.
+pub fn Jay.finish_search(edit self, found_any: Bool) {
+  claim every cache: Cache { @saw_used(cache) == (old self).saw_used(cache) }
+  claim every cache: Cache {
+    @belief(cache) == if old @target() == cache { 0 } else { (old self).belief(cache) }
+  }
+
+  :raiding(raid) = @activity else return
+  @activity = :watching
+  @memory[raid.target] = 0
+  if not found_any and raid.tries_left > 1 { @set_off(raid.target, raid.tries_left - 1) }
+}
