@@ -1,0 +1,171 @@
+// The record of every mushroom that has been picked. A mushroom changes place, and is never
+// removed.
+import ./jay { Name }
+import ./wood { Cache, Twig }
+
+pub const paws_hold = 4
+pub const twig_holds = 4
+pub const cache_holds = 6
+
+// A step of rain undoes this many steps of sun.
+const soaking = 3
+
+pub table Kind | label: Str    | days_of_food: Int | drying_steps: Size {
+  chanterelle  | "chanterelle" | 2                 | 9
+  agaric       | "fly agaric"  | 3                 | 13
+  bolete       | "bolete"      | 5                 | 18
+}
+
+pub type Place = carried | hanging(Twig) | hidden(Cache) | stolen(by: Name, from: Cache) | spoiled
+
+pub data Mushroom { kind: Kind, place: Place, sun_needed: Size }
+
+pub fn Mushroom.is_dry(self) -> Bool { @sun_needed == 0 }
+
+pub fn Mushroom.is_rotting(self) -> Bool { @place is :hidden(_) and not @is_dry() }
+
+pub type Harvest { pub readonly mushrooms: List<Mushroom> }
+  // A dry mushroom never spoils.
+  claim every mushroom in @mushrooms {
+    if mushroom.place == :spoiled { mushroom.sun_needed > 0 }
+  }
+
+// What can happen to a mushroom as time passes. One that was stored damp can only spoil, and one
+// that's stolen or spoiled stays so.
+pub spec fn may_become(earlier: Mushroom, later: Mushroom) -> Bool {
+  match earlier.place {
+    :hidden(_) if earlier.sun_needed > 0 => later == earlier
+      or later == Mushroom { ..earlier, place: :spoiled }
+    :stolen(_, _) | :spoiled => later == earlier
+    else => later.kind == earlier.kind
+  }
+}
+
+pub spec fn Harvest.follows(self, earlier: Harvest) -> Bool {
+  @mushrooms.size >= earlier.mushrooms.size
+    and every i in 0..earlier.mushrooms.size { may_become(earlier.mushrooms[i], @mushrooms[i]) }
+}
+
+pub fn Harvest.new() -> Harvest { Harvest { mushrooms: [] } }
+
+pub fn Harvest.at(self, place: Place) -> List<Mushroom> {
+  @mushrooms.filter(it => it.place == place)
+}
+
+pub fn Harvest.count(self, place: Place) -> Size { @mushrooms.count(it => it.place == place) }
+
+pub fn Harvest.count_dry(self, place: Place) -> Size {
+  @mushrooms.count(it => it.place == place and it.is_dry())
+}
+
+pub data Tally { carried: Int, hanging: Int, hidden: Int, stolen: Int, spoiled: Int }
+
+pub fn Harvest.tally(self) -> Tally {
+  claim @mushrooms.size
+    == result.carried + result.hanging + result.hidden + result.stolen + result.spoiled
+
+  Tally {
+    carried: @count(:carried),
+    hanging: @mushrooms.count(it => it.place is :hanging(_)),
+    hidden: @mushrooms.count(it => it.place is :hidden(_)),
+    stolen: @mushrooms.count(it => it.place is :stolen(_, _)),
+    spoiled: @count(:spoiled),
+  }
+}
+
+// Returns false if the squirrel's paws are full.
+pub fn Harvest.pick(edit self, kind: Kind) -> Bool {
+  spec fresh = Mushroom { kind, place: :carried, sun_needed: kind.drying_steps }
+  claim @mushrooms == if result { old @mushrooms + [fresh] } else { old @mushrooms }
+
+  if @count(:carried) >= paws_hold { return false }
+  @mushrooms.push(Mushroom { kind, place: :carried, sun_needed: kind.drying_steps })
+  true
+}
+
+// Hangs damp mushrooms and takes down dry ones, and returns how many of each. It's a swap, so it
+// works even when the paws and the twig are both full.
+pub fn Harvest.tend(edit self, twig: Twig) -> (Size, Size) {
+  claim @follows(old self)
+
+  hanging = Place.hanging(twig)
+  twig_room = twig_holds - @count(hanging) + @count_dry(hanging)
+  hung = @move(:damp, :carried, hanging, twig_room)
+  (hung, @move(:dry, hanging, :carried, paws_hold - @count(:carried)))
+}
+
+pub type Dryness = damp | dry
+
+pub fn Harvest.hide(edit self, dryness: Dryness, cache: Cache) -> Size {
+  claim @follows(old self)
+
+  @move(dryness, :carried, :hidden(cache), cache_holds - @count(:hidden(cache)))
+}
+
+// Neither the squirrel nor a jay will touch a mushroom that has begun to rot.
+pub fn Harvest.dig_up(edit self, cache: Cache) -> Size {
+  claim @follows(old self)
+
+  @move(:dry, :hidden(cache), :carried, paws_hold - @count(:carried))
+}
+
+pub fn Harvest.steal(edit self, thief: Name, cache: Cache) -> Size {
+  claim @follows(old self)
+
+  @move(:dry, :hidden(cache), :stolen(thief, cache), cache_holds)
+}
+
+// Moves as many as there's room for, and returns how many that was.
+fn Harvest.move(edit self, dryness: Dryness, from: Place, to: Place, room: Int) -> Size {
+  require to != :spoiled
+  claim @mushrooms.size == old @mushrooms.size
+  claim every i, earlier in old @mushrooms {
+    is_movable = earlier.place == from and earlier.is_dry() == (dryness == :dry)
+    @mushrooms[i] == earlier or (is_movable and @mushrooms[i] == Mushroom { ..earlier, place: to })
+  }
+
+  var moved: Size = 0
+  for edit mushroom in @mushrooms {
+    if moved < room and mushroom.place == from and mushroom.is_dry() == (dryness == :dry) {
+      mushroom.place = to
+      moved += 1
+    }
+  }
+
+  moved
+}
+
+// A step of sun on these twigs.
+pub fn Harvest.shine(edit self, twigs: [Twig]) {
+  claim @follows(old self)
+
+  for edit mushroom in @mushrooms {
+    if mushroom.place is :hanging(twig) and twigs.has(twig) and not mushroom.is_dry() {
+      mushroom.sun_needed -= 1
+    }
+  }
+}
+
+// A step of rain, which reaches only what's hanging. The squirrel's tail covers what it carries.
+pub fn Harvest.rain(edit self) {
+  claim @follows(old self)
+
+  for edit mushroom in @mushrooms {
+    if mushroom.place is :hanging(_) {
+      mushroom.sun_needed = min(mushroom.sun_needed + soaking, mushroom.kind.drying_steps)
+    }
+  }
+}
+
+// Spoils all that was stored damp.
+pub fn Harvest.rot(edit self) {
+  claim @follows(old self)
+  claim every i, earlier in old @mushrooms {
+    is_stored_damp = earlier.place is :hidden(_) and earlier.sun_needed > 0
+    @mushrooms[i] == if is_stored_damp { Mushroom { ..earlier, place: :spoiled } } else { earlier }
+  }
+
+  for edit mushroom in @mushrooms {
+    if mushroom.is_rotting() { mushroom.place = :spoiled }
+  }
+}
