@@ -1,0 +1,27 @@
+// What the player can ask of the squirrel, and what the diary records.
+import ./harvest { Dryness }
+import ./wood { Cache, Patch, Spot, Twig }
+
+// What the squirrel can do at a hiding place.
+pub type Deed = hide(Dryness) | pretend | dig_up
+
+pub type Errand = pick(Patch) | tend(Twig) | visit(Cache, Deed) | wait
+
+// Waiting has no spot, since it's done wherever the squirrel is.
+pub fn Errand.spot(self) -> Spot? {
+  match self {
+    :pick(patch) => patch.spot
+    :tend(twig) => twig.spot
+    :visit(cache, _) => cache.spot
+    :wait => none
+  }
+}
+
+pub type Event =
+  | picked(patch: Patch, count: Int)
+  | tended(twig: Twig, hung: Int, taken: Int)
+  | visited(cache: Cache, deed: Deed, count: Int)
+  | soaked(count: Int)
+  | rotted(cache: Cache, count: Int)
+
+pub data Entry { step: Int, event: Event }

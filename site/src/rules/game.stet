@@ -1,0 +1,118 @@
+// One autumn. Time passes only while the squirrel has an errand, a step at a time, and the seed
+// settles all that's random, so the same errands always have the same outcome.
+import random { Rng }
+import ./errand { Deed, Entry, Errand, Event }
+import ./harvest { Harvest }
+import ./patches { Patches }
+import ./weather { Weather, last_step, since_dawn }
+import ./wood { Cache, Spot, Twig }
+
+const steps_between_sprouts = 5
+
+// How many mushrooms a pretended burial looks like.
+pub const pretended_count = 3
+
+pub type Game {
+  pub readonly seed: Int,
+  pub readonly step: Int = 0,
+  pub readonly weather: Weather,
+  pub readonly patches: Patches,
+  pub readonly harvest: Harvest = Harvest(),
+  pub readonly squirrel: Spot = :oak_foot,
+  pub readonly errands: List<Errand> = [],
+  pub readonly diary: List<Entry> = [],
+}
+
+pub fn Game.new(seed: Int) -> Game {
+  var rng = random.stream(seed, 0)
+  Game { seed, weather: Weather(seed), patches: Patches(edit rng) }
+}
+
+pub fn Game.is_over(self) -> Bool { @step >= last_step }
+
+pub fn Game.is_busy(self) -> Bool { not @errands.is_empty() and not @is_over() }
+
+pub fn Game.is_raining(self) -> Bool { @weather.is_raining(@step) }
+
+pub fn Game.send(edit self, errand: Errand) { @errands.push(errand) }
+
+pub fn Game.stop(edit self) { @errands.clear() }
+
+pub fn Game.finish_errands(edit self) {
+  while @is_busy() { _ = @advance() }
+}
+
+// Plays one step, and returns what the squirrel got done in it. The squirrel goes first, so it acts
+// on the wood as the player last saw it.
+pub fn Game.advance(edit self) -> Event? {
+  if not @is_busy() { return none }
+  done = @run_errand()
+  @step += 1
+  if done is some(event) { @note(event) }
+
+  var rng = random.stream(@seed, @step)
+  @dry_or_soak()
+  @sprout(edit rng)
+  if since_dawn(@step) == 0 { @rot_overnight() }
+  done
+}
+
+fn Game.note(edit self, event: Event) { @diary.push(Entry { step: @step, event }) }
+
+fn Game.run_errand(edit self) -> Event? {
+  if @errands[0].spot() is some(goal) and @squirrel != goal {
+    @squirrel = @squirrel.toward(goal)
+    return none
+  }
+
+  match @errands.remove(0) {
+    :pick(patch) => {
+      count = @patches.pick(patch, edit @harvest)
+      if count > 0 { :picked(patch, count) } else { none }
+    }
+    :tend(twig) => {
+      (hung, taken) = @harvest.tend(twig)
+      if hung > 0 or taken > 0 { :tended(twig, hung, taken) } else { none }
+    }
+    :visit(cache, deed) => @visit(cache, deed)
+    :wait => none
+  }
+}
+
+fn Game.visit(edit self, cache: Cache, deed: Deed) -> Event? {
+  count = match deed {
+    :hide(dryness) => @harvest.hide(dryness, cache)
+    :pretend => pretended_count
+    :dig_up => @harvest.dig_up(cache)
+  }
+
+  if count == 0 { return none }
+  :visited(cache, deed, count)
+}
+
+// Applies the weather of the step that has just ended.
+fn Game.dry_or_soak(edit self) {
+  ended = @step - 1
+  if not @weather.is_raining(ended) {
+    @harvest.shine(Twig.all.filter(twig => @weather.is_sunny(twig, ended)))
+    return
+  }
+
+  @harvest.rain()
+  hanging = @harvest.tally().hanging
+  if hanging > 0 and not @weather.is_raining(ended - 1) { @note(:soaked(hanging)) }
+}
+
+fn Game.sprout(edit self, edit rng: Rng) {
+  if @step % steps_between_sprouts == 0 { @patches.sprout_somewhere(edit rng) }
+  if @weather.is_raining(@step - 1) and not @is_raining() { @patches.sprout_everywhere(edit rng) }
+}
+
+fn Game.rot_overnight(edit self) {
+  for cache in Cache.all {
+    count = @harvest.at(:hidden(cache)).count(it => it.is_rotting())
+    if count > 0 { @note(:rotted(cache, count)) }
+  }
+
+  @harvest.rot()
+}
