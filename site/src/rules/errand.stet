@@ -1,5 +1,6 @@
 // What the player can ask of the squirrel, and what the diary records.
 import ./harvest { Dryness }
+import ./jay { Name }
 import ./wood { Cache, Patch, Spot, Twig }
 
 // What the squirrel can do at a hiding place.
@@ -20,8 +21,11 @@ pub fn Errand.spot(self) -> Spot? {
 pub type Event =
   | picked(patch: Patch, count: Int)
   | tended(twig: Twig, hung: Int, taken: Int)
-  | visited(cache: Cache, deed: Deed, count: Int)
+  | visited(cache: Cache, deed: Deed, count: Int, seen_by: List<Name>)
   | soaked(count: Int)
   | rotted(cache: Cache, count: Int)
+  | arrived(jay: Name)
+  | set_off(jay: Name, cache: Cache)
+  | searched(jay: Name, cache: Cache, stolen: Int)
 
 pub data Entry { step: Int, event: Event }

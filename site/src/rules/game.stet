@@ -2,7 +2,9 @@
 // settles all that's random, so the same errands always have the same outcome.
 import random { Rng }
 import ./errand { Deed, Entry, Errand, Event }
+import ./flock
 import ./harvest { Harvest }
+import ./jay { Jay, Use }
 import ./patches { Patches }
 import ./weather { Weather, last_step, since_dawn }
 import ./wood { Cache, Spot, Twig }
@@ -17,6 +19,7 @@ pub type Game {
   pub readonly step: Int = 0,
   pub readonly weather: Weather,
   pub readonly patches: Patches,
+  pub readonly jays: List<Jay>,
   pub readonly harvest: Harvest = Harvest(),
   pub readonly squirrel: Spot = :oak_foot,
   pub readonly errands: List<Errand> = [],
@@ -25,7 +28,10 @@ pub type Game {
 
 pub fn Game.new(seed: Int) -> Game {
   var rng = random.stream(seed, 0)
-  Game { seed, weather: Weather(seed), patches: Patches(edit rng) }
+  jays = flock.gather(edit rng)
+  var game = Game { seed, weather: Weather(seed), patches: Patches(edit rng), jays }
+  game.keep_schedules()
+  game
 }
 
 pub fn Game.is_over(self) -> Bool { @step >= last_step }
@@ -53,6 +59,9 @@ pub fn Game.advance(edit self) -> Event? {
   var rng = random.stream(@seed, @step)
   @dry_or_soak()
   @sprout(edit rng)
+  @continue_raids()
+  flock.change_perches(edit @jays, @step, edit rng)
+  @keep_schedules()
   if since_dawn(@step) == 0 { @rot_overnight() }
   done
 }
@@ -87,7 +96,22 @@ fn Game.visit(edit self, cache: Cache, deed: Deed) -> Event? {
   }
 
   if count == 0 { return none }
-  :visited(cache, deed, count)
+  use: Use = if deed == :dig_up { :took_out(count) } else { :put_in(count) }
+  for edit jay in @jays { jay.witness(cache, use) }
+  :visited(cache, deed, count, @jays.filter(jay => jay.sees(cache)).map(jay => jay.name))
+}
+
+fn Game.continue_raids(edit self) {
+  for i in 0..@jays.size {
+    if flock.raid(edit @jays[i], edit @harvest) is some(event) { @note(event) }
+  }
+}
+
+fn Game.keep_schedules(edit self) {
+  is_raining = @is_raining()
+  for i in 0..@jays.size {
+    if flock.keep_schedule(edit @jays[i], @step, is_raining) is some(event) { @note(event) }
+  }
 }
 
 // Applies the weather of the step that has just ended.

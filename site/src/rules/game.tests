@@ -1,5 +1,5 @@
 import ./harvest { Tally }
-import ./wood { Patch }
+import ./wood { Patch, Perch }
 
 fn run(edit game: Game, errands: [Errand]) {
   for errand in errands { game.send(errand) }
@@ -30,7 +30,7 @@ test "time stands still until there's an errand, which takes its walk and one st
   expect game.advance() is none and game.step == 0
   run(edit game, [:pick(:ferns)])
   expect game.squirrel == :ferns and game.patches.growing(:ferns).is_empty()
-  expect game.diary == [Entry { step: 4, event: :picked(:ferns, 2) }]
+  expect game.diary.last() == Entry { step: 4, event: :picked(:ferns, 2) }
 }
 
 test "a stopped squirrel stays where it had got to" {
@@ -75,4 +75,68 @@ test "a shower undoes the drying, and brings up mushrooms in every patch" {
   expect game.harvest.mushrooms.all(it => it.sun_needed == it.kind.drying_steps)
   expect game.diary.count(entry => entry.event == :soaked(2)) == 1
   expect Patch.all.all(patch => not game.patches.growing(patch).is_empty())
+}
+
+// Does a deed in a single step, with Pip on the given perch.
+fn visit_under(edit game: Game, perch: Perch, cache: Cache, deed: Deed) {
+  game.squirrel = cache.spot
+  game.jays[0].move_to(perch)
+  run(edit game, [:visit(cache, deed)])
+}
+
+fn searches_by_nightfall(edit game: Game) -> List<Event> {
+  wait_until(edit game, 60)
+  game.diary.map(entry => entry.event).filter(event => event is :searched(_, _, _))
+}
+
+test "a jay steals what it saw hidden" {
+  var game = with_two_dry([])
+  visit_under(edit game, :oak_west, :log, :hide(:dry))
+  expect searches_by_nightfall(edit game) == [:searched(:pip, :log, 2)]
+  expect game.harvest.count(:stolen(:pip, :log)) == 2
+}
+
+test "a jay doesn't raid what was hidden behind its back" {
+  var game = with_two_dry([])
+  visit_under(edit game, :oak_east, :log, :hide(:dry))
+  expect searches_by_nightfall(edit game).is_empty()
+}
+
+test "a jay doesn't raid what was hidden in the rain" {
+  var game = with_two_dry([29])
+  visit_under(edit game, :oak_west, :log, :hide(:dry))
+  expect searches_by_nightfall(edit game).is_empty()
+}
+
+test "a pretense draws a jay away from a poorer store" {
+  var game = with_two_dry([])
+  visit_under(edit game, :oak_west, :log, :hide(:dry))
+  visit_under(edit game, :oak_west, :leaves, :pretend)
+  expect searches_by_nightfall(edit game) == [:searched(:pip, :leaves, 0)]
+  expect game.jays[0].favorite() == :log
+}
+
+test "a store that's moved in secret leaves the jay an empty hole" {
+  var game = with_two_dry([])
+  visit_under(edit game, :oak_west, :log, :hide(:dry))
+  visit_under(edit game, :oak_east, :log, :dig_up)
+  visit_under(edit game, :oak_east, :leaves, :hide(:dry))
+  expect searches_by_nightfall(edit game) == [:searched(:pip, :log, 0)]
+  expect game.harvest.count(:hidden(:leaves)) == 2
+}
+
+test "pretending on top of a secret store gives it away" {
+  var game = with_two_dry([])
+  visit_under(edit game, :oak_east, :log, :hide(:dry))
+  visit_under(edit game, :oak_west, :log, :pretend)
+  expect searches_by_nightfall(edit game) == [:searched(:pip, :log, 2)]
+}
+
+test "the jays arrive a day apart, and never share a perch" {
+  var game = Game(each(1..6))
+  while not game.is_over() {
+    expect game.jays.count(jay => jay.activity != :away) == min(game.step / 60 + 1, 3)
+    expect Set.of(game.jays.map(jay => jay.perch)).size == 3
+    run(edit game, [:wait])
+  }
 }

@@ -1,0 +1,40 @@
+// The jays' day: arriving, changing perches and raiding.
+import random { Rng }
+import ./errand { Event }
+import ./harvest { Harvest }
+import ./jay { Jay, Name }
+import ./weather { since_dawn, steps_a_day }
+import ./wood { Cache, Perch }
+
+pub fn gather(edit rng: Rng) -> List<Jay> {
+  perches = rng.sample(Perch.all, Name.all.size)
+  Name.all.map(name => Jay(name, perches[Int(name)]))
+}
+
+// Each jay whose stay is up moves to a perch that's free.
+pub fn change_perches(edit jays: [Jay], step: Int, edit rng: Rng) {
+  for i in 0..jays.size {
+    if step % jays[i].name.stay != 0 { continue }
+    free = Perch.all.filter(perch => jays.all(other => other.perch != perch))
+    jays[i].move_to(rng.choice(free) else panic("there are more perches than jays"))
+  }
+}
+
+// Brings a jay into the wood, or sends it off on a raid, if it's time for that.
+pub fn keep_schedule(edit jay: Jay, step: Int, is_raining: Bool) -> Event? {
+  arrival = jay.name.first_day * steps_a_day
+  if step < arrival { return none }
+  jay.settle(is_raining)
+  if step == arrival { return :arrived(jay.name) }
+  if since_dawn(step) != jay.name.raid_time { return none }
+  jay.begin_raid()
+  :set_off(jay.name, try jay.target())
+}
+
+// Plays a step of a jay's raid, if it's on one.
+pub fn raid(edit jay: Jay, edit harvest: Harvest) -> Event? {
+  cache = try jay.fly()
+  count = harvest.steal(jay.name, cache)
+  jay.finish_search(count > 0)
+  :searched(jay.name, cache, count)
+}
