@@ -28,4 +28,9 @@ pub type Event =
   | set_off(jay: Name, cache: Cache)
   | searched(jay: Name, cache: Cache, stolen: Int)
 
+// Whether this is a use of the hiding place that the jay saw.
+pub spec fn Event.shows(self, cache: Cache, jay: Name) -> Bool {
+  self is :visited(used, _, _, seen_by) and used == cache and seen_by.has(jay)
+}
+
 pub data Entry { step: Int, event: Event }

@@ -33,6 +33,12 @@ pub fn keep_schedule(edit jay: Jay, step: Int, is_raining: Bool) -> Event? {
 
 // Plays a step of a jay's raid, if it's on one.
 pub fn raid(edit jay: Jay, edit harvest: Harvest) -> Event? {
+  // It disturbs only the place that it believes is richest.
+  claim every i, mushroom in old harvest.mushrooms {
+    harvest.mushrooms[i] == mushroom
+      or (mushroom.place is :hidden(cache) and (old jay).is_richest(cache))
+  }
+
   cache = try jay.fly()
   count = harvest.steal(jay.name, cache)
   jay.finish_search(count > 0)

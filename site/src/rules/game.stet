@@ -4,7 +4,7 @@ import random { Rng }
 import ./errand { Deed, Entry, Errand, Event }
 import ./flock
 import ./harvest { Harvest }
-import ./jay { Jay, Use }
+import ./jay { Jay, Name, Use }
 import ./patches { Patches }
 import ./weather { Weather, last_step, since_dawn }
 import ./wood { Cache, Spot, Twig }
@@ -25,6 +25,19 @@ pub type Game {
   pub readonly errands: List<Errand> = [],
   pub readonly diary: List<Entry> = [],
 }
+  claim @jays.size == Name.all.size and every i, jay in @jays { Int(jay.name) == i }
+  // A jay knows of a place only if it was watching when the squirrel used it.
+  claim every jay in @jays {
+    every cache: Cache {
+      if jay.saw_used(cache) {
+        any entry in @diary { entry.event.shows(cache, jay.name) }
+      }
+    }
+  }
+  // Whatever has been stolen was taken by a jay that saw its hiding place used.
+  claim every mushroom in @harvest.mushrooms {
+    if mushroom.place is :stolen(thief, cache) { @jays[Int(thief)].saw_used(cache) }
+  }
 
 pub fn Game.new(seed: Int) -> Game {
   var rng = random.stream(seed, 0)
@@ -45,16 +58,23 @@ pub fn Game.send(edit self, errand: Errand) { @errands.push(errand) }
 pub fn Game.stop(edit self) { @errands.clear() }
 
 pub fn Game.finish_errands(edit self) {
-  while @is_busy() { _ = @advance() }
+  while @is_busy() { @advance() }
 }
 
-// Plays one step, and returns what the squirrel got done in it. The squirrel goes first, so it acts
-// on the wood as the player last saw it.
-pub fn Game.advance(edit self) -> Event? {
-  if not @is_busy() { return none }
-  done = @run_errand()
+// Plays one step. The squirrel goes first, so it acts on the wood as the player last saw it.
+pub fn Game.advance(edit self) {
+  claim @harvest.follows(old @harvest)
+
+  // Nothing that was stored damp lasts the night, and the last night is the start of winter.
+  claim if old @is_busy() and since_dawn(@step) == 0 {
+    every it in @harvest.mushrooms {
+      if it.place is :hidden(_) { it.sun_needed == 0 }
+    }
+  }
+
+  if not @is_busy() { return }
   @step += 1
-  if done is some(event) { @note(event) }
+  @run_errand()
 
   var rng = random.stream(@seed, @step)
   @dry_or_soak()
@@ -63,46 +83,56 @@ pub fn Game.advance(edit self) -> Event? {
   flock.change_perches(edit @jays, @step, edit rng)
   @keep_schedules()
   if since_dawn(@step) == 0 { @rot_overnight() }
-  done
 }
 
 fn Game.note(edit self, event: Event) { @diary.push(Entry { step: @step, event }) }
 
-fn Game.run_errand(edit self) -> Event? {
+fn Game.run_errand(edit self) {
+  claim @harvest.follows(old @harvest)
+
   if @errands[0].spot() is some(goal) and @squirrel != goal {
     @squirrel = @squirrel.toward(goal)
-    return none
+    return
   }
 
   match @errands.remove(0) {
     :pick(patch) => {
       count = @patches.pick(patch, edit @harvest)
-      if count > 0 { :picked(patch, count) } else { none }
+      if count > 0 { @note(:picked(patch, count)) }
     }
     :tend(twig) => {
       (hung, taken) = @harvest.tend(twig)
-      if hung > 0 or taken > 0 { :tended(twig, hung, taken) } else { none }
+      if hung > 0 or taken > 0 { @note(:tended(twig, hung, taken)) }
     }
     :visit(cache, deed) => @visit(cache, deed)
-    :wait => none
+    :wait => {}
   }
 }
 
-fn Game.visit(edit self, cache: Cache, deed: Deed) -> Event? {
+fn Game.visit(edit self, cache: Cache, deed: Deed) {
+  // A jay that can't see the place is none the wiser.
+  claim every i, jay in old @jays { jay.sees(cache) or identical(@jays[i], jay) }
+
   count = match deed {
     :hide(dryness) => @harvest.hide(dryness, cache)
     :pretend => pretended_count
     :dig_up => @harvest.dig_up(cache)
   }
 
-  if count == 0 { return none }
+  if count == 0 { return }
+
+  seen_by = @jays.filter(jay => jay.sees(cache)).map(jay => jay.name)
+  @note(:visited(cache, deed, count, seen_by))
   use: Use = if deed == :dig_up { :took_out(count) } else { :put_in(count) }
   for edit jay in @jays { jay.witness(cache, use) }
-  :visited(cache, deed, count, @jays.filter(jay => jay.sees(cache)).map(jay => jay.name))
 }
 
 fn Game.continue_raids(edit self) {
+  claim @harvest.follows(old @harvest)
+
   for i in 0..@jays.size {
+    invariant @harvest.follows(old @harvest)
+
     if flock.raid(edit @jays[i], edit @harvest) is some(event) { @note(event) }
   }
 }
@@ -116,6 +146,8 @@ fn Game.keep_schedules(edit self) {
 
 // Applies the weather of the step that has just ended.
 fn Game.dry_or_soak(edit self) {
+  claim @harvest.follows(old @harvest)
+
   ended = @step - 1
   if not @weather.is_raining(ended) {
     @harvest.shine(Twig.all.filter(twig => @weather.is_sunny(twig, ended)))

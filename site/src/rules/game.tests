@@ -27,7 +27,8 @@ fn with_two_dry(showers: List<Int>) -> Game {
 
 test "time stands still until there's an errand, which takes its walk and one step more" {
   var game = Game(1)
-  expect game.advance() is none and game.step == 0
+  game.advance()
+  expect game.step == 0
   run(edit game, [:pick(:ferns)])
   expect game.squirrel == :ferns and game.patches.growing(:ferns).is_empty()
   expect game.diary.last() == Entry { step: 4, event: :picked(:ferns, 2) }
@@ -36,7 +37,7 @@ test "time stands still until there's an errand, which takes its walk and one st
 test "a stopped squirrel stays where it had got to" {
   var game = Game(1)
   game.send(:pick(:ferns))
-  _ = game.advance()
+  game.advance()
   game.stop()
   game.finish_errands()
   expect game.squirrel == :moss and game.step == 1
