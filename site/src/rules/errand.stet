@@ -28,6 +28,11 @@ pub type Event =
   | set_off(jay: Name, cache: Cache)
   | searched(jay: Name, cache: Cache, stolen: Int)
 
+// Whether this is the squirrel's own doing.
+pub fn Event.is_chore(self) -> Bool {
+  self is :picked(_, _) | :tended(_, _, _) | :visited(_, _, _, _)
+}
+
 // Whether this is a use of the hiding place that the jay saw.
 pub spec fn Event.shows(self, cache: Cache, jay: Name) -> Bool {
   self is :visited(used, _, _, seen_by) and used == cache and seen_by.has(jay)

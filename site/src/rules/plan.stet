@@ -1,0 +1,78 @@
+// Looks ahead by playing an errand out on a copy of the game, so that a warning such as "Pip will
+// see" comes from the same rules as the outcome.
+import ./errand { Errand, Event }
+import ./game { Game }
+import ./harvest { Dryness, Harvest, cache_holds, paws_hold }
+import ./jay { Name }
+import ./wood { Spot, Twig }
+
+// Why an errand would come to nothing.
+pub type Snag =
+  | too_late
+  | paws_full
+  | nothing_growing
+  | twig_full
+  | not_dry_yet
+  | none_carried(Dryness)
+  | cache_full
+  | nothing_to_dig
+
+pub type Outcome = done(Event) | in_vain(Snag)
+
+// The route leaves out the errands that the squirrel already has.
+pub data Plan { start: Spot, route: List<Spot>, outcome: Outcome }
+
+pub fn Plan.steps(self) -> Int { @route.size + 1 }
+
+pub fn Plan.witnesses(self) -> List<Name> {
+  if @outcome is :done(:visited(_, _, _, seen_by)) { seen_by } else { [] }
+}
+
+// What would come of an errand, if it were run after those that the squirrel already has.
+pub fn rehearse(take game: Game, errand: Errand) -> Plan {
+  require errand != :wait
+
+  game.finish_errands()
+  game.send(errand)
+  start = game.squirrel
+  var route = List<Spot>()
+  while game.is_busy() and errand.spot() != game.squirrel {
+    game.advance()
+    route.push(game.squirrel)
+  }
+
+  Plan { start, route, outcome: outcome_on_arrival(game, errand) }
+}
+
+fn outcome_on_arrival(take game: Game, errand: Errand) -> Outcome {
+  if game.is_over() { return :in_vain(:too_late) }
+  snag = likely_snag(game.harvest, errand)
+  written = game.diary.size
+  game.advance()
+
+  // The squirrel goes first, so if it did anything, that's the step's first entry.
+  entry = game.diary.get(written) else return :in_vain(snag)
+  if entry.event.is_chore() { :done(entry.event) } else { :in_vain(snag) }
+}
+
+// The reason to give if the errand comes to nothing.
+fn likely_snag(harvest: Harvest, errand: Errand) -> Snag {
+  are_paws_full = harvest.count(:carried) >= paws_hold
+  match errand {
+    :tend(twig) => twig_snag(harvest, twig)
+    :visit(cache, :hide(_)) if harvest.count(:hidden(cache)) >= cache_holds => :cache_full
+    :visit(_, :hide(dryness)) => :none_carried(dryness)
+    :visit(cache, _) => if harvest.count_dry(:hidden(cache)) > 0 {
+      :paws_full
+    } else {
+      :nothing_to_dig
+    }
+    :pick(_) | :wait => if are_paws_full { :paws_full } else { :nothing_growing }
+  }
+}
+
+fn twig_snag(harvest: Harvest, twig: Twig) -> Snag {
+  if harvest.count_dry(:hanging(twig)) > 0 { return :paws_full }
+  if harvest.count_dry(:carried) < harvest.count(:carried) { return :twig_full }
+  if harvest.count(:hanging(twig)) > 0 { :not_dry_yet } else { :none_carried(:damp) }
+}
