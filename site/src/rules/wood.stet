@@ -85,11 +85,11 @@ pub table Perch | x: Int | y: Int | faces_left: Bool {
 }
 
 pub table overlooks(perch: Perch, cache: Cache) -> Bool {
-  :birch_top | :nest or :hollow or :stone or :leaves    => true
+  :birch_top | :nest or :hollow or :stone or :leaves or :log => true
   :birch_low | :knothole or :stump or :stone or :hollow => true
   :oak_east  | :knothole or :stump or :stone            => true
   :oak_west  | :leaves or :log                          => true
-  :pine_top  | :nest or :knothole or :hollow or :leaves => true
+  :pine_top  | :nest or :knothole or :hollow or :leaves or :stump => true
   :pine_low  | :log or :leaves or :hollow or :nest      => true
   _          | _                                        => false
 }

@@ -1,0 +1,77 @@
+// Simple players, which the tests use to get through a whole autumn.
+import ./errand { Errand }
+import ./game { Game }
+import ./plan { Plan, rehearse }
+import ./wood { Cache, Patch, Twig }
+
+// A careless player ignores the jays, and a wary one hides food only where no jay will know.
+// A sly one will risk one witness, and then lures that jay elsewhere.
+pub type Style = careless | wary | sly
+
+pub fn play(seed: Int, style: Style) -> Game {
+  var game = Game(seed)
+  while not game.is_over() {
+    game.send(next_errand(game, style))
+    game.finish_errands()
+  }
+
+  game
+}
+
+pub fn next_errand(game: Game, style: Style) -> Errand {
+  if style == :sly and way_to_bluff(game) is some(errand) { return errand }
+  if way_to_hide(game, style) is some(errand) { return errand }
+
+  harvest = game.harvest
+  ready = Twig.all.filter(twig => harvest.count_dry(:hanging(twig)) >= 2)
+  sunny =
+    Twig.all.filter(twig => [8, 22].all(later => game.weather.is_sunny(twig, game.step + later)))
+
+  var wishes = List<List<Errand>>()
+  if harvest.count(:carried) < 3 and harvest.tally().hanging < 8 {
+    wishes.push(Patch.all.map(patch => Errand.pick(patch)))
+  }
+
+  wishes.push(ready.map(twig => Errand.tend(twig)))
+  wishes.push(sunny.map(twig => Errand.tend(twig)))
+  for errands in wishes {
+    if quickest(game, errands, _ => true) is some(errand) { return errand }
+  }
+
+  :wait
+}
+
+// A pretense at an empty place, in front of a jay that has its eye on a real store.
+fn way_to_bluff(game: Game) -> Errand? {
+  threats = game.jays.filter(jay => jay.favorite() is some(cache) and has_food(game, cache))
+  empty = Cache.all.filter(cache => not has_food(game, cache))
+  quickest(game, empty.map(cache => Errand.visit(cache, :pretend)), plan => {
+    threats.any(jay => plan.witnesses().has(jay.name))
+  })
+}
+
+fn has_food(game: Game, cache: Cache) -> Bool { game.harvest.count(:hidden(cache)) > 0 }
+
+fn way_to_hide(game: Game, style: Style) -> Errand? {
+  if style == :careless { return quickest(game, hiding_in(Cache.all), _ => true) }
+  errands = hiding_in(Cache.all.filter(cache => game.jays.all(jay => jay.belief(cache) == 0)))
+  secret = quickest(game, errands, plan => plan.witnesses().is_empty())
+  if secret is not none or style == :wary { return secret }
+  quickest(game, errands, plan => plan.witnesses().size == 1)
+}
+
+fn hiding_in(caches: [Cache]) -> List<Errand> {
+  caches.map(cache => Errand.visit(cache, :hide(:dry)))
+}
+
+fn quickest(game: Game, errands: [Errand], is_wanted: fn(Plan) -> Bool) -> Errand? {
+  var best: Errand? = none, fewest = Int.max_value()
+  for errand in errands {
+    plan = rehearse(game, errand)
+    if plan.outcome is :done(_) and is_wanted(plan) and plan.steps() < fewest {
+      (best, fewest) = (errand, plan.steps())
+    }
+  }
+
+  best
+}
