@@ -5,6 +5,7 @@
 :root {
   --font-heading: "Iowan Old Style", "Palatino Linotype", Palatino, Georgia, "Liberation Serif", serif;
   --radius: 10px;
+  --step: 260ms;
   --paper: #f6ecd7;
   --leaf: #fffaee;
   --edge: #e0cfab;
@@ -22,3 +23,19 @@ h1, h2, h3 { font-family: var(--font-heading); }
 .jay-pip { --jay: #2468c8; }
 .jay-madge { --jay: #b8327f; }
 .jay-gall { --jay: #0b7a6c; }
+
+.panel {
+  display: grid;
+  align-content: start;
+  gap: 0.45rem;
+  padding: 0.65rem 0.8rem;
+  border: 1px solid var(--edge);
+  border-radius: 14px;
+  background: var(--leaf);
+}
+
+.panel h2 { margin: 0; font-size: 1.05rem; }
+.panel :is(ul, ol, dl, dd, li, p) { margin: 0; }
+.panel :is(ul, ol) { padding: 0; list-style: none; }
+
+.specimen { flex: none; width: 1.75rem; height: 1.75rem; }

@@ -18,7 +18,7 @@
 @media (prefers-reduced-motion: no-preference) {
   .tail { animation: swish 1.8s ease-in-out infinite alternate; }
   .running { animation: bound 0.13s ease-out infinite alternate; }
-  .working { animation: rummage 0.09s infinite alternate; }
+  .working { animation: rummage 0.08s 4 alternate; }
   .flying .wing { animation: flap 0.16s ease-in-out infinite alternate; }
   .alert .head { animation: peer 3.4s ease-in-out infinite; }
   .portrait .head { animation: none; }

@@ -38,3 +38,10 @@ view Bolete() {
     stroke-linecap="round"
   />
 }
+
+// A mushroom by itself, for use among text.
+pub view Specimen(kind: Kind) {
+  <svg class="specimen" viewBox="-15 -29 30 30" role="img" aria-label={kind.label}>
+    <Fungus kind={kind}/>
+  </svg>
+}

@@ -1,9 +1,6 @@
 // The map of the wood: where the squirrel can stand, and what each perch overlooks.
 // We look south, so the east and the morning sun are on the left.
 
-pub const width = 1000
-pub const height = 660
-
 pub table Spot | x: Int | y: Int {
   stump        | 70     | 592
   ferns        | 178    | 618

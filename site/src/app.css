@@ -1,0 +1,22 @@
+/* The page is as wide as it can be while the whole picture still fits in the window. */
+main {
+  --side: 19rem;
+  display: grid;
+  gap: 0.6rem;
+  max-width: max(62rem, (100dvh - 11.4rem) * 10 / 7 + var(--side) + 3rem);
+  margin: 0 auto;
+  padding: 0.6rem 1rem;
+  background: none;
+  color: var(--ink);
+}
+
+header { display: flex; align-items: center; gap: 0.25rem; }
+h1 { margin: 0 auto 0 0; font-size: clamp(1.15rem, 5vw, 1.8rem); }
+
+.autumn { display: grid; grid-template-columns: minmax(0, 1fr) var(--side); gap: 0.6rem 1rem; }
+.stage, aside { display: flex; flex-direction: column; gap: 0.6rem; }
+
+@media (width < 56rem) {
+  main { padding-inline: 0.4rem; }
+  .autumn { grid-template-columns: minmax(0, 1fr); }
+}

@@ -1,0 +1,65 @@
+// The game that's being played, and all the ways to change it.
+import router
+import widgets/toasts
+import ./art/animals { Gait }
+import ./rules/errand { Errand }
+import ./rules/game { Game }
+import ./rules/plan { rehearse }
+import ./words
+
+// The scene's transitions last as long, through --step in style.css.
+const step_time = 260ms
+const autumn_count = 9999
+
+pub var game = Game(linked_seed() else random_seed())
+pub var gait = Gait.sitting
+pub var faces_left = false
+
+// The errand whose button has the pointer or the focus.
+pub var considered: Errand? = none
+
+fn linked_seed() -> Int? {
+  seed = try (try router.query("autumn")).to_int()
+  if 1 <= seed <= autumn_count { seed } else { none }
+}
+
+fn random_seed() -> Int { 1 + Random.below(autumn_count) }
+
+// An errand that would come to nothing is turned down, so that a slip costs no daylight.
+pub fn send(errand: Errand) {
+  match rehearse(@game, errand).outcome {
+    :done(_) => @game.send(errand)
+    :in_vain(snag) => toasts.show(words.snag(snag), duration: 3s)
+  }
+}
+
+pub fn wait(steps: Int) {
+  for _ in 0..steps { @game.send(:wait) }
+}
+
+pub fn stop() {
+  @game.stop()
+  @gait = :sitting
+}
+
+pub fn consider(errand: Errand?) { @considered = errand }
+
+task run_errands {
+  run while @game.is_busy()
+
+  loop {
+    take_step()
+    await sleep(step_time)
+  }
+}
+
+fn take_step() {
+  from = @game.squirrel
+  is_waiting = @game.errands.first() == :wait
+  @game.advance()
+  to = @game.squirrel
+  @gait = if to != from { :running } else if is_waiting { :sitting } else { :working }
+
+  // A trunk wanders a little, which is no reason to turn around.
+  if (to.x - from.x).abs() > 20 { @faces_left = to.x < from.x }
+}

@@ -1,0 +1,25 @@
+.scene {
+  position: relative;
+  container-type: inline-size;
+  overflow: clip;
+  border-radius: 14px;
+  background: #cfe6e6;
+  box-shadow: 0 2px 14px #5a3a1430;
+  user-select: none;
+}
+
+svg { display: block; width: 100%; }
+
+.route polyline {
+  fill: none;
+  stroke: #fff;
+  stroke-width: 4;
+  stroke-dasharray: 0 9;
+  stroke-linecap: round;
+}
+
+.route circle { fill: #fff; stroke: var(--ink); stroke-width: 1.5; }
+
+@media (prefers-reduced-motion: no-preference) {
+  svg :global(.mover) { transition: transform var(--step) linear; }
+}

@@ -1,0 +1,48 @@
+// The picture of the wood, with the buttons that lie over it.
+import ../art/animals { Squirrel }
+import ../art/land { Hideout, Land }
+import ../art/trees { Trees }
+import ../play
+import ../rules/plan { rehearse }
+import ../rules/wood { Cache, Patch, Twig }
+import ./crop { Armful, Growing, Hanging }
+import ./frame { At, Mover }
+import ./targets { Targets }
+
+pub view Scene() {
+  <div class="scene">
+    <svg
+      viewBox="0 {frame.top} {frame.width} {frame.height}"
+      role="img"
+      aria-label="An autumn wood"
+    >
+      <Land/>
+      <Trees/>
+      for cache in Cache.all { <At spot={cache.spot}><Hideout cache={cache}/></At> }
+      <Route/>
+      for patch in Patch.all { <Growing patch={patch}/> }
+      for twig in Twig.all { <Hanging twig={twig}/> }
+      <Mover
+        id="squirrel"
+        x={play.game.squirrel.x}
+        y={play.game.squirrel.y}
+        faces_left={play.faces_left}
+      >
+        <Squirrel gait={play.gait}><Armful/></Squirrel>
+      </Mover>
+    </svg>
+    <Targets/>
+  </div>
+}
+
+// The way to the errand that the player is thinking of, with a dot for each step.
+view Route() {
+  errand = play.considered else return
+  plan = rehearse(play.game, errand)
+  points = plan.route.map(spot => "{spot.x},{spot.y}").join(" ")
+
+  <g class="route">
+    <polyline points="{plan.start.x},{plan.start.y} {points}"/>
+    for spot in plan.route { <circle cx={spot.x} cy={spot.y} r="5"/> }
+  </g>
+}

@@ -1,0 +1,62 @@
+/* One cqw is ten of the picture's units. */
+.target { position: absolute; width: 10.4cqw; height: 9cqw; translate: -50% -50%; }
+.patch { translate: -50% -58%; }
+.twig { width: 14cqw; height: 10cqw; translate: -50% -27%; }
+
+.target > :global(button) {
+  position: absolute;
+  inset: 0;
+  width: 100%;
+  height: 100%;
+  min-height: 0;
+  border-radius: 2cqw;
+  background: none;
+  cursor: pointer;
+  touch-action: manipulation;
+  transition: background 0.15s, box-shadow 0.15s;
+}
+
+@media (hover: hover) {
+  .target > :global(button:hover) { background: #ffffff30; box-shadow: 0 0 0 2px #ffffffb0; }
+}
+
+.tag {
+  position: absolute;
+  bottom: 0;
+  left: 50%;
+  translate: -50%;
+  display: flex;
+  align-items: center;
+  gap: 0.3em;
+  padding: 0.1em 0.6em;
+  border-radius: 1em;
+  background: #dfe3e6;
+  box-shadow: 0 1px 3px #0004;
+  color: var(--ink);
+  font-size: max(1.3cqw, 10px);
+  font-weight: 600;
+  line-height: 1.4;
+  white-space: nowrap;
+}
+
+.sunny { background: #ffe27a; }
+
+.turn {
+  position: absolute;
+  top: 0;
+  left: 0;
+  width: 1.5em;
+  border-radius: 50%;
+  background: var(--ink);
+  color: white;
+  font-size: max(1.4cqw, 10px);
+  font-weight: 700;
+  line-height: 1.5;
+  text-align: center;
+  pointer-events: none;
+}
+
+@container (width < 560px) {
+  .tag { padding: 0.1em 0.35em; }
+  .twig .name { display: none; }
+}

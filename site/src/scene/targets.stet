@@ -1,0 +1,80 @@
+// The things in the picture that can be clicked. They're real buttons, so the keyboard reaches
+// them.
+import icons { Icon }
+import ../play
+import ../rules/errand { Errand }
+import ../rules/plan { rehearse }
+import ../rules/wood { Patch, Spot, Twig }
+import ../words
+import ./frame { percent_across, percent_down }
+
+pub view Targets() {
+  for patch in Patch.all { <PatchButton patch={patch}/> }
+  for twig in Twig.all { <TwigButton twig={twig}/> }
+}
+
+// Holds a button over an errand's spot, and has the route shown while the player considers it.
+view Target(errand: Errand, children: view(), ...div) {
+  spot = errand.spot() else return
+
+  <div
+    class="target"
+    style.left="{percent_across(spot)}%"
+    style.top="{percent_down(spot)}%"
+    on.pointerenter={play.consider(errand)}
+    on.pointerleave={play.consider(none)}
+    on.focusin={play.consider(errand)}
+    on.focusout={play.consider(none)}
+    ...
+  >
+    children()
+    if play.game.errands.find_where(other => other.spot() == spot) is some(turn) {
+      <span class="turn" aria-hidden="true">"{turn + 1}"</span>
+    }
+  </div>
+}
+
+view ErrandButton(errand: Errand, children: view(), ...button) {
+  <button
+    class="plain"
+    data-tip={words.offer(rehearse(play.game, errand))}
+    data-tip-side="top"
+    on.click={play.send(errand)}
+    ...
+  >
+    children()
+  </button>
+}
+
+view PatchButton(patch: Patch) {
+  <Target errand={:pick(patch)} class="patch">
+    <ErrandButton
+      errand={:pick(patch)}
+      aria-label="Pick in the {patch.label}"
+      aria-describedby="patch-{patch.name}"
+    >
+      <span id="patch-{patch.name}" class="sr-only">
+        "{play.game.patches.growing(patch).size} growing"
+      </span>
+    </ErrandButton>
+  </Target>
+}
+
+view TwigButton(twig: Twig) {
+  live is_sunny = play.game.weather.is_sunny(twig, play.game.step)
+  live dry = play.game.harvest.count_dry(:hanging(twig))
+  live damp = play.game.harvest.count(:hanging(twig)) - @dry
+
+  <Target errand={:tend(twig)} class="twig">
+    <ErrandButton errand={:tend(twig)} aria-label={twig.label} aria-describedby="twig-{twig.name}">
+      <span class="tag" class.sunny={@is_sunny}>
+        <Icon name={if @is_sunny { icons.sun } else { icons.cloud }}/>
+        <span class="name">{twig.label}</span>
+      </span>
+      <span id="twig-{twig.name}" class="sr-only">
+        if @is_sunny { "Sunny" } else { "No sun" }
+        ", {@dry} dry, {@damp} damp"
+      </span>
+    </ErrandButton>
+  </Target>
+}

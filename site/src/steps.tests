@@ -1,0 +1,33 @@
+// What the page tests share.
+import test_tabs { BrowserTab, css, open_tab, wait }
+
+// In this autumn, the moss starts with two boletes, and the clover with a chanterelle and an
+// agaric.
+pub fn open_game() -> BrowserTab { open_tab("/?autumn=1") }
+
+pub fn finish_errands(tab: BrowserTab) {
+  while tab.is_visible("Stop") and not tab.is_disabled("Stop") { wait(1s) }
+}
+
+// Clicks each in turn, and lets the squirrel finish.
+pub fn run(tab: BrowserTab, labels: [Str]) {
+  for label in labels { tab.click(label) }
+  finish_errands(tab)
+}
+
+pub fn pass_steps(tab: BrowserTab, count: Int) {
+  for _ in 0..count / 5 { tab.click("Wait 5") }
+  for _ in 0..count % 5 { tab.click("Wait 1") }
+  finish_errands(tab)
+}
+
+// At step 28, the squirrel is on the Treetop with two dry boletes.
+pub fn open_with_two_dry() -> BrowserTab {
+  tab = open_game()
+  run(tab, ["Pick in the moss", "Treetop"])
+  pass_steps(tab, 18)
+  run(tab, ["Treetop"])
+  tab
+}
+
+pub fn paws(tab: BrowserTab) -> List<Text> { tab.texts(css("#paws .held")) }

@@ -1,0 +1,30 @@
+// Puts plans and events into words.
+import ./rules/plan { Plan, Snag }
+
+pub table snag(snag: Snag) -> Str {
+  :too_late            => "Winter will be here before you could do that."
+  :paws_full           => "Your paws are full."
+  :nothing_growing     => "There's nothing here to pick."
+  :twig_full           => "This twig is full."
+  :not_dry_yet         => "These need more sun."
+  :none_carried(:damp) => "You have no damp mushrooms."
+  :none_carried(:dry)  => "You have no dry mushrooms."
+  :cache_full          => "This hiding place is full."
+  :nothing_to_dig      => "There's nothing good to dig up."
+}
+
+pub fn steps(count: Int) -> Text { count.with_noun("step", "steps") }
+
+// What a click on a patch or a twig would do.
+pub fn offer(plan: Plan) -> Text {
+  chore = match plan.outcome {
+    :in_vain(reason) => return snag(reason)
+    :done(:picked(_, count)) => "Pick {count}"
+    :done(:tended(_, hung, 0)) => "Hang {hung}"
+    :done(:tended(_, 0, taken)) => "Take {taken} dry"
+    :done(:tended(_, hung, taken)) => "Hang {hung} and take {taken} dry"
+    :done(_) => "Go there"
+  }
+
+  "{chore} · {steps(plan.steps())}"
+}
