@@ -17,7 +17,7 @@
   --bad: #ad2c1c;
 }
 
-body { background: var(--paper); }
+html, body { background: var(--paper); }
 h1, h2, h3 { font-family: var(--font-heading); }
 
 .jay-pip { --jay: #2468c8; }

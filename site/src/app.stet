@@ -2,6 +2,7 @@
 import widgets/toasts
 import widgets/tooltips
 import ./panels/paws { Paws }
+import ./panels/watchers { Watchers }
 import ./scene/scene { Scene }
 
 view Page() {
@@ -9,7 +10,7 @@ view Page() {
     <header><h1>"The Jays Are Watching"</h1></header>
     <div class="autumn">
       <div class="stage"><Scene/></div>
-      <aside><Paws/></aside>
+      <aside><Paws/><Watchers/></aside>
     </div>
     <tooltips.Tooltips delay={120ms}/>
     <toasts.ToastList/>

@@ -31,26 +31,28 @@ pub fn send(errand: Errand) {
     :done(_) => @game.send(errand)
     :in_vain(snag) => toasts.show(words.snag(snag), duration: 3s)
   }
+
+  run_errands()
 }
 
 pub fn wait(steps: Int) {
   for _ in 0..steps { @game.send(:wait) }
+  run_errands()
 }
 
-pub fn stop() {
-  @game.stop()
-  @gait = :sitting
-}
+pub fn stop() { @game.stop() }
 
 pub fn consider(errand: Errand?) { @considered = errand }
 
-task run_errands {
-  run while @game.is_busy()
+action run_errands() {
+  skip if running
 
-  loop {
+  while @game.is_busy() {
     take_step()
     await sleep(step_time)
   }
+
+  @gait = :sitting
 }
 
 fn take_step() {

@@ -31,3 +31,9 @@ pub fn open_with_two_dry() -> BrowserTab {
 }
 
 pub fn paws(tab: BrowserTab) -> List<Text> { tab.texts(css("#paws .held")) }
+
+pub fn choose(tab: BrowserTab, cache: Str, deed: Str) {
+  tab.click(cache)
+  tab.click(css(".deed", text: deed))
+  finish_errands(tab)
+}

@@ -1,4 +1,7 @@
 // Puts plans and events into words.
+import ./rules/errand { Deed }
+import ./rules/game { pretended_count }
+import ./rules/jay { Name }
 import ./rules/plan { Plan, Snag }
 
 pub table snag(snag: Snag) -> Str {
@@ -27,4 +30,33 @@ pub fn offer(plan: Plan) -> Text {
   }
 
   "{chore} · {steps(plan.steps())}"
+}
+
+// A choice in a hiding place's menu.
+pub fn deed(deed: Deed, plan: Plan) -> Text {
+  amount = if plan.outcome is :done(:visited(_, _, count, _)) { " {count}" } else { "" }
+  match deed {
+    :hide(:dry) => "Hide{amount} dry"
+    :hide(:damp) => "Hide{amount} damp, to rot tonight"
+    :pretend => "Pretend to bury {pretended_count}"
+    :dig_up => "Dig up{amount}"
+  }
+}
+
+pub fn warning(witnesses: [Name]) -> Text {
+  if witnesses.is_empty() { "No jay will see." } else { "{names(witnesses)} will see." }
+}
+
+fn names(jays: [Name]) -> Text {
+  labels = jays.map(name => name.label)
+  last = labels.size - 1
+  if last < 1 { labels.join("") } else { "{labels[..last].join(", ")} and {labels[last]}" }
+}
+
+expect warning(Name.all) == "Pip, Madge and Old Gall will see."
+
+pub table character(name: Name) -> Str {
+  :pip   => "Can't sit still. Raids at dusk."
+  :madge => "An early bird. Raids in the morning."
+  :gall  => "Raids at noon. If he's fooled, he tries a second place."
 }

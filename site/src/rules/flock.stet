@@ -3,7 +3,7 @@ import random { Rng }
 import ./errand { Event }
 import ./harvest { Harvest }
 import ./jay { Jay, Name }
-import ./weather { since_dawn, steps_a_day }
+import ./weather { last_step, since_dawn, steps_a_day }
 import ./wood { Cache, Perch }
 
 pub fn gather(edit rng: Rng) -> List<Jay> {
@@ -29,6 +29,12 @@ pub fn keep_schedule(edit jay: Jay, step: Int, is_raining: Bool) -> Event? {
   if since_dawn(step) != jay.name.raid_time { return none }
   jay.begin_raid()
   :set_off(jay.name, try jay.target())
+}
+
+// How long until a jay's next time for raiding, if that comes before winter.
+pub fn steps_until_raid(name: Name, step: Int) -> Int? {
+  steps = (name.raid_time - step - 1).floor_mod(steps_a_day) + 1
+  if step + steps < last_step { steps } else { none }
 }
 
 // Plays a step of a jay's raid, if it's on one.

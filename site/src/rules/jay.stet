@@ -15,7 +15,8 @@ pub table Name | label: Str | first_day: Int | stay: Int | raid_time: Int | trie
 // What the squirrel appears to do at a hiding place, which may be a pretense.
 pub type Use = put_in(count: Size) | took_out(count: Size)
 
-pub data Raid { target: Cache, came_from: Cache?, steps_left: Size, tries_left: Size }
+// One flight of a raid, which took off from the point (x, y).
+pub data Raid { target: Cache, takeoff: (Int, Int), steps_left: Size, tries_left: Size }
 
 pub type Activity = away | watching | sheltering | raiding(Raid)
 
@@ -108,12 +109,12 @@ pub fn Jay.begin_raid(edit self) {
     if @belief(cache) > 0 { @target() is not none }
   }
 
-  @set_off(none, @name.tries)
+  @set_off((@perch.x, @perch.y), @name.tries)
 }
 
-fn Jay.set_off(edit self, came_from: Cache?, tries_left: Size) {
+fn Jay.set_off(edit self, takeoff: (Int, Int), tries_left: Size) {
   target = @favorite() else return
-  @activity = :raiding(Raid { target, came_from, steps_left: flight_steps, tries_left })
+  @activity = :raiding(Raid { target, takeoff, steps_left: flight_steps, tries_left })
 }
 
 // Flies for a step, and returns the hiding place if it has landed there.
@@ -138,5 +139,6 @@ pub fn Jay.finish_search(edit self, found_any: Bool) {
   :raiding(raid) = @activity else return
   @activity = :watching
   @memory[raid.target] = 0
-  if not found_any and raid.tries_left > 1 { @set_off(raid.target, raid.tries_left - 1) }
+  here = raid.target.spot
+  if not found_any and raid.tries_left > 1 { @set_off((here.x, here.y), raid.tries_left - 1) }
 }

@@ -1,4 +1,5 @@
 .grass { stroke: #4c6230; stroke-width: 3; stroke-linecap: round; }
+.vacancy { fill: #ffffff30; stroke: #6b463070; stroke-width: 1.5; stroke-dasharray: 3 4; }
 .dried { fill: #ffd75e; }
 .ready { fill: #fffbe0; stroke: #9a6200; stroke-width: 1.5; }
 

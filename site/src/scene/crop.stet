@@ -1,7 +1,7 @@
 // The mushrooms in the picture: growing, hanging and carried.
 import ../art/fungi { Fungus }
 import ../play
-import ../rules/harvest { Mushroom }
+import ../rules/harvest { Mushroom, twig_holds }
 import ../rules/wood { Patch, Twig }
 import ./frame { At }
 
@@ -20,6 +20,9 @@ pub view Growing(patch: Patch) {
 
 pub view Hanging(twig: Twig) {
   <At spot={twig.spot} data-twig={twig.name}>
+    for i in play.game.harvest.count(:hanging(twig))..twig_holds {
+      <circle class="vacancy" cx={i * 30 - 45} cy="22" r="10"/>
+    }
     for i, mushroom in play.game.harvest.at(:hanging(twig)) key i {
       <g transform="translate({i * 30 - 45} 4)"><Drying mushroom={mushroom}/></g>
     }

@@ -22,4 +22,5 @@ svg { display: block; width: 100%; }
 
 @media (prefers-reduced-motion: no-preference) {
   svg :global(.mover) { transition: transform var(--step) linear; }
+  svg :global(.perching) { transition: transform 0.5s ease-in-out; }
 }

@@ -7,6 +7,7 @@ import ../rules/plan { rehearse }
 import ../rules/wood { Cache, Patch, Twig }
 import ./crop { Armful, Growing, Hanging }
 import ./frame { At, Mover }
+import ./jays { Gaze, JayInWood }
 import ./targets { Targets }
 
 pub view Scene() {
@@ -19,6 +20,7 @@ pub view Scene() {
       <Land/>
       <Trees/>
       for cache in Cache.all { <At spot={cache.spot}><Hideout cache={cache}/></At> }
+      for jay in play.game.jays key jay.name { <Gaze jay={jay}/> }
       <Route/>
       for patch in Patch.all { <Growing patch={patch}/> }
       for twig in Twig.all { <Hanging twig={twig}/> }
@@ -30,6 +32,7 @@ pub view Scene() {
       >
         <Squirrel gait={play.gait}><Armful/></Squirrel>
       </Mover>
+      for jay in play.game.jays key jay.name { <JayInWood jay={jay}/> }
     </svg>
     <Targets/>
   </div>

@@ -1,6 +1,7 @@
 /* One cqw is ten of the picture's units. */
 .target { position: absolute; width: 10.4cqw; height: 9cqw; translate: -50% -50%; }
 .patch { translate: -50% -58%; }
+.cache { translate: -50% -53%; }
 .twig { width: 14cqw; height: 10cqw; translate: -50% -27%; }
 
 .target > :global(button) {
@@ -40,6 +41,8 @@
 }
 
 .sunny { background: #ffe27a; }
+.cache .tag { background: var(--leaf); }
+.cache .unseen { background: var(--good); color: white; }
 
 .turn {
   position: absolute;
@@ -56,7 +59,7 @@
   pointer-events: none;
 }
 
-@container (width < 560px) {
+@media (width < 36rem) {
   .tag { padding: 0.1em 0.35em; }
   .twig .name { display: none; }
 }

@@ -4,17 +4,19 @@ import icons { Icon }
 import ../play
 import ../rules/errand { Errand }
 import ../rules/plan { rehearse }
-import ../rules/wood { Patch, Spot, Twig }
+import ../rules/wood { Cache, Patch, Twig }
 import ../words
 import ./frame { percent_across, percent_down }
+import ./hiding { HidingPlace }
 
 pub view Targets() {
   for patch in Patch.all { <PatchButton patch={patch}/> }
   for twig in Twig.all { <TwigButton twig={twig}/> }
+  for cache in Cache.all { <HidingPlace cache={cache}/> }
 }
 
 // Holds a button over an errand's spot, and has the route shown while the player considers it.
-view Target(errand: Errand, children: view(), ...div) {
+pub view Target(errand: Errand, children: view(), ...div) {
   spot = errand.spot() else return
 
   <div
@@ -33,6 +35,8 @@ view Target(errand: Errand, children: view(), ...div) {
     }
   </div>
 }
+
+pub view Tag(children: view(), ...span) {<span class="tag" ...>children()</span>}
 
 view ErrandButton(errand: Errand, children: view(), ...button) {
   <button
@@ -67,10 +71,10 @@ view TwigButton(twig: Twig) {
 
   <Target errand={:tend(twig)} class="twig">
     <ErrandButton errand={:tend(twig)} aria-label={twig.label} aria-describedby="twig-{twig.name}">
-      <span class="tag" class.sunny={@is_sunny}>
+      <Tag class.sunny={@is_sunny}>
         <Icon name={if @is_sunny { icons.sun } else { icons.cloud }}/>
         <span class="name">{twig.label}</span>
-      </span>
+      </Tag>
       <span id="twig-{twig.name}" class="sr-only">
         if @is_sunny { "Sunny" } else { "No sun" }
         ", {@dry} dry, {@damp} damp"

@@ -1,0 +1,25 @@
+.stock { display: flex; gap: 0.2em; margin-right: -0.4em; }
+.stock:not(:has(b)) { display: none; }
+b { min-width: 1.4em; padding: 0 0.35em; border-radius: 1em; background: var(--ink); color: white; text-align: center; }
+.rotting { background: var(--bad); }
+
+.suspects {
+  --portrait: max(2.4cqw, 13px);
+  position: absolute;
+  top: 0;
+  right: 0;
+  display: flex;
+}
+
+.contents { display: flex; flex-wrap: wrap; padding: 0.4rem 0.5rem; border-bottom: 1px solid var(--edge); margin-bottom: 0.25rem; }
+.contents p { width: 100%; margin: 0; color: var(--faded); }
+.contents strong { color: var(--ink); }
+
+.choice { display: grid; width: 13rem; padding: 0.15rem 0; line-height: 1.3; text-align: left; white-space: normal; }
+.deed { font-weight: 600; }
+.safe { color: var(--good); }
+.seen { color: var(--bad); }
+
+@media (width < 36rem) {
+  .place { display: none; }
+}

@@ -1,0 +1,82 @@
+// A hiding place's button, and its menu of things to do there.
+import icons { Icon }
+import widgets/floating
+import widgets/menus
+import ../art/animals { Portrait }
+import ../art/fungi { Specimen }
+import ../play
+import ../rules/errand { Deed }
+import ../rules/harvest { cache_holds }
+import ../rules/plan { rehearse }
+import ../rules/wood { Cache }
+import ../words
+import ./targets { Tag, Target }
+
+const deeds: List<Deed> = [:hide(:dry), :pretend, :dig_up, :hide(:damp)]
+const underneath = floating.Placement { side: :bottom, align: :center }
+
+pub view HidingPlace(cache: Cache) {
+  <Target errand={:visit(cache, :pretend)} class="cache">
+    <menus.Menu
+      class="plain"
+      aria-label={cache.label}
+      aria-describedby="stock-{cache.name}"
+      placement={underneath}
+      popup_class="deeds"
+    >
+      view label() { <Label cache={cache}/> }
+      <Contents cache={cache}/>
+      for i, deed in deeds key i { <Choice cache={cache} deed={deed}/> }
+    </menus.Menu>
+  </Target>
+}
+
+view Label(cache: Cache) {
+  good = play.game.harvest.count_dry(:hidden(cache))
+  rotting = play.game.harvest.count(:hidden(cache)) - good
+  plan = rehearse(play.game, :visit(cache, :pretend))
+  is_unseen = plan.outcome is :done(_) and plan.witnesses().is_empty()
+
+  <Tag class.unseen={is_unseen} data-cache={cache.name}>
+    <Icon name={if is_unseen { icons.eye_off } else { icons.eye }}/>
+    <span class="place">{cache.label}</span>
+    <span id="stock-{cache.name}" class="stock">
+      if good > 0 { <b>"{good}"</b> }
+      if rotting > 0 { <b class="rotting">"{rotting} damp"</b> }
+    </span>
+  </Tag>
+  <span class="suspects">
+    for jay in play.game.jays key jay.name {
+      if jay.belief(cache) > 0 { <Portrait name={jay.name}/> }
+    }
+  </span>
+}
+
+view Contents(cache: Cache) {
+  hidden = play.game.harvest.at(:hidden(cache))
+  steps = rehearse(play.game, :visit(cache, :pretend)).steps()
+
+  <div class="contents" role="presentation">
+    <p><strong>{cache.label}</strong>" · {hidden.size} of {cache_holds} · {words.steps(steps)}"</p>
+    for i, mushroom in hidden key i { <Specimen kind={mushroom.kind}/> }
+  </div>
+}
+
+view Choice(cache: Cache, deed: Deed) {
+  plan = rehearse(play.game, :visit(cache, deed))
+
+  // Hiding damp mushrooms is never wise, so it's mentioned only when it can be done.
+  if deed == :hide(:damp) and plan.outcome is :in_vain(_) { return }
+
+  <menus.MenuItem disabled={plan.outcome is :in_vain(_)} on.click={play.send(:visit(cache, deed))}>
+    <span class="choice">
+      <span class="deed">{words.deed(deed, plan)}</span>
+      match plan.outcome {
+        :in_vain(snag) => <small>{words.snag(snag)}</small>
+        :done(_) => <small class={if plan.witnesses().is_empty() { "safe" } else { "seen" }}>
+          {words.warning(plan.witnesses())}
+        </small>
+      }
+    </span>
+  </menus.MenuItem>
+}

@@ -1,0 +1,84 @@
+import test_tabs { BrowserTab, css, wait }
+import ../steps { choose, open_game, open_with_two_dry, pass_steps, paws, run }
+
+with test_tabs
+
+// In this autumn, Pip watches the Stump, the Stone and the Knothole from step 27. From step 36 to
+// step 44, he watches the other four places.
+
+fn watched(tab: BrowserTab) -> List<Cache> {
+  Cache.all.filter(cache => tab.count(css(".gaze [data-cache={cache.name}]")) > 0)
+}
+
+fn stock(tab: BrowserTab, cache: Cache) -> List<Text> { tab.texts(css("#stock-{cache.name} b")) }
+
+fn pips_intent(tab: BrowserTab) -> Text { tab.texts(css("#about-pip .intent")).join("") }
+
+test "the beams show what's watched now, and the labels what will be on arrival" {
+  tab = open_with_two_dry()
+  expect watched(tab) == [:stump, :stone, :knothole]
+
+  // The Stump and the Log are so far off that Pip will have moved by then.
+  expect tab.texts(css(".unseen")) == ["Stump", "Leaf Pile", "Hollow", "Old Nest"]
+  pass_steps(tab, 8)
+  expect watched(tab) == [:leaves, :log, :hollow, :nest]
+}
+
+test "the menu warns of a witness, who then sets off and steals the store" {
+  tab = open_with_two_dry()
+  tab.click("Stone")
+  expect tab.texts(css(".choice small"))
+    == ["Pip will see.", "Pip will see.", "There's nothing good to dig up."]
+  tab.press("escape")
+  choose(tab, "Stone", "Hide 2 dry")
+  expect stock(tab, :stone) == ["2"] and tab.count(css(".suspects > .jay-pip")) == 1
+  expect pips_intent(tab) == "Expects 2 at the Stone, and sets off in 12 steps."
+  expect tab.count(css("#about-pip .danger")) == 1
+  pass_steps(tab, 12)
+  expect pips_intent(tab) == "Searches the Stone in 8 steps." and watched(tab).is_empty()
+  expect tab.attribute(css(".flight"), "data-cache") == "stone"
+  pass_steps(tab, 7)
+  expect stock(tab, :stone) == ["2"]
+  pass_steps(tab, 1)
+  expect stock(tab, :stone).is_empty() and pips_intent(tab) == "Knows of nothing to steal."
+}
+
+test "a pretense turns a jay's eye from the real store" {
+  tab = open_with_two_dry()
+  choose(tab, "Stone", "Hide 2 dry")
+  choose(tab, "Hollow", "Pretend to bury 3")
+  expect pips_intent(tab) == "Expects 3 at the Hollow, and sets off in 8 steps."
+  expect tab.count(css("#about-pip .danger")) == 0
+  pass_steps(tab, 20)
+  expect stock(tab, :stone) == ["2"] and stock(tab, :hollow).is_empty()
+}
+
+test "a store can be moved behind a jay's back" {
+  tab = open_with_two_dry()
+  choose(tab, "Stone", "Hide 2 dry")
+  choose(tab, "Stone", "Dig up 2")
+  expect paws(tab) == ["dry", "dry"]
+  choose(tab, "Stump", "Hide 2 dry")
+  expect pips_intent(tab) == "Expects 2 at the Stone, and sets off in 8 steps."
+  pass_steps(tab, 20)
+  expect stock(tab, :stump) == ["2"]
+}
+
+test "damp mushrooms can be hidden against advice, and are gone by morning" {
+  tab = open_game()
+  run(tab, ["Pick in the moss"])
+  choose(tab, "Stone", "Hide 2 damp, to rot tonight")
+  pass_steps(tab, 55)
+  expect stock(tab, :stone) == ["2 damp"]
+  pass_steps(tab, 1)
+  expect stock(tab, :stone).is_empty()
+}
+
+test "a menu that's opened on the run allows for the errands ahead" {
+  tab = open_game()
+  tab.click("Pick in the ferns")
+  tab.click("Stone")
+  expect paws(tab).is_empty() and tab.is_visible("Hide 2 damp, to rot tonight")
+  wait(3s)
+  expect tab.is_visible("Hide 2 damp, to rot tonight")
+}
