@@ -1,6 +1,7 @@
 // A game in which a squirrel dries and hides mushrooms, while jays remember what they see.
 import widgets/toasts
 import widgets/tooltips
+import ./panels/forecast { Forecast }
 import ./panels/paws { Paws }
 import ./panels/watchers { Watchers }
 import ./scene/scene { Scene }
@@ -9,7 +10,7 @@ view Page() {
   <main class="light">
     <header><h1>"The Jays Are Watching"</h1></header>
     <div class="autumn">
-      <div class="stage"><Scene/></div>
+      <div class="stage"><Forecast/><Scene/></div>
       <aside><Paws/><Watchers/></aside>
     </div>
     <tooltips.Tooltips delay={120ms}/>

@@ -1,7 +1,11 @@
 // The three trees. Their branches are drawn through the spots and perches of rules/wood.
 import ./shapes { Clump }
 
-pub view Trees() {
+// The children go between the leaves and the branches.
+pub view Trees(children: view()) {
+  <OakLeaves/>
+  <BirchLeaves/>
+  children()
   <g fill="none" stroke-linecap="round" stroke-linejoin="round"><Pine/><Birch/><Oak/></g>
 }
 
@@ -10,13 +14,16 @@ pub view Foliage(clump: Clump, color: Literal) {
   <path d={clump.flecks()} fill="#fff3c4" opacity="0.28"/>
 }
 
-view Oak() {
+view OakLeaves() {
   <Foliage clump={Clump(505, 150, 205, 112)} color="#d9803a"/>
   <Foliage clump={Clump(385, 118, 92, 62)} color="#e59a44"/>
   <Foliage clump={Clump(520, 66, 112, 52)} color="#eba94e"/>
   <Foliage clump={Clump(630, 140, 96, 74)} color="#f0bb62"/>
   <Foliage clump={Clump(400, 226, 88, 48)} color="#eba94e"/>
   <Foliage clump={Clump(590, 242, 74, 40)} color="#e59a44"/>
+}
+
+view Oak() {
   <g fill="#6b4630">
     <path d="M424 590 Q462 566 463 500 Q462 420 472 360 Q488 300 492 240 Q498 190 513 140 H527 Q519 200 519 244 Q522 300 528 360 Q540 430 538 500 Q540 566 580 590 Q545 592 528 582 Q502 600 478 582 Q455 592 424 590Z"/>
     <path d="M486 388 Q444 342 398 330 Q366 318 338 297 L340 290 Q372 306 402 311 Q452 316 496 342Z"/>
@@ -36,10 +43,13 @@ view Oak() {
   />
 }
 
-view Birch() {
+view BirchLeaves() {
   <Foliage clump={Clump(118, 150, 104, 104)} color="#e3b93f"/>
   <Foliage clump={Clump(62, 226, 66, 50)} color="#efd062"/>
   <Foliage clump={Clump(140, 76, 66, 48)} color="#efd062"/>
+}
+
+view Birch() {
   <path
     d="M140 436 Q162 418 184 417 Q240 412 300 417 M140 214 Q180 180 244 180 M128 440 Q92 412 36 412 M134 200 Q100 176 76 138 M146 316 Q172 296 192 294"
     stroke="#7d6a58"

@@ -36,6 +36,9 @@ pub fn Weather.is_sunny(self, twig: Twig, step: Int) -> Bool {
 
 pub type Outlook = rain_in(steps: Int) | rain_for(steps: Int) | clear
 
+// Clouds gather a little before the rain, as a warning.
+pub fn Outlook.is_overcast(self) -> Bool { self is :rain_in(0..=10) | :rain_for(_) }
+
 pub fn Weather.outlook(self, step: Int) -> Outlook {
   start = @showers.first_where(shower => step < shower + shower_steps) else return :clear
   if step < start { :rain_in(start - step) } else { :rain_for(start + shower_steps - step) }

@@ -8,6 +8,7 @@ import ../rules/wood { Cache, Patch, Twig }
 import ./crop { Armful, Growing, Hanging }
 import ./frame { At, Mover }
 import ./jays { Gaze, JayInWood }
+import ./sky { Air, Sky, Sunlight }
 import ./targets { Targets }
 
 pub view Scene() {
@@ -17,8 +18,9 @@ pub view Scene() {
       role="img"
       aria-label="An autumn wood"
     >
+      <Sky/>
       <Land/>
-      <Trees/>
+      <Trees><Sunlight/></Trees>
       for cache in Cache.all { <At spot={cache.spot}><Hideout cache={cache}/></At> }
       for jay in play.game.jays key jay.name { <Gaze jay={jay}/> }
       <Route/>
@@ -33,6 +35,7 @@ pub view Scene() {
         <Squirrel gait={play.gait}><Armful/></Squirrel>
       </Mover>
       for jay in play.game.jays key jay.name { <JayInWood jay={jay}/> }
+      <Air/>
     </svg>
     <Targets/>
   </div>
