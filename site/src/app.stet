@@ -1,7 +1,9 @@
 // A game in which a squirrel dries and hides mushrooms, while jays remember what they see.
 import widgets/toasts
 import widgets/tooltips
+import ./panels/diary { Diary }
 import ./panels/forecast { Forecast }
+import ./panels/pantry { Pantry }
 import ./panels/paws { Paws }
 import ./panels/watchers { Watchers }
 import ./scene/scene { Scene }
@@ -11,7 +13,7 @@ view Page() {
     <header><h1>"The Jays Are Watching"</h1></header>
     <div class="autumn">
       <div class="stage"><Forecast/><Scene/></div>
-      <aside><Paws/><Watchers/></aside>
+      <aside><Paws/><Pantry/><Watchers/><Diary/></aside>
     </div>
     <tooltips.Tooltips delay={120ms}/>
     <toasts.ToastList/>

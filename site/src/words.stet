@@ -1,5 +1,5 @@
 // Puts plans and events into words.
-import ./rules/errand { Deed }
+import ./rules/errand { Deed, Event }
 import ./rules/game { pretended_count }
 import ./rules/jay { Name }
 import ./rules/plan { Plan, Snag }
@@ -59,4 +59,32 @@ pub table character(name: Name) -> Str {
   :pip   => "Can't sit still. Raids at dusk."
   :madge => "An early bird. Raids in the morning."
   :gall  => "Raids at noon. If he's fooled, he tries a second place."
+}
+
+// A line of the diary.
+pub fn report(event: Event) -> Text {
+  match event {
+    :picked(patch, count) => "You picked {count} in the {patch.label}."
+    :tended(twig, hung, 0) => "You hung {hung} on the {twig.label}."
+    :tended(twig, 0, taken) => "You took {taken} from the {twig.label}."
+    :tended(twig, hung, taken) => "You hung {hung} on the {twig.label}, and took {taken}."
+    :visited(cache, done, count, seen_by) => {
+      witnesses = if seen_by.is_empty() { "No jay" } else { names(seen_by) }
+      "You {did(done, count)} at the {cache.label}. {witnesses} saw."
+    }
+    :soaked(count) => "The shower caught {count} on the twigs."
+    :rotted(cache, count) => "{count} rotted at the {cache.label}."
+    :arrived(jay) => "{jay.label} flew into the wood."
+    :set_off(jay, cache) => "{jay.label} set off for the {cache.label}."
+    :searched(jay, cache, 0) => "{jay.label} found nothing to eat at the {cache.label}."
+    :searched(jay, cache, stolen) => "{jay.label} stole {stolen} from the {cache.label}."
+  }
+}
+
+fn did(done: Deed, count: Int) -> Text {
+  match done {
+    :hide(dryness) => "hid {count} {dryness.name}"
+    :pretend => "pretended to bury {count}"
+    :dig_up => "dug up {count}"
+  }
 }

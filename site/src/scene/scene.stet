@@ -5,6 +5,7 @@ import ../art/trees { Trees }
 import ../play
 import ../rules/plan { rehearse }
 import ../rules/wood { Cache, Patch, Twig }
+import ./callouts { Callouts }
 import ./crop { Armful, Growing, Hanging }
 import ./frame { At, Mover }
 import ./jays { Gaze, JayInWood }
@@ -38,6 +39,7 @@ pub view Scene() {
       <Air/>
     </svg>
     <Targets/>
+    <Callouts/>
   </div>
 }
 
