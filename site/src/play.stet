@@ -25,6 +25,22 @@ fn linked_seed() -> Int? {
 
 fn random_seed() -> Int { 1 + Random.below(autumn_count) }
 
+// The address names the autumn, so that a friend can be sent the same one.
+task show_seed {
+  restart on @game.seed
+
+  router.replace("?autumn={@game.seed}")
+}
+
+pub fn start_new() { start(random_seed()) }
+
+pub fn start_over() { start(@game.seed) }
+
+fn start(seed: Int) {
+  @game = Game(seed)
+  @considered = none
+}
+
 // An errand that would come to nothing is turned down, so that a slip costs no daylight.
 pub fn send(errand: Errand) {
   match rehearse(@game, errand).outcome {

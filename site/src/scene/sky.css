@@ -8,7 +8,7 @@ stop { transition: stop-color 1.2s; }
 .horizon { stop-color: var(--horizon); }
 .rain .sun { opacity: 0; }
 
-.clouds { fill: #6f8094; fill-opacity: 0.85; transform: translateY(-130px); }
+.clouds { fill: #6f8094; opacity: 0.8; transform: translateY(-130px); }
 .overcast { transform: none; }
 
 .pool { opacity: 0; transition: opacity 0.6s; }

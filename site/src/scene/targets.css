@@ -1,6 +1,6 @@
 /* One cqw is ten of the picture's units. */
 .target { position: absolute; width: 10.4cqw; height: 9cqw; translate: -50% -50%; }
-.patch { translate: -50% -58%; }
+.patch { translate: -50% -66%; }
 .cache { translate: -50% -53%; }
 .twig { width: 14cqw; height: 10cqw; translate: -50% -27%; }
 

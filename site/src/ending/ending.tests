@@ -1,0 +1,53 @@
+import test_tabs { css }
+import ../steps { choose, open_game, open_with_two_dry, pass_steps, paws, run }
+
+with test_tabs
+
+expect explanation(80) == "Your pantry lasts 80 days, which is just enough."
+expect explanation(93) == "Your pantry lasts 93 days, with 13 to spare."
+
+test "winter sets the pantry beside each jay's mistakes" {
+  set_time_limit(120s)
+  tab = open_with_two_dry()
+  choose(tab, "Stone", "Hide 2 dry")
+  choose(tab, "Stone", "Dig up 2")
+  choose(tab, "Stump", "Hide 2 dry")
+  pass_steps(tab, 257)
+  choose(tab, "Stone", "Pretend to bury 3")
+
+  expect tab.texts(css("#verdict")) == ["Your pantry lasts 10 days, which is 70 short of spring."]
+  expect tab.count(css(".kept")) == 2 and tab.count(css("[data-cache=stump] .kept")) == 2
+
+  // Pip raided the empty Stone on the first day, and only Old Gall saw the last pretense.
+  expect tab.texts(css("#map-pip .correction")) == ["missed 2"]
+  expect tab.texts(css("#map-pip p"))
+    == ["Wrong about 1 of 7 places.", "Stole 0 mushrooms, and was fooled 1 time."]
+  expect tab.texts(css(".guess")) == ["3"]
+    and tab.count(css("#map-gall [data-cache=stone] .guess")) == 1
+  expect tab.texts(css("#map-gall .correction")) == ["missed 2", "empty!"]
+  expect tab.texts(css("#map-gall p"))
+    == ["Wrong about 2 of 7 places.", "Stole 0 mushrooms, and was fooled 0 times."]
+}
+
+test "a thief's card owns up, and the same autumn can be tried again" {
+  set_time_limit(120s)
+  tab = open_with_two_dry()
+  choose(tab, "Stone", "Hide 2 dry")
+
+  // The last wait runs past the end of the autumn.
+  pass_steps(tab, 265)
+  expect tab.texts(css("#verdict")) == ["Winter lasts 80 days, and your pantry is empty."]
+  expect tab.texts(css("#map-pip p"))
+    == ["Wrong about 0 of 7 places.", "Stole 2 mushrooms, and was fooled 0 times."]
+  run(tab, ["Try this one again"])
+  expect tab.texts(css("#day, #outlook")) == ["Day 1 of 5", "Shower in 47 steps"]
+}
+
+test "a new autumn has its own address" {
+  set_time_limit(120s)
+  tab = open_game()
+  pass_steps(tab, 300)
+  tab.click("Play a new autumn")
+  expect tab.is_visible("Day 1 of 5")
+  expect tab.address().starts_with("/?autumn=") and tab.address() != "/?autumn=1"
+}
