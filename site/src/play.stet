@@ -4,7 +4,7 @@ import widgets/toasts
 import ./art/animals { Gait }
 import ./rules/errand { Errand }
 import ./rules/game { Game }
-import ./rules/plan { rehearse }
+import ./rules/plan { Plan, rehearse }
 import ./words
 
 // The scene's transitions last as long, through --step in style.css.
@@ -17,6 +17,16 @@ pub var faces_left = false
 
 // The errand whose button has the pointer or the focus.
 pub var considered: Errand? = none
+
+// Every button has a plan, and they all start from here, so the queue is played out only once.
+live after_errands = finished(@game)
+
+fn finished(take ahead: Game) -> Game {
+  ahead.finish_errands()
+  ahead
+}
+
+pub fn plan_for(errand: Errand) -> Plan { rehearse(@after_errands, errand) }
 
 fn linked_seed() -> Int? {
   seed = try (try router.query("autumn")).to_int()
@@ -43,7 +53,7 @@ fn start(seed: Int) {
 
 // An errand that would come to nothing is turned down, so that a slip costs no daylight.
 pub fn send(errand: Errand) {
-  match rehearse(@game, errand).outcome {
+  match plan_for(errand).outcome {
     :done(_) => @game.send(errand)
     :in_vain(snag) => toasts.show(words.snag(snag), duration: 3s)
   }

@@ -7,7 +7,6 @@ import ../art/fungi { Specimen }
 import ../play
 import ../rules/errand { Deed }
 import ../rules/harvest { cache_holds }
-import ../rules/plan { rehearse }
 import ../rules/wood { Cache }
 import ../words
 import ./targets { Tag, Target }
@@ -34,7 +33,7 @@ pub view HidingPlace(cache: Cache) {
 view Label(cache: Cache) {
   good = play.game.harvest.count_dry(:hidden(cache))
   rotting = play.game.harvest.count(:hidden(cache)) - good
-  plan = rehearse(play.game, :visit(cache, :pretend))
+  plan = play.plan_for(:visit(cache, :pretend))
   is_unseen = plan.outcome is :done(_) and plan.witnesses().is_empty()
 
   <Tag class.unseen={is_unseen} data-cache={cache.name}>
@@ -54,7 +53,7 @@ view Label(cache: Cache) {
 
 view Contents(cache: Cache) {
   hidden = play.game.harvest.at(:hidden(cache))
-  steps = rehearse(play.game, :visit(cache, :pretend)).steps()
+  steps = play.plan_for(:visit(cache, :pretend)).steps()
 
   <div class="contents" role="presentation">
     <p><strong>{cache.label}</strong>" · {hidden.size} of {cache_holds} · {words.steps(steps)}"</p>
@@ -63,7 +62,7 @@ view Contents(cache: Cache) {
 }
 
 view Choice(cache: Cache, deed: Deed) {
-  plan = rehearse(play.game, :visit(cache, deed))
+  plan = play.plan_for(:visit(cache, deed))
 
   // Hiding damp mushrooms is never wise, so it's mentioned only when it can be done.
   if deed == :hide(:damp) and plan.outcome is :in_vain(_) { return }

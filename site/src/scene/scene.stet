@@ -3,7 +3,6 @@ import ../art/animals { Squirrel }
 import ../art/land { Hideout, Land }
 import ../art/trees { Trees }
 import ../play
-import ../rules/plan { rehearse }
 import ../rules/wood { Cache, Patch, Twig }
 import ./callouts { Callouts }
 import ./crop { Armful, Growing, Hanging }
@@ -46,7 +45,7 @@ pub view Scene() {
 // The way to the errand that the player is thinking of, with a dot for each step.
 view Route() {
   errand = play.considered else return
-  plan = rehearse(play.game, errand)
+  plan = play.plan_for(errand)
   points = plan.route.map(spot => "{spot.x},{spot.y}").join(" ")
 
   <g class="route">

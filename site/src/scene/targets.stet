@@ -3,7 +3,6 @@
 import icons { Icon }
 import ../play
 import ../rules/errand { Errand }
-import ../rules/plan { rehearse }
 import ../rules/wood { Cache, Patch, Twig }
 import ../words
 import ./frame { percent_across, percent_down }
@@ -41,7 +40,7 @@ pub view Tag(children: view(), ...span) {<span class="tag" ...>children()</span>
 view ErrandButton(errand: Errand, children: view(), ...button) {
   <button
     class="plain"
-    data-tip={words.offer(rehearse(play.game, errand))}
+    data-tip={words.offer(play.plan_for(errand))}
     data-tip-side="top"
     on.click={play.send(errand)}
     ...
