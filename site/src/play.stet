@@ -5,13 +5,17 @@ import ./art/animals { Gait }
 import ./rules/errand { Errand }
 import ./rules/game { Game }
 import ./rules/plan { Plan, rehearse }
+import ./rules/recording { Recording, Seed }
+import ./rules/winter { days_of_food }
+import ./rules/wood { Spot }
+import ./saves
 import ./words
 
 // The scene's transitions last as long, through --step in style.css.
 const step_time = 260ms
-const autumn_count = 9999
 
-pub var game = Game(linked_seed() else random_seed())
+var recording = saves.opening()
+pub var game = @recording.replay()
 pub var gait = Gait.sitting
 pub var faces_left = false
 
@@ -28,13 +32,6 @@ fn finished(take ahead: Game) -> Game {
 
 pub fn plan_for(errand: Errand) -> Plan { rehearse(@after_errands, errand) }
 
-fn linked_seed() -> Int? {
-  seed = try (try router.query("autumn")).to_int()
-  if 1 <= seed <= autumn_count { seed } else { none }
-}
-
-fn random_seed() -> Int { 1 + Random.below(autumn_count) }
-
 // The address names the autumn, so that a friend can be sent the same one.
 task show_seed {
   restart on @game.seed
@@ -42,11 +39,13 @@ task show_seed {
   router.replace("?autumn={@game.seed}")
 }
 
-pub fn start_new() { start(random_seed()) }
+pub fn start_new() { start(saves.random_seed()) }
 
-pub fn start_over() { start(@game.seed) }
+pub fn start_over() { start(@recording.seed) }
 
-fn start(seed: Int) {
+fn start(seed: Seed) {
+  @recording = Recording { seed }
+  saves.keep(@recording)
   @game = Game(seed)
   @considered = none
 }
@@ -83,10 +82,16 @@ action run_errands() {
 
 fn take_step() {
   from = @game.squirrel
-  is_waiting = @game.errands.first() == :wait
+  errand = @game.errands[0]
   @game.advance()
-  to = @game.squirrel
-  @gait = if to != from { :running } else if is_waiting { :sitting } else { :working }
+  show_move(from, @game.squirrel, errand)
+  @recording.steps.push(errand)
+  saves.keep(@recording)
+  if @game.is_over() { saves.note_score(days_of_food(@game.harvest)) }
+}
+
+fn show_move(from: Spot, to: Spot, errand: Errand) {
+  @gait = if to != from { :running } else if errand == :wait { :sitting } else { :working }
 
   // A trunk wanders a little, which is no reason to turn around.
   if (to.x - from.x).abs() > 20 { @faces_left = to.x < from.x }

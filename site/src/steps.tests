@@ -1,9 +1,18 @@
 // What the page tests share.
+import json
 import test_tabs { BrowserTab, css, open_tab, wait }
+import ./rules/recording { Recording }
 
 // In this autumn, the moss starts with two boletes, and the clover with a chanterelle and an
 // agaric.
 pub fn open_game() -> BrowserTab { open_tab("/?autumn=1") }
+
+pub fn open_saved(recording: Recording) -> BrowserTab {
+  tab = open_tab("/?autumn={recording.seed}")
+  tab.store(:tab, "game", json.encode(recording))
+  tab.reload()
+  tab
+}
 
 pub fn finish_errands(tab: BrowserTab) {
   while tab.is_visible("Stop") and not tab.is_disabled("Stop") { wait(1s) }

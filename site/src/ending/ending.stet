@@ -5,6 +5,7 @@ import ../panels/pantry { FoodMeter, Ledger }
 import ../play
 import ../rules/jay { Jay }
 import ../rules/winter { Fate, winter_days }
+import ../saves
 import ./maps { JayMap, TrueMap }
 
 pub view Ending() {
@@ -30,6 +31,9 @@ view Verdict() {
     <div>
       <h2 tabindex="-1" autofocus>{headline(winter.fate(days))}</h2>
       <p id="verdict">{explanation(days)}</p>
+      <p id="best">
+        "That was autumn no. {play.game.seed}. Your best in any autumn is {saves.best_days} days."
+      </p>
       <div class="row">
         <button class="primary" on.click={play.start_new()}>"Play a new autumn"</button>
         <button class="again" on.click={play.start_over()}>"Try this one again"</button>

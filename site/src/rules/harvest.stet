@@ -1,5 +1,6 @@
 // The record of every mushroom that has been picked. A mushroom changes place, and is never
 // removed.
+import json { Json }
 import ./jay { Name }
 import ./wood { Cache, Twig }
 
@@ -95,6 +96,7 @@ pub fn Harvest.tend(edit self, twig: Twig) -> (Size, Size) {
 }
 
 pub type Dryness = damp | dry
+Dryness is Json
 
 pub fn Harvest.hide(edit self, dryness: Dryness, cache: Cache) -> Size {
   claim @follows(old self)

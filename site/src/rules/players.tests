@@ -2,23 +2,27 @@
 import ./errand { Errand }
 import ./game { Game }
 import ./plan { Plan, rehearse }
+import ./recording { Recording, Seed }
 import ./wood { Cache, Patch, Twig }
 
 // A careless player ignores the jays, and a wary one hides food only where no jay will know.
 // A sly one will risk one witness, and then lures that jay elsewhere.
 pub type Style = careless | wary | sly
 
-pub fn play(seed: Int, style: Style) -> Game {
-  var game = Game(seed)
+pub fn play(seed: Seed, style: Style) -> Game { record(seed, style).replay() }
+
+pub fn record(seed: Seed, style: Style) -> Recording {
+  var game = Game(seed), recording = Recording { seed }
   while not game.is_over() {
-    game.send(next_errand(game, style))
-    game.finish_errands()
+    if not game.is_busy() { game.send(next_errand(game, style)) }
+    recording.steps.push(game.errands[0])
+    game.advance()
   }
 
-  game
+  recording
 }
 
-pub fn next_errand(game: Game, style: Style) -> Errand {
+fn next_errand(game: Game, style: Style) -> Errand {
   if style == :sly and way_to_bluff(game) is some(errand) { return errand }
   if way_to_hide(game, style) is some(errand) { return errand }
 

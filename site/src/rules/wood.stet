@@ -1,5 +1,6 @@
 // The map of the wood: where the squirrel can stand, and what each perch overlooks.
 // We look south, so the east and the morning sun are on the left.
+import json { Json }
 
 pub table Spot | x: Int | y: Int {
   stump        | 70     | 592
@@ -71,6 +72,10 @@ pub table Cache | spot: Spot | label: Str {
   knothole      | :knothole  | "Knothole"
   nest          | :nest      | "Old Nest"
 }
+
+Patch is Json
+Twig is Json
+Cache is Json
 
 pub table Perch | x: Int | y: Int | faces_left: Bool {
   birch_top     | 222    | 176    | false

@@ -1,0 +1,50 @@
+import test_tabs { css, open_tab, wait }
+import ./rules/errand { Errand }
+import ./steps { open_game, open_saved, paws, run }
+
+with test_tabs
+
+test "a reload in the middle of an errand keeps the game, and stops the squirrel" {
+  tab = open_game()
+  run(tab, ["Pick in the moss"])
+  tab.click("Treetop")
+  wait(600ms)
+  tab.reload()
+  expect paws(tab) == ["damp", "damp"] and tab.is_disabled("Stop")
+  expect tab.is_visible("Shower in 42 steps")
+}
+
+test "a link to another autumn doesn't resume this one" {
+  tab = open_game()
+  run(tab, ["Pick in the moss"])
+  tab.visit("/?autumn=2")
+  expect paws(tab).is_empty() and tab.address() == "/?autumn=2"
+}
+
+test "a bad link or a damaged save starts a new game" {
+  tab = open_tab("/?autumn={each("acorn", "0", "10000")}")
+  expect Seed.of((tab.address().cut('=').1 else "").to_int() else 0) is not none
+  tab.store(:tab, "game", "[")
+  tab.reload()
+  expect tab.is_visible("Day 1 of 5")
+}
+
+// Two boletes are dried on the Treetop and hidden in the Old Nest, and one step is left.
+fn nearly_ten_days() -> Recording {
+  var steps = List.filled(2, Errand.pick(:moss))
+  steps.grow_by(7, :tend(:treetop))
+  steps.grow_by(18, :wait)
+  steps.push(:tend(:treetop))
+  steps.grow_by(4, :visit(:nest, :hide(:dry)))
+  steps.grow_by(299 - steps.size, :wait)
+  Recording { seed: 1, steps }
+}
+
+test "the best score rises, is shared between tabs, and never falls" {
+  idle = Recording { seed: 1, steps: List.filled(299, Errand.wait) }
+  for (recording, days) in [(idle, 0), (nearly_ten_days(), 10), (idle, 10)] {
+    tab = open_saved(recording)
+    run(tab, ["Wait 1"])
+    expect tab.is_visible("That was autumn no. 1. Your best in any autumn is {days} days.")
+  }
+}
