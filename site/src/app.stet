@@ -2,6 +2,7 @@
 import widgets/toasts
 import widgets/tooltips
 import ./ending/ending { Ending }
+import ./panels/coach { Coach }
 import ./panels/diary { Diary }
 import ./panels/forecast { Forecast }
 import ./panels/pantry { Pantry }
@@ -21,7 +22,7 @@ view Page() {
 
 view Autumn() {
   <div class="autumn">
-    <div class="stage"><Forecast/><Scene/></div>
+    <div class="stage"><Forecast/><Scene/><Coach/></div>
     <aside><Paws/><Pantry/><Watchers/><Diary/></aside>
   </div>
 }

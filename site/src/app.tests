@@ -13,7 +13,7 @@ test "mushrooms go from the ground to the paws, and from there to a twig" {
   expect tab.count(css("[data-patch=moss] .sprout")) == 2
   run(tab, ["Pick in the moss"])
   expect paws(tab) == ["damp", "damp"] and tab.count(css("[data-patch=moss] .sprout")) == 0
-  expect tab.attribute("Treetop", "data-tip") == "Hang 2 · 7 steps"
+  expect tab.attribute("Treetop", "data-tip") == "Hang 2 · 7 steps (never shaded)"
   run(tab, ["Treetop"])
   expect paws(tab).is_empty() and tab.count(css("[data-twig=treetop] .sprout")) == 2
   expect is_squirrel_at(tab, "622px, 116px")

@@ -3,6 +3,8 @@ import ./rules/errand { Deed, Event }
 import ./rules/game { pretended_count }
 import ./rules/jay { Name }
 import ./rules/plan { Plan, Snag }
+import ./rules/weather { since_dawn }
+import ./rules/wood { Twig }
 
 pub table snag(snag: Snag) -> Str {
   :too_late            => "Winter will be here before you could do that."
@@ -31,6 +33,18 @@ pub fn offer(plan: Plan) -> Text {
 
   "{chore} · {steps(plan.steps())}"
 }
+
+// When the sun reaches or leaves a twig, showers aside.
+pub fn sunshine(twig: Twig, step: Int) -> Text {
+  now = since_dawn(step)
+  if now < twig.sun_from { return "shaded for {steps(twig.sun_from - now)}" }
+  if now >= twig.sun_until { return "shaded until tomorrow" }
+  if twig == :treetop { "never shaded" } else { "shade comes in {steps(twig.sun_until - now)}" }
+}
+
+expect sunshine(:pine, 91) == "shaded for 1 step"
+expect sunshine(:pine, 92) == "shade comes in 28 steps"
+expect sunshine(:birch, 28) == "shaded until tomorrow"
 
 // A choice in a hiding place's menu.
 pub fn deed(deed: Deed, plan: Plan) -> Text {

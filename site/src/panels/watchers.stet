@@ -1,8 +1,9 @@
 // What each jay is up to, and which hiding place it has its eye on.
 import ../art/animals { Portrait }
 import ../play
-import ../rules/jay { Jay }
+import ../rules/advice { threatened_by }
 import ../rules/flock
+import ../rules/jay { Jay }
 import ../words
 
 pub view Watchers() {
@@ -18,19 +19,14 @@ pub view Watchers() {
           <Portrait name={jay.name}/>
           <div>
             <p><strong>{jay.name.label}</strong>" {doing(jay)}"</p>
-            <p class="intent" class.danger={is_threat(jay)}>{intent(jay, play.game.step)}</p>
+            <p class="intent" class.danger={threatened_by(jay, play.game) is not none}>
+              {intent(jay, play.game.step)}
+            </p>
           </div>
         </li>
       }
     </ul>
   </section>
-}
-
-fn is_threat(jay: Jay) -> Bool {
-  cache = jay.favorite() else return false
-  will_raid =
-    jay.target() is not none or flock.steps_until_raid(jay.name, play.game.step) is not none
-  will_raid and play.game.harvest.count_dry(:hidden(cache)) > 0
 }
 
 fn doing(jay: Jay) -> Text {

@@ -21,6 +21,15 @@
   .target > :global(button:hover) { background: #ffffff30; box-shadow: 0 0 0 2px #ffffffb0; }
 }
 
+/* Before the first move, the patches show that they can be clicked. */
+.beckoning { border-radius: 2cqw; box-shadow: 0 0 0 2px #fffa; }
+
+@media (prefers-reduced-motion: no-preference) {
+  .beckoning { animation: beckon 0.9s ease-in-out infinite alternate; }
+}
+
+@keyframes beckon { to { box-shadow: 0 0 12px 4px #fff; } }
+
 .tag {
   position: absolute;
   bottom: 0;

@@ -37,10 +37,10 @@ pub view Target(errand: Errand, children: view(), ...div) {
 
 pub view Tag(children: view(), ...span) {<span class="tag" ...>children()</span>}
 
-view ErrandButton(errand: Errand, children: view(), ...button) {
+view ErrandButton(errand: Errand, hint: Str = "", children: view(), ...button) {
   <button
     class="plain"
-    data-tip={words.offer(play.plan_for(errand))}
+    data-tip={words.offer(play.plan_for(errand)) + hint}
     data-tip-side="top"
     on.click={play.send(errand)}
     ...
@@ -50,7 +50,7 @@ view ErrandButton(errand: Errand, children: view(), ...button) {
 }
 
 view PatchButton(patch: Patch) {
-  <Target errand={:pick(patch)} class="patch">
+  <Target errand={:pick(patch)} class="patch" class.beckoning={play.game.step == 0}>
     <ErrandButton
       errand={:pick(patch)}
       aria-label="Pick in the {patch.label}"
@@ -69,7 +69,12 @@ view TwigButton(twig: Twig) {
   live damp = play.game.harvest.count(:hanging(twig)) - @dry
 
   <Target errand={:tend(twig)} class="twig">
-    <ErrandButton errand={:tend(twig)} aria-label={twig.label} aria-describedby="twig-{twig.name}">
+    <ErrandButton
+      errand={:tend(twig)}
+      hint=" ({words.sunshine(twig, play.game.step)})"
+      aria-label={twig.label}
+      aria-describedby="twig-{twig.name}"
+    >
       <Tag class.sunny={@is_sunny}>
         <Icon name={if @is_sunny { icons.sun } else { icons.cloud }}/>
         <span class="name">{twig.label}</span>

@@ -1,0 +1,31 @@
+// A line of advice, which teaches the game as it's played.
+import icons { Icon }
+import ../play
+import ../rules/advice { Advice, advise }
+import ../rules/winter { winter_days }
+
+pub view Coach() {
+  live advice = advise(play.game)
+
+  <p id="coach" class.urgent={@advice is :protect(_, _)}>
+    <Icon name={icons.lightbulb}/>
+    <span>{explain(@advice)}</span>
+  </p>
+}
+
+fn explain(advice: Advice) -> Text {
+  match advice {
+    :begin => "Put by {winter_days} days of food before winter. Click some mushrooms to pick them. Time passes only when you move."
+    :protect(jay, cache) => "{jay.label} is after your store at the {cache.label}. Move it, or be seen pretending to bury more somewhere else."
+    :beat_winter => "Winter is nearly here. Only what's dry and hidden will count."
+    :use_rain =>
+      "Jays shut their eyes in the rain. This is the time to hide things, or to move them."
+    :beat_shower =>
+      "A shower is coming, and will soak whatever is hanging. Take down all that's dry."
+    :hide =>
+      "Hide your dry mushrooms. A green label means that no jay will be looking when you get there."
+    :fetch(twig) => "There's something dry on the {twig.label}. Click there to take it down."
+    :hang => "Damp mushrooms won't keep. Hang them on a sunny twig, which has a yellow label."
+    :pick => "Pick some more mushrooms, or wait a while."
+  }
+}

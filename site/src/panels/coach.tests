@@ -1,0 +1,32 @@
+import test_tabs { BrowserTab, css }
+import ../rules/errand { Errand }
+import ../rules/recording { Recording }
+import ../steps { choose, open_game, open_saved, pass_steps, run }
+
+with test_tabs
+
+fn says(tab: BrowserTab, text: Str) -> Bool { tab.has_text(css("#coach"), text) }
+
+test "the coach leads a newcomer through picking, drying, hiding and bluffing" {
+  tab = open_game()
+  expect says(tab, "Click some mushrooms") and tab.count(css(".beckoning")) == 4
+  run(tab, ["Pick in the moss"])
+  expect says(tab, "Hang them") and tab.count(css(".beckoning")) == 0
+  run(tab, ["Treetop"])
+  expect says(tab, "Pick some more")
+  pass_steps(tab, 18)
+  expect says(tab, "dry on the Treetop")
+  run(tab, ["Treetop"])
+  expect says(tab, "Hide your dry mushrooms")
+  choose(tab, "Stone", "Hide 2 dry")
+  expect says(tab, "Pip is after your store at the Stone")
+  choose(tab, "Hollow", "Pretend to bury 3")
+  expect says(tab, "Pick some more")
+}
+
+test "the coach warns of showers and of winter" {
+  (step, warning) = each((37, "A shower is coming"), (47, "shut their eyes"), (280, "nearly here"))
+  var errands = List.filled(2, Errand.pick(:moss)) + List.filled(7, Errand.tend(:treetop))
+  errands.grow_by(step - errands.size, :wait)
+  expect says(open_saved(Recording { seed: 1, steps: errands }), warning)
+}

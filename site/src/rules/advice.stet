@@ -1,0 +1,43 @@
+// What most needs the player's attention.
+import ./flock
+import ./game { Game }
+import ./jay { Jay, Name }
+import ./weather { last_step }
+import ./wood { Cache, Twig }
+
+const last_call = 20
+
+pub type Advice =
+  | begin
+  | protect(jay: Name, cache: Cache)
+  | beat_winter
+  | use_rain
+  | beat_shower
+  | hide
+  | fetch(Twig)
+  | hang
+  | pick
+
+// The real store that a jay will make for next, if it has a raid still to come.
+pub fn threatened_by(jay: Jay, game: Game) -> Cache? {
+  if jay.target() is none and flock.steps_until_raid(jay.name, game.step) is none { return none }
+  cache = try jay.favorite()
+  if game.harvest.count_dry(:hidden(cache)) > 0 { cache } else { none }
+}
+
+pub fn advise(game: Game) -> Advice {
+  harvest = game.harvest
+  if harvest.mushrooms.is_empty() { return :begin }
+  for jay in game.jays {
+    if threatened_by(jay, game) is some(cache) { return :protect(jay.name, cache) }
+  }
+
+  if last_step - game.step <= last_call { return :beat_winter }
+  if game.is_raining() { return :use_rain }
+  is_overcast = game.weather.outlook(game.step).is_overcast()
+  if is_overcast and harvest.tally().hanging > 0 { return :beat_shower }
+  if harvest.count_dry(:carried) > 0 { return :hide }
+  ready = Twig.all.first_where(twig => harvest.count_dry(:hanging(twig)) > 0)
+  if ready is some(twig) { return :fetch(twig) }
+  if harvest.count(:carried) > 0 { :hang } else { :pick }
+}
