@@ -1,7 +1,11 @@
 // A game in which a squirrel dries and hides mushrooms, while jays remember what they see.
+import icons { Icon }
+import widgets/dialog
+import widgets/shortcuts { Command }
 import widgets/toasts
 import widgets/tooltips
 import ./ending/ending { Ending }
+import ./help { Help }
 import ./panels/coach { Coach }
 import ./panels/diary { Diary }
 import ./panels/forecast { Forecast }
@@ -11,13 +15,69 @@ import ./panels/watchers { Watchers }
 import ./play
 import ./scene/scene { Scene }
 
+type Shortcut = wait(steps: Int) | stop | help
+
+const commands: List<Command<Shortcut>> = [
+  Command { id: :wait(1), label: "Wait 1 step", keys: "1" },
+  Command { id: :wait(5), label: "Wait 5 steps", keys: "5" },
+  Command { id: :stop, label: "Stop running", keys: "s" },
+  Command { id: :help, label: "Show this help", keys: "?" },
+]
+
+var listener = shortcuts.Listener()
+var shows_help = false
+
+fn press(event: KeyEvent) {
+  // A key that's held down would queue up the rest of the autumn.
+  if event.repeat { return }
+  shortcut = @listener.press(event, commands) else return
+  match shortcut {
+    :wait(steps) => play.wait(steps)
+    :stop => play.stop()
+    :help => @shows_help = true
+  }
+}
+
+action offer_new_autumn() {
+  skip if running
+
+  if play.game.step > 0 and not play.game.is_over() {
+    is_sure = await dialog.confirm(
+      "Leave this autumn?",
+      detail: "The jays will get your pantry.",
+      accept: "Leave it",
+    )
+    if not is_sure { return }
+  }
+
+  play.start_new()
+}
+
 view Page() {
-  <main class="light">
-    <header><h1>"The Jays Are Watching"</h1></header>
+  <main class="light" on.keydown={press(event)}>
+    <Header/>
     if play.game.is_over() { <Ending/> } else { <Autumn/> }
+    if @shows_help {
+      <Help on.close={@shows_help = false}>
+        <shortcuts.Sheet class="wide-only" commands={commands}/>
+      </Help>
+    }
+    <dialog.ConfirmDialog/>
     <tooltips.Tooltips delay={120ms}/>
     <toasts.ToastList/>
   </main>
+}
+
+view Header() {
+  <header>
+    <h1>"The Jays Are Watching"</h1>
+    <button class="ghost" aria-label="How to play" on.click={@shows_help = true}>
+      <Icon name={icons.book_open}/><span class="wide-only">"How to play"</span>
+    </button>
+    <button class="ghost" aria-label="New autumn" on.click={offer_new_autumn()}>
+      <Icon name={icons.leaf}/><span class="wide-only">"New autumn"</span>
+    </button>
+  </header>
 }
 
 view Autumn() {

@@ -1,5 +1,5 @@
-import test_tabs { BrowserTab, css, wait }
-import ./steps { finish_errands, open_game, open_with_two_dry, pass_steps, paws, run }
+import test_tabs { BrowserTab, css, role, wait }
+import ./steps { finish_errands, open_game, pass_steps, paws, run }
 
 with test_tabs
 
@@ -59,4 +59,57 @@ test "pointing at a place shows the way there" {
   tab = open_game()
   tab.hover("Pick in the ferns")
   expect tab.attribute(css(".route polyline"), "points") == "500,572 392,620 286,590 178,618"
+}
+
+test "the game can be played from the keyboard" {
+  tab = open_game()
+  tab.press_in("Pick in the moss", "enter")
+  finish_errands(tab)
+  tab.press_in("Stone", "enter")
+  tab.press("end")
+  tab.press("enter")
+  finish_errands(tab)
+  expect tab.texts(css("#stock-stone b")) == ["2 damp"]
+  tab.press("5")
+  tab.press("1")
+  finish_errands(tab)
+  expect tab.is_visible("Shower in 37 steps")
+  tab.press("5")
+  tab.press("s")
+  wait(2s)
+  expect tab.is_visible("Shower in 36 steps")
+}
+
+test "the help gives each mushroom's figures, and the keys rest while it's open" {
+  tab = open_game()
+  tab.click("How to play")
+  expect tab.texts(css(".kinds li:last-child span")) == ["dries in 18 steps", "5 days of food"]
+  tab.press("5")
+  tab.click("Back to the wood")
+  expect not tab.is_visible(role(:dialog)) and tab.is_visible("Shower in 47 steps")
+}
+
+test "leaving a game asks first, and the old errands don't follow into the new one" {
+  tab = open_game()
+  run(tab, ["Pick in the moss"])
+  tab.click("New autumn")
+  tab.click("Cancel")
+  expect paws(tab).size == 2
+  tab.click("Treetop")
+  tab.click("New autumn")
+  tab.click("Leave it")
+  wait(3s)
+  expect paws(tab).is_empty() and tab.count(css(".beckoning")) == 4
+}
+
+test "the page fits a phone, with targets that a finger can hit" {
+  tab = open_game()
+  tab.resize(360, 740)
+  expect not tab.overflows_horizontally(css("html"))
+  expect tab.bounding_box("Pick in the moss").height >= 30.0
+}
+
+test "random clicking never breaks the page" {
+  set_time_limit(120s)
+  open_game().run_random_steps(80)
 }
