@@ -1,7 +1,7 @@
 import test_tabs { BrowserTab, css }
 import ../rules/errand { Errand }
 import ../rules/recording { Recording }
-import ../steps { choose, open_game, open_saved, pass_steps, run }
+import ../steps { choose, open_game, open_saved, open_with_two_dry, pass_steps, run }
 
 with test_tabs
 
@@ -22,6 +22,16 @@ test "the coach leads a newcomer through picking, drying, hiding and bluffing" {
   expect says(tab, "Pip is after your store at the Stone")
   choose(tab, "Hollow", "Pretend to bury 3")
   expect says(tab, "Pick some more")
+}
+
+test "once a jay has set off, the advice is to dig, which works up to the last step" {
+  tab = open_with_two_dry()
+  choose(tab, "Stone", "Hide 2 dry")
+  pass_steps(tab, 19)
+  expect says(tab, "Pip is flying to the Stone!")
+    and tab.is_visible("Searches the Stone in 1 step.")
+  choose(tab, "Stone", "Dig up 2")
+  expect tab.is_visible("Pip found nothing to eat at the Stone.")
 }
 
 test "the coach warns of showers and of winter" {

@@ -9,6 +9,7 @@ const last_call = 20
 
 pub type Advice =
   | begin
+  | rescue(jay: Name, cache: Cache)
   | protect(jay: Name, cache: Cache)
   | beat_winter
   | use_rain
@@ -25,13 +26,20 @@ pub fn threatened_by(jay: Jay, game: Game) -> Cache? {
   if game.harvest.count_dry(:hidden(cache)) > 0 { cache } else { none }
 }
 
+// A jay that's already flying comes first. It isn't watching, so it's too late to fool it.
+fn worst_threat(game: Game) -> Advice? {
+  for jay in game.jays.sorted_by(it => it.target() is none) {
+    cache = threatened_by(jay, game) else continue
+    return if jay.target() is none { :protect(jay.name, cache) } else { :rescue(jay.name, cache) }
+  }
+
+  none
+}
+
 pub fn advise(game: Game) -> Advice {
   harvest = game.harvest
   if harvest.mushrooms.is_empty() { return :begin }
-  for jay in game.jays {
-    if threatened_by(jay, game) is some(cache) { return :protect(jay.name, cache) }
-  }
-
+  if worst_threat(game) is some(warning) { return warning }
   if last_step - game.step <= last_call { return :beat_winter }
   if game.is_raining() { return :use_rain }
   is_overcast = game.weather.outlook(game.step).is_overcast()

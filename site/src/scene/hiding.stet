@@ -57,6 +57,10 @@ view Contents(cache: Cache) {
 
   <div class="contents" role="presentation">
     <p><strong>{cache.label}</strong>" · {hidden.size} of {cache_holds} · {words.steps(steps)}"</p>
+    for jay in play.game.jays key jay.name {
+      if jay.belief(cache) == 0 { continue }
+      <p class="belief jay-{jay.name.name}">"{jay.name.label} expects {jay.belief(cache)} here."</p>
+    }
     for i, mushroom in hidden key i { <Specimen kind={mushroom.kind}/> }
   </div>
 }

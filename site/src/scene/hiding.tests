@@ -49,6 +49,9 @@ test "a pretense turns a jay's eye from the real store" {
   choose(tab, "Hollow", "Pretend to bury 3")
   expect pips_intent(tab) == "Expects 3 at the Hollow, and sets off in 8 steps."
   expect tab.count(css("#about-pip .danger")) == 0
+  tab.click("Hollow")
+  expect tab.texts(css(".belief")) == ["Pip expects 3 here."]
+  tab.press("escape")
   pass_steps(tab, 20)
   expect stock(tab, :stone) == ["2"] and stock(tab, :hollow).is_empty()
 }
