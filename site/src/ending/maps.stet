@@ -50,11 +50,11 @@ pub view JayMap(owner: Str, marks: List<Mark>) {
       >
         if mark.believed > 0 {
           <circle r="27" class="hoard"/>
+          if mark.actual == 0 { <path class="strike" d="M-28 22 Q0 4 29 -23"/> }
           <text class="guess" y="10">"{mark.believed}"</text>
         } else {
           <circle r="27" class="unused" class.missed={mark.is_wrong()}/>
         }
-        if mark.believed > 0 and mark.actual == 0 { <path class="strike" d="M-28 22 Q0 4 29 -23"/> }
         if mark.is_wrong() { <text class="correction" y="59">{correction(mark)}</text> }
       </Site>
     }

@@ -4,11 +4,13 @@ b { min-width: 1.4em; padding: 0 0.35em; border-radius: 1em; background: var(--i
 .rotting { background: var(--bad); }
 
 .suspects {
-  --portrait: max(2.4cqw, 13px);
+  --portrait: max(2.2cqw, 9px);
   position: absolute;
-  top: 0;
-  right: 0;
+  top: calc(100% - 0.25cqw);
+  left: 50%;
+  translate: -50%;
   display: flex;
+  gap: 3px;
 }
 
 .contents { display: flex; flex-wrap: wrap; padding: 0.4rem 0.5rem; border-bottom: 1px solid var(--edge); margin-bottom: 0.25rem; }
