@@ -1,4 +1,6 @@
 import ./harvest { Tally }
+import ./players { Style }
+import ./recording { Seed }
 import ./wood { Patch, Perch }
 
 fn run(edit game: Game, errands: [Errand]) {
@@ -140,4 +142,46 @@ test "the jays arrive a day apart, and never share a perch" {
     expect Set.of(game.jays.map(jay => jay.perch)).size == 3
     run(edit game, [:wait])
   }
+}
+
+// Works out each jay's beliefs from the diary alone, and holds its raids and its memory to them.
+fn audit(game: Game) {
+  var beliefs = Map<(Name, Cache), Int>()
+  for entry in game.diary {
+    match entry.event {
+      :visited(cache, deed, count, seen_by) => for name in seen_by {
+        believed = beliefs.get((name, cache)) else 0
+        beliefs[(name, cache)] = if deed == :dig_up {
+          max(believed - count, 0)
+        } else {
+          believed + count
+        }
+      }
+      :set_off(name, target) => {
+        expected = beliefs.get((name, target)) else 0
+        expect expected > 0
+          and Cache.all.all(cache => (beliefs.get((name, cache)) else 0) <= expected)
+      }
+      :searched(name, cache, _) => beliefs[(name, cache)] = 0
+      else => {}
+    }
+  }
+
+  for jay in game.jays {
+    expect Cache.all.all(cache => jay.belief(cache) == (beliefs.get((jay.name, cache)) else 0))
+  }
+
+  picked = game.diary.sum(entry => if entry.event is :picked(_, count) { count } else { 0 })
+  expect game.harvest.mushrooms.size == picked
+}
+
+test "the diary accounts for every raid and belief" (seed: Seed, style: Style, whims: [Errand]) {
+  set_time_limit(120s)
+  var recording = players.record(seed, style)
+  recording.steps.truncate(130)
+  var game = recording.replay()
+  run(edit game, whims)
+  audit(game)
+  wait_until(edit game, last_step)
+  audit(game)
 }
