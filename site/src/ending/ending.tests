@@ -1,5 +1,5 @@
 import test_tabs { css }
-import ../steps { choose, open_game, open_with_two_dry, pass_steps, paws, run }
+import ../steps { choose, open_game, open_with_two_dry, pass_steps, run }
 
 with test_tabs
 
@@ -39,6 +39,7 @@ test "a thief's card owns up, and the same autumn can be tried again" {
   expect tab.texts(css("#verdict")) == ["Winter lasts 80 days, and your pantry is empty."]
   expect tab.texts(css("#map-pip p"))
     == ["Wrong about 0 of 7 places.", "Stole 2 mushrooms, and was fooled 0 times."]
+  expect tab.has_text(css("#map-madge"), "Stole 0 mushrooms")
   run(tab, ["Try this one again"])
   expect tab.texts(css("#day, #outlook")) == ["Day 1 of 5", "Shower in 47 steps"]
 }

@@ -9,6 +9,7 @@ test "the shower comes when it's forecast, soaks the twigs and shuts the jay's e
   tab = open_game()
   expect forecast(tab) == ["Day 1 of 5", "Shower in 47 steps"]
   expect tab.texts(css(".sunny")) == ["Birch Twig", "Morning Bough", "Treetop"]
+  expect tab.count(css(".lit")) == 3
   run(tab, ["Pick in the moss", "Treetop"])
   pass_steps(tab, 37)
   expect forecast(tab) == ["Day 1 of 5", "Shower in 1 step"]

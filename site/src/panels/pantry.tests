@@ -39,3 +39,10 @@ test "the pantry and the diary follow each mushroom to its end" {
     "You hid 3 damp at the Stump. No jay saw.",
   ]
 }
+
+test "ten days of food fill an eighth of the meter" {
+  set_time_limit(120s)
+  tab = open_with_two_dry()
+  choose(tab, "Old Nest", "Hide 2 dry")
+  expect tab.attribute(css(".track div"), "style") == "width: 12%;"
+}
