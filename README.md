@@ -48,7 +48,7 @@ mushroom never spoils. How fast sun dries and rain soaks is only tested.
 
 **Every picked mushroom is carried, hanging, hidden, stolen or spoiled.** Proved: a pick adds one
 carried mushroom to the record, no step drops one, what's stolen or spoiled stays so, and the five
-counts add up to the number picked. That a pick takes it from the patch, and the limits on paws,
+counts add up to the whole record. That a pick takes it from the patch, and the limits on paws,
 twigs and hiding places, are only tested.
 
 Nothing is proved about what the page draws, the warnings of who will see, the winter's score or

@@ -9,11 +9,11 @@ fn is_squirrel_at(tab: BrowserTab, place: Str) -> Bool {
 
 test "mushrooms go from the ground to the paws, and from there to a twig" {
   tab = open_game()
-  expect tab.attribute("Pick in the moss", "data-tip") == "Pick 2 · 2 steps"
+  expect tab.attribute("Pick in the moss", "data-tip") == "Pick 2, in 2 steps."
   expect tab.count(css("[data-patch=moss] .sprout")) == 2
   run(tab, ["Pick in the moss"])
   expect paws(tab) == ["damp", "damp"] and tab.count(css("[data-patch=moss] .sprout")) == 0
-  expect tab.attribute("Treetop", "data-tip") == "Hang 2 · 7 steps (never shaded)"
+  expect tab.attribute("Treetop", "data-tip") == "Hang 2, in 7 steps. Never shaded."
   run(tab, ["Treetop"])
   expect paws(tab).is_empty() and tab.count(css("[data-twig=treetop] .sprout")) == 2
   expect is_squirrel_at(tab, "622px, 116px")

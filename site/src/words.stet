@@ -31,20 +31,20 @@ pub fn offer(plan: Plan) -> Text {
     :done(_) => "Go there"
   }
 
-  "{chore} · {steps(plan.steps())}"
+  "{chore}, in {steps(plan.steps())}."
 }
 
 // When the sun reaches or leaves a twig, showers aside.
 pub fn sunshine(twig: Twig, step: Int) -> Text {
   now = since_dawn(step)
-  if now < twig.sun_from { return "shaded for {steps(twig.sun_from - now)}" }
-  if now >= twig.sun_until { return "shaded until tomorrow" }
-  if twig == :treetop { "never shaded" } else { "shade comes in {steps(twig.sun_until - now)}" }
+  if now < twig.sun_from { return "Shaded for {steps(twig.sun_from - now)}." }
+  if now >= twig.sun_until { return "Shaded until tomorrow." }
+  if twig == :treetop { "Never shaded." } else { "Shade comes in {steps(twig.sun_until - now)}." }
 }
 
-expect sunshine(:pine, 91) == "shaded for 1 step"
-expect sunshine(:pine, 92) == "shade comes in 28 steps"
-expect sunshine(:birch, 28) == "shaded until tomorrow"
+expect sunshine(:pine, 91) == "Shaded for 1 step."
+expect sunshine(:pine, 92) == "Shade comes in 28 steps."
+expect sunshine(:birch, 28) == "Shaded until tomorrow."
 
 // A choice in a hiding place's menu.
 pub fn deed(deed: Deed, plan: Plan) -> Text {

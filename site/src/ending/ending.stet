@@ -26,13 +26,16 @@ pub view Ending() {
 view Verdict() {
   days = winter.days_of_food(play.game.harvest)
 
+  // The saved best leaves this game out if the browser refused to store it.
+  best = max(saves.best_days, days)
+
   <div class="verdict">
     <Den has_food={days > 0}/>
     <div>
       <h2 tabindex="-1" autofocus>{headline(winter.fate(days))}</h2>
       <p id="verdict">{explanation(days)}</p>
       <p id="best">
-        "That was autumn no. {play.game.seed}. Your best in any autumn is {saves.best_days} days."
+        "That was autumn no. {play.game.seed}. Your best in any autumn is {best} days."
       </p>
       <div class="row">
         <button class="primary" on.click={play.start_new()}>"Play a new autumn"</button>

@@ -71,7 +71,7 @@ view TwigButton(twig: Twig) {
   <Target errand={:tend(twig)} class="twig">
     <ErrandButton
       errand={:tend(twig)}
-      hint=" ({words.sunshine(twig, play.game.step)})"
+      hint=" {words.sunshine(twig, play.game.step)}"
       aria-label={twig.label}
       aria-describedby="twig-{twig.name}"
     >
