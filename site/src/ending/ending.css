@@ -2,13 +2,24 @@
   display: grid;
   gap: 1.2rem;
   padding: clamp(0.7rem, 2vw, 1.4rem);
+  position: relative;
+  isolation: isolate;
+  overflow: clip;
   border-radius: 14px;
+  background: linear-gradient(#1f3050, #6f8db3);
+  animation: appear 1.2s;
+}
+
+/* The snow's pattern repeats every 300px, which is how far it falls before it starts over. */
+.winter::before {
+  content: "";
+  position: absolute;
+  inset: -300px 0 0;
+  z-index: -1;
   background:
     radial-gradient(circle at 20% 30%, #fff9 2px, transparent 3px) 0 0 / 170px 150px,
     radial-gradient(circle at 70% 60%, #fff6 1px, transparent 2px) 0 0 / 97px 100px,
-    radial-gradient(circle at 45% 80%, #fff8 3px, transparent 4px) 0 0 / 263px 300px,
-    linear-gradient(#1f3050, #6f8db3);
-  animation: appear 1.2s;
+    radial-gradient(circle at 45% 80%, #fff8 3px, transparent 4px) 0 0 / 263px 300px;
 }
 
 .verdict { display: flex; flex-wrap: wrap; align-items: center; justify-content: center; gap: 0.5rem 1.6rem; color: white; }
@@ -36,8 +47,8 @@ h3 {
 @media (width < 36rem) { .maps { grid-template-columns: 1fr; } }
 
 @media (prefers-reduced-motion: no-preference) {
-  .winter { animation: appear 1.2s, snow 16s linear infinite; }
+  .winter::before { animation: snow 12s linear infinite; }
 }
 
 @keyframes appear { from { opacity: 0; } }
-@keyframes snow { to { background-position: 170px 450px, -97px 300px, 0 600px, 0 0; } }
+@keyframes snow { to { transform: translateY(300px); } }

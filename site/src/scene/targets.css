@@ -22,13 +22,13 @@
 }
 
 /* Before the first move, the patches show that they can be clicked. */
-.beckoning { border-radius: 2cqw; box-shadow: 0 0 0 2px #fffa; }
+.beckoning { border-radius: 2cqw; box-shadow: 0 0 8px 3px #fff; }
 
 @media (prefers-reduced-motion: no-preference) {
   .beckoning { animation: beckon 0.9s ease-in-out infinite alternate; }
 }
 
-@keyframes beckon { to { box-shadow: 0 0 12px 4px #fff; } }
+@keyframes beckon { to { opacity: 0.4; } }
 
 .tag {
   position: absolute;
