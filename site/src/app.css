@@ -10,6 +10,9 @@ main {
   color: var(--ink);
 }
 
+/* Winter has no picture to fit, and needs room for four maps in a row. */
+main:not(:has(.autumn)) { max-width: 82rem; }
+
 header { display: flex; align-items: center; gap: 0.25rem; }
 h1 { margin: 0 auto 0 0; font-size: clamp(1.15rem, 5vw, 1.8rem); }
 

@@ -43,8 +43,8 @@ h3 {
   font-size: 1.2rem;
 }
 
-@media (width < 70rem) { .maps { grid-template-columns: 1fr 1fr; } }
-@media (width < 36rem) { .maps { grid-template-columns: 1fr; } }
+@media (width < 74rem) { .maps { grid-template-columns: 1fr 1fr; } }
+@media (width < 38rem) { .maps { grid-template-columns: 1fr; } }
 
 @media (prefers-reduced-motion: no-preference) {
   .winter::before { animation: snow 12s linear infinite; }
