@@ -64,6 +64,11 @@ pub data Tally { carried: Int, hanging: Int, hidden: Int, stolen: Int, spoiled: 
 pub fn Harvest.tally(self) -> Tally {
   claim @mushrooms.size
     == result.carried + result.hanging + result.hidden + result.stolen + result.spoiled
+  claim result.carried == @mushrooms.count(it => it.place is :carried)
+  claim result.hanging == @mushrooms.count(it => it.place is :hanging(_))
+  claim result.hidden == @mushrooms.count(it => it.place is :hidden(_))
+  claim result.stolen == @mushrooms.count(it => it.place is :stolen(_, _))
+  claim result.spoiled == @mushrooms.count(it => it.place is :spoiled)
 
   Tally {
     carried: @count(:carried),

@@ -58,6 +58,28 @@ test "a rotting mushroom can't be rescued or stolen" {
   expect harvest.dig_up(:log) == 0 and harvest.steal(:pip, :log) == 0
 }
 
+test "each of the five counts is its own" {
+  var harvest = picked([:chanterelle, :chanterelle])
+  _ = harvest.tend(:birch)
+  shine_for(edit harvest, :birch, 9)
+  _ = harvest.tend(:birch)
+  _ = harvest.hide(:dry, :nest)
+  _ = harvest.steal(:madge, :nest)
+  for i in 0..8 {
+    if i == 5 { harvest.rot() }
+    _ = harvest.pick(:agaric)
+    _ = harvest.hide(:damp, Cache.all[i % 2])
+  }
+
+  for i in 0..4 {
+    _ = harvest.pick(:bolete)
+    _ = harvest.tend(Twig.all[i])
+  }
+
+  _ = harvest.pick(:bolete)
+  expect harvest.tally() == Tally { carried: 1, hanging: 4, hidden: 3, stolen: 2, spoiled: 5 }
+}
+
 type Chore = fill_paws(Kind) | tend | sunshine | rain | hide(Dryness) | dig_up | steal | rot
 
 test "nothing overflows, and every pick stays in the tally" (chores: [Chore]) {
