@@ -3,8 +3,9 @@
 import random { Rng }
 import ./errand { Deed, Entry, Errand, Event }
 import ./flock
-import ./harvest { Harvest }
+import ./harvest { Harvest, Mushroom }
 import ./jay { Jay, Name, Use }
+import ./laws
 import ./patches { Patches }
 import ./weather { Weather, last_step, since_dawn }
 import ./wood { Cache, Spot, Twig }
@@ -38,6 +39,13 @@ pub type Game {
   claim every mushroom in @harvest.mushrooms {
     if mushroom.place is :stolen(thief, cache) { @jays[Int(thief)].saw_used(cache) }
   }
+  claim every method { identical(@weather, old @weather) }
+  claim every method except [advance, finish_errands] { @step == old @step }
+  // The laws are about one step, and finish_errands takes many.
+  claim every pub method except [finish_errands] {
+    laws.only_weather_dries_or_soaks(old self, self)
+  }
+  claim every pub method except [finish_errands] { laws.dries_only_in_sun(old self, self) }
 
 pub fn Game.new(seed: Int) -> Game {
   var rng = random.stream(seed, 0)
@@ -89,6 +97,13 @@ fn Game.note(edit self, event: Event) { @diary.push(Entry { step: @step, event }
 
 fn Game.run_errand(edit self) {
   claim @harvest.follows(old @harvest)
+  claim every i, now in @harvest.mushrooms {
+    if (old @harvest).mushrooms.get(i) is some(was) {
+      now.kind == was.kind and now.sun_needed == was.sun_needed
+    } else {
+      now.place == :carried and now.sun_needed == now.kind.drying_steps
+    }
+  }
 
   if @errands[0].spot() is some(goal) and @squirrel != goal {
     @squirrel = @squirrel.toward(goal)
@@ -129,15 +144,18 @@ fn Game.visit(edit self, cache: Cache, deed: Deed) {
 
 fn Game.continue_raids(edit self) {
   claim @harvest.follows(old @harvest)
+  claim @harvest.is_only_robbed(old @harvest)
 
   for i in 0..@jays.size {
-    invariant @harvest.follows(old @harvest)
+    invariant @harvest.is_only_robbed(old @harvest)
 
     if flock.raid(edit @jays[i], edit @harvest) is some(event) { @note(event) }
   }
 }
 
 fn Game.keep_schedules(edit self) {
+  claim identical(@harvest, old @harvest)
+
   is_raining = @is_raining()
   for i in 0..@jays.size {
     if flock.keep_schedule(edit @jays[i], @step, is_raining) is some(event) { @note(event) }
@@ -147,6 +165,13 @@ fn Game.keep_schedules(edit self) {
 // Applies the weather of the step that has just ended.
 fn Game.dry_or_soak(edit self) {
   claim @harvest.follows(old @harvest)
+  claim @harvest.mushrooms.size == old @harvest.mushrooms.size
+  claim every i, was in old @harvest.mushrooms {
+    now = @harvest.mushrooms[i]
+    now.kind == was.kind
+      and now.place == was.place
+      and now.sun_needed == laws.sun_needed_after(was, was.place, @weather, @step - 1)
+  }
 
   ended = @step - 1
   if not @weather.is_raining(ended) {
@@ -160,11 +185,19 @@ fn Game.dry_or_soak(edit self) {
 }
 
 fn Game.sprout(edit self, edit rng: Rng) {
+  claim identical(@harvest, old @harvest)
+
   if @step % steps_between_sprouts == 0 { @patches.sprout_somewhere(edit rng) }
   if @weather.is_raining(@step - 1) and not @is_raining() { @patches.sprout_everywhere(edit rng) }
 }
 
 fn Game.rot_overnight(edit self) {
+  claim @harvest.mushrooms.size == old @harvest.mushrooms.size
+  claim every i, was in old @harvest.mushrooms {
+    is_stored_damp = was.place is :hidden(_) and was.sun_needed > 0
+    @harvest.mushrooms[i] == if is_stored_damp { Mushroom { ..was, place: :spoiled } } else { was }
+  }
+
   for cache in Cache.all {
     count = @harvest.at(:hidden(cache)).count(it => it.is_rotting())
     if count > 0 { @note(:rotted(cache, count)) }

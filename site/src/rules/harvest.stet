@@ -9,7 +9,7 @@ pub const twig_holds = 4
 pub const cache_holds = 6
 
 // A step of rain undoes this many steps of sun.
-const soaking = 3
+pub const soaking = 3
 
 pub table Kind | label: Str    | days_of_food: Int | drying_steps: Size {
   chanterelle  | "chanterelle" | 2                 | 9
@@ -26,7 +26,8 @@ pub fn Mushroom.is_dry(self) -> Bool { @sun_needed == 0 }
 pub fn Mushroom.is_rotting(self) -> Bool { @place is :hidden(_) and not @is_dry() }
 
 pub type Harvest { pub readonly mushrooms: List<Mushroom> }
-  // A dry mushroom never spoils.
+  claim every mushroom in @mushrooms { mushroom.sun_needed <= mushroom.kind.drying_steps }
+  // Whatever has spoiled was damp.
   claim every mushroom in @mushrooms {
     if mushroom.place == :spoiled { mushroom.sun_needed > 0 }
   }
@@ -45,6 +46,16 @@ pub spec fn may_become(earlier: Mushroom, later: Mushroom) -> Bool {
 pub spec fn Harvest.follows(self, earlier: Harvest) -> Bool {
   @mushrooms.size >= earlier.mushrooms.size
     and every i in 0..earlier.mushrooms.size { may_become(earlier.mushrooms[i], @mushrooms[i]) }
+}
+
+// Nothing differs, except that some dry, hidden mushrooms have been stolen from where they were.
+pub spec fn Harvest.is_only_robbed(self, earlier: Harvest) -> Bool {
+  @mushrooms.size == earlier.mushrooms.size and every i, was in earlier.mushrooms {
+    now = @mushrooms[i]
+    is_theft =
+      now.place is :stolen(_, cache) and was.place == :hidden(cache) and was.sun_needed == 0
+    now == was or (is_theft and now == Mushroom { ..was, place: now.place })
+  }
 }
 
 pub fn Harvest.new() -> Harvest { Harvest { mushrooms: [] } }
@@ -145,6 +156,12 @@ fn Harvest.move(edit self, dryness: Dryness, from: Place, to: Place, room: Int) 
 // A step of sun on these twigs.
 pub fn Harvest.shine(edit self, twigs: [Twig]) {
   claim @follows(old self)
+  claim @mushrooms.size == old @mushrooms.size
+  claim every i, was in old @mushrooms {
+    is_drying = was.place is :hanging(twig) and twigs.has(twig) and was.sun_needed > 0
+    @mushrooms[i]
+      == if is_drying { Mushroom { ..was, sun_needed: was.sun_needed - 1 } } else { was }
+  }
 
   for edit mushroom in @mushrooms {
     if mushroom.place is :hanging(twig) and twigs.has(twig) and not mushroom.is_dry() {
@@ -156,6 +173,11 @@ pub fn Harvest.shine(edit self, twigs: [Twig]) {
 // A step of rain, which reaches only what's hanging. The squirrel's tail covers what it carries.
 pub fn Harvest.rain(edit self) {
   claim @follows(old self)
+  claim @mushrooms.size == old @mushrooms.size
+  claim every i, was in old @mushrooms {
+    sun_needed = min(was.sun_needed + soaking, was.kind.drying_steps)
+    @mushrooms[i] == if was.place is :hanging(_) { Mushroom { ..was, sun_needed } } else { was }
+  }
 
   for edit mushroom in @mushrooms {
     if mushroom.place is :hanging(_) {
