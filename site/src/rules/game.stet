@@ -39,6 +39,7 @@ pub type Game {
   claim every mushroom in @harvest.mushrooms {
     if mushroom.place is :stolen(thief, cache) { @jays[Int(thief)].saw_used(cache) }
   }
+  claim every method { @harvest.follows(old @harvest) }
   claim every method { identical(@weather, old @weather) }
   claim every method except [advance, finish_errands] { @step == old @step }
   // The laws are about one step, and finish_errands takes many.
@@ -71,8 +72,6 @@ pub fn Game.finish_errands(edit self) {
 
 // Plays one step. The squirrel goes first, so it acts on the wood as the player last saw it.
 pub fn Game.advance(edit self) {
-  claim @harvest.follows(old @harvest)
-
   // Nothing that was stored damp lasts the night, and the last night is the start of winter.
   claim if old @is_busy() and since_dawn(@step) == 0 {
     every it in @harvest.mushrooms {
@@ -96,7 +95,6 @@ pub fn Game.advance(edit self) {
 fn Game.note(edit self, event: Event) { @diary.push(Entry { step: @step, event }) }
 
 fn Game.run_errand(edit self) {
-  claim @harvest.follows(old @harvest)
   claim every i, now in @harvest.mushrooms {
     if (old @harvest).mushrooms.get(i) is some(was) {
       now.kind == was.kind and now.sun_needed == was.sun_needed
@@ -143,7 +141,6 @@ fn Game.visit(edit self, cache: Cache, deed: Deed) {
 }
 
 fn Game.continue_raids(edit self) {
-  claim @harvest.follows(old @harvest)
   claim @harvest.is_only_robbed(old @harvest)
 
   for i in 0..@jays.size {
@@ -164,7 +161,6 @@ fn Game.keep_schedules(edit self) {
 
 // Applies the weather of the step that has just ended.
 fn Game.dry_or_soak(edit self) {
-  claim @harvest.follows(old @harvest)
   claim @harvest.mushrooms.size == old @harvest.mushrooms.size
   claim every i, was in old @harvest.mushrooms {
     now = @harvest.mushrooms[i]

@@ -135,6 +135,14 @@ test "pretending on top of a secret store gives it away" {
   expect searches_by_nightfall(edit game) == [:searched(:pip, :log, 2)]
 }
 
+test "every hiding place keeps a dry mushroom through a shower and a night" {
+  cache = Cache.all[each(0..Cache.all.size)]
+  var game = with_two_dry([29])
+  visit_under(edit game, :oak_west, cache, :hide(:dry))
+  wait_until(edit game, 60)
+  expect game.harvest.count_dry(:hidden(cache)) == 2
+}
+
 test "the jays arrive a day apart, and never share a perch" {
   var game = Game(each(1..6))
   while not game.is_over() {

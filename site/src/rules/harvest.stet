@@ -31,21 +31,39 @@ pub type Harvest { pub readonly mushrooms: List<Mushroom> }
   claim every mushroom in @mushrooms {
     if mushroom.place == :spoiled { mushroom.sun_needed > 0 }
   }
+  claim every pub method { @follows(old self) }
 
-// What can happen to a mushroom as time passes. One that was stored damp can only spoil, and one
-// that's stolen or spoiled stays so.
+// What can happen to a mushroom in any length of time. One that was stored damp can only spoil, and
+// one that's stolen or spoiled stays so. One leaves its twig only when it's dry, and then stays
+// dry.
 pub spec fn may_become(earlier: Mushroom, later: Mushroom) -> Bool {
-  match earlier.place {
-    :hidden(_) if earlier.sun_needed > 0 => later == earlier
-      or later == Mushroom { ..earlier, place: :spoiled }
+  is_dry_for_good = later.sun_needed == 0 and later.place is not :hanging(_)
+  later.kind == earlier.kind and match earlier.place {
     :stolen(_, _) | :spoiled => later == earlier
-    else => later.kind == earlier.kind
+    :hanging(_) => later.place == earlier.place or is_dry_for_good
+    :carried | :hidden(_) if earlier.sun_needed == 0 => is_dry_for_good
+    :hidden(_) => later == earlier or later == Mushroom { ..earlier, place: :spoiled }
+    :carried => true
   }
 }
 
 pub spec fn Harvest.follows(self, earlier: Harvest) -> Bool {
   @mushrooms.size >= earlier.mushrooms.size
     and every i in 0..earlier.mushrooms.size { may_become(earlier.mushrooms[i], @mushrooms[i]) }
+}
+
+// What holds of each step holds from any point in a game to any later one.
+pub proof fn following_carries_on(first: Harvest, second: Harvest, third: Harvest) {
+  require second.follows(first), third.follows(second)
+  claim third.follows(first)
+}
+
+// This holds even if rain soaks it again on its twig.
+pub proof fn once_dry_never_spoils(earlier: Harvest, later: Harvest) {
+  require later.follows(earlier)
+  claim every i, was in earlier.mushrooms {
+    if was.sun_needed == 0 { later.mushrooms[i].place != :spoiled }
+  }
 }
 
 // Nothing differs, except that some dry, hidden mushrooms have been stolen from where they were.
@@ -103,8 +121,6 @@ pub fn Harvest.pick(edit self, kind: Kind) -> Bool {
 // Hangs damp mushrooms and takes down dry ones, and returns how many of each. It's a swap, so it
 // works even when the paws and the twig are both full.
 pub fn Harvest.tend(edit self, twig: Twig) -> (Size, Size) {
-  claim @follows(old self)
-
   hanging = Place.hanging(twig)
   twig_room = twig_holds - @count(hanging) + @count_dry(hanging)
   hung = @move(:damp, :carried, hanging, twig_room)
@@ -115,21 +131,15 @@ pub type Dryness = damp | dry
 Dryness is Json
 
 pub fn Harvest.hide(edit self, dryness: Dryness, cache: Cache) -> Size {
-  claim @follows(old self)
-
   @move(dryness, :carried, :hidden(cache), cache_holds - @count(:hidden(cache)))
 }
 
 // Neither the squirrel nor a jay will touch a mushroom that has begun to rot.
 pub fn Harvest.dig_up(edit self, cache: Cache) -> Size {
-  claim @follows(old self)
-
   @move(:dry, :hidden(cache), :carried, paws_hold - @count(:carried))
 }
 
 pub fn Harvest.steal(edit self, thief: Name, cache: Cache) -> Size {
-  claim @follows(old self)
-
   @move(:dry, :hidden(cache), :stolen(thief, cache), cache_holds)
 }
 
@@ -155,7 +165,6 @@ fn Harvest.move(edit self, dryness: Dryness, from: Place, to: Place, room: Int) 
 
 // A step of sun on these twigs.
 pub fn Harvest.shine(edit self, twigs: [Twig]) {
-  claim @follows(old self)
   claim @mushrooms.size == old @mushrooms.size
   claim every i, was in old @mushrooms {
     is_drying = was.place is :hanging(twig) and twigs.has(twig) and was.sun_needed > 0
@@ -172,7 +181,6 @@ pub fn Harvest.shine(edit self, twigs: [Twig]) {
 
 // A step of rain, which reaches only what's hanging. The squirrel's tail covers what it carries.
 pub fn Harvest.rain(edit self) {
-  claim @follows(old self)
   claim @mushrooms.size == old @mushrooms.size
   claim every i, was in old @mushrooms {
     sun_needed = min(was.sun_needed + soaking, was.kind.drying_steps)
@@ -188,7 +196,6 @@ pub fn Harvest.rain(edit self) {
 
 // Spoils all that was stored damp.
 pub fn Harvest.rot(edit self) {
-  claim @follows(old self)
   claim every i, earlier in old @mushrooms {
     is_stored_damp = earlier.place is :hidden(_) and earlier.sun_needed > 0
     @mushrooms[i] == if is_stored_damp { Mushroom { ..earlier, place: :spoiled } } else { earlier }
