@@ -39,6 +39,7 @@ pub type Game {
   claim every mushroom in @harvest.mushrooms {
     if mushroom.place is :stolen(thief, cache) { @jays[Int(thief)].saw_used(cache) }
   }
+  claim @harvest.is_within_limits()
   claim every method { @harvest.follows(old @harvest) }
   claim every method { identical(@weather, old @weather) }
   claim every method except [advance, finish_errands] { @step == old @step }

@@ -32,6 +32,10 @@ pub type Harvest { pub readonly mushrooms: List<Mushroom> }
     if mushroom.place == :spoiled { mushroom.sun_needed > 0 }
   }
   claim every pub method { @follows(old self) }
+  // Tending overfills a twig for a moment, so this is true only between calls.
+  claim every pub method {
+    if (old self).is_within_limits() { @is_within_limits() }
+  }
 
 // What can happen to a mushroom in any length of time. One that was stored damp can only spoil, and
 // one that's stolen or spoiled stays so. One leaves its twig only when it's dry, and then stays
@@ -74,6 +78,12 @@ pub spec fn Harvest.is_only_robbed(self, earlier: Harvest) -> Bool {
       now.place is :stolen(_, cache) and was.place == :hidden(cache) and was.sun_needed == 0
     now == was or (is_theft and now == Mushroom { ..was, place: now.place })
   }
+}
+
+pub spec fn Harvest.is_within_limits(self) -> Bool {
+  @count(:carried) <= paws_hold
+    and every twig: Twig { @count(:hanging(twig)) <= twig_holds }
+    and every cache: Cache { @count(:hidden(cache)) <= cache_holds }
 }
 
 pub fn Harvest.new() -> Harvest { Harvest { mushrooms: [] } }
@@ -150,6 +160,13 @@ fn Harvest.move(edit self, dryness: Dryness, from: Place, to: Place, room: Int) 
   claim every i, earlier in old @mushrooms {
     is_movable = earlier.place == from and earlier.is_dry() == (dryness == :dry)
     @mushrooms[i] == earlier or (is_movable and @mushrooms[i] == Mushroom { ..earlier, place: to })
+  }
+
+  spec movable = old @mushrooms.count(it => it.place == from and it.is_dry() == (dryness == :dry))
+  claim result == min(movable, max(room, 0))
+  claim every place: Place {
+    @count(place)
+      == (old self).count(place) + Int(place == to) * result - Int(place == from) * result
   }
 
   var moved: Size = 0
