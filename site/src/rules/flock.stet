@@ -1,7 +1,7 @@
 // The jays' day: arriving, changing perches and raiding.
 import random { Rng }
 import ./errand { Event }
-import ./harvest { Harvest }
+import ./harvest { Harvest, Mushroom }
 import ./jay { Jay, Name }
 import ./weather { last_step, since_dawn, steps_a_day }
 import ./wood { Cache, Perch }
@@ -37,8 +37,28 @@ pub fn steps_until_raid(name: Name, step: Int) -> Int? {
   if step + steps < last_step { steps } else { none }
 }
 
+// Each of these jays that was landing has taken all that's dry there, unless another got it first.
+// Nothing else has changed.
+pub spec fn have_robbed(jays: [Jay], before: Harvest, after: Harvest) -> Bool {
+  after.mushrooms.size == before.mushrooms.size and every i, was in before.mushrooms {
+    now = after.mushrooms[i]
+    if was.place is :hidden(cache)
+        and was.sun_needed == 0
+        and any jay in jays { jay.is_landing_at(cache) } {
+      any jay in jays {
+        jay.is_landing_at(cache) and now == Mushroom { ..was, place: :stolen(jay.name, cache) }
+      }
+    } else {
+      now == was
+    }
+  }
+}
+
 // Plays a step of a jay's raid, if it's on one.
 pub fn raid(edit jay: Jay, edit harvest: Harvest) -> Event? {
+  proved require harvest.is_within_limits()
+  claim have_robbed([old jay], old harvest, harvest)
+
   // It disturbs only the place that it believes is richest.
   claim every i, mushroom in old harvest.mushrooms {
     harvest.mushrooms[i] == mushroom

@@ -48,6 +48,10 @@ pub type Game {
     laws.only_weather_dries_or_soaks(old self, self)
   }
   claim every pub method except [finish_errands] { laws.dries_only_in_sun(old self, self) }
+  claim every pub method except [finish_errands] { laws.only_a_landing_steals(old self, self) }
+  claim every pub method except [finish_errands] {
+    laws.a_landing_leaves_nothing_dry(old self, self)
+  }
 
 pub fn Game.new(seed: Int) -> Game {
   var rng = random.stream(seed, 0)
@@ -96,6 +100,11 @@ pub fn Game.advance(edit self) {
 fn Game.note(edit self, event: Event) { @diary.push(Entry { step: @step, event }) }
 
 fn Game.run_errand(edit self) {
+  claim every i, jay in old @jays { @jays[i].activity == jay.activity }
+  claim every i, now in @harvest.mushrooms {
+    if now.place is :stolen(_, _) { (old @harvest).mushrooms.get(i) == now }
+  }
+
   claim every i, now in @harvest.mushrooms {
     if (old @harvest).mushrooms.get(i) is some(was) {
       now.kind == was.kind and now.sun_needed == was.sun_needed
@@ -142,10 +151,11 @@ fn Game.visit(edit self, cache: Cache, deed: Deed) {
 }
 
 fn Game.continue_raids(edit self) {
-  claim @harvest.is_only_robbed(old @harvest)
+  claim flock.have_robbed(old @jays, old @harvest, @harvest)
 
   for i in 0..@jays.size {
-    invariant @harvest.is_only_robbed(old @harvest)
+    invariant flock.have_robbed((old @jays)[..i], old @harvest, @harvest)
+    invariant every later in i..@jays.size { identical(@jays[later], (old @jays)[later]) }
 
     if flock.raid(edit @jays[i], edit @harvest) is some(event) { @note(event) }
   }

@@ -70,16 +70,6 @@ pub proof fn once_dry_never_spoils(earlier: Harvest, later: Harvest) {
   }
 }
 
-// Nothing differs, except that some dry, hidden mushrooms have been stolen from where they were.
-pub spec fn Harvest.is_only_robbed(self, earlier: Harvest) -> Bool {
-  @mushrooms.size == earlier.mushrooms.size and every i, was in earlier.mushrooms {
-    now = @mushrooms[i]
-    is_theft =
-      now.place is :stolen(_, cache) and was.place == :hidden(cache) and was.sun_needed == 0
-    now == was or (is_theft and now == Mushroom { ..was, place: now.place })
-  }
-}
-
 pub spec fn Harvest.is_within_limits(self) -> Bool {
   @count(:carried) <= paws_hold
     and every twig: Twig { @count(:hanging(twig)) <= twig_holds }
@@ -150,6 +140,13 @@ pub fn Harvest.dig_up(edit self, cache: Cache) -> Size {
 }
 
 pub fn Harvest.steal(edit self, thief: Name, cache: Cache) -> Size {
+  proved require @is_within_limits()
+  claim @mushrooms.size == old @mushrooms.size
+  claim every i, was in old @mushrooms {
+    is_taken = was.place == :hidden(cache) and was.sun_needed == 0
+    @mushrooms[i] == if is_taken { Mushroom { ..was, place: :stolen(thief, cache) } } else { was }
+  }
+
   @move(:dry, :hidden(cache), :stolen(thief, cache), cache_holds)
 }
 

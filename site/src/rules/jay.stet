@@ -43,6 +43,11 @@ pub spec fn Jay.is_richest(self, cache: Cache) -> Bool {
   @belief(cache) > 0 and every other: Cache { @belief(other) <= @belief(cache) }
 }
 
+// Whether its raid has just one step left, which it will spend searching this place.
+pub spec fn Jay.is_landing_at(self, cache: Cache) -> Bool {
+  @activity is :raiding(raid) and raid.target == cache and raid.steps_left <= 1
+}
+
 pub fn Jay.sees(self, cache: Cache) -> Bool { @activity == :watching and overlooks(@perch, cache) }
 
 pub fn Jay.target(self) -> Cache? {

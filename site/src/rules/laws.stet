@@ -6,7 +6,7 @@
 import ./game { Game }
 import ./harvest { Mushroom, Place, soaking }
 import ./weather { Weather, shower_steps, steps_a_day }
-import ./wood { Twig }
+import ./wood { Cache, Twig }
 
 spec fn is_wet(weather: Weather, step: Int) -> Bool {
   any start in weather.showers { start <= step < start + shower_steps }
@@ -47,6 +47,24 @@ pub spec fn dries_only_in_sun(before: Game, after: Game) -> Bool {
       now.place is :hanging(twig)
         and is_in_sun(twig, before.weather, before.step)
         and needed - now.sun_needed == after.step - before.step
+    }
+  }
+}
+
+// A thief has landed on a place that it saw used, and believes that no other holds more.
+pub spec fn only_a_landing_steals(before: Game, after: Game) -> Bool {
+  every i, now in after.harvest.mushrooms {
+    if now.place is :stolen(name, cache) and before.harvest.mushrooms.get(i) != now {
+      thief = before.jays[Int(name)]
+      thief.is_landing_at(cache) and thief.saw_used(cache) and thief.is_richest(cache)
+    }
+  }
+}
+
+pub spec fn a_landing_leaves_nothing_dry(before: Game, after: Game) -> Bool {
+  after.step == before.step or every now in after.harvest.mushrooms {
+    if now.place is :hidden(cache) and now.sun_needed == 0 {
+      every jay in before.jays { not jay.is_landing_at(cache) }
     }
   }
 }
