@@ -13,6 +13,10 @@ pub fn gather(edit rng: Rng) -> List<Jay> {
 
 // Each jay whose stay is up moves to a perch that's free.
 pub fn change_perches(edit jays: [Jay], step: Int, edit rng: Rng) {
+  claim every i, was in old jays {
+    jays[i].remembers_as(was) and jays[i].activity == was.activity and jays[i].name == was.name
+  }
+
   for i in 0..jays.size {
     if step % jays[i].name.stay != 0 { continue }
     free = Perch.all.filter(perch => jays.all(other => other.perch != perch))
@@ -54,10 +58,19 @@ pub spec fn have_robbed(jays: [Jay], before: Harvest, after: Harvest) -> Bool {
   }
 }
 
+// What a step of raiding does to a jay.
+pub spec fn has_flown(before: Jay, after: Jay) -> Bool {
+  every cache: Cache {
+    after.saw_used(cache) == before.saw_used(cache)
+      and after.belief(cache) == if before.is_landing_at(cache) { 0 } else { before.belief(cache) }
+  }
+}
+
 // Plays a step of a jay's raid, if it's on one.
 pub fn raid(edit jay: Jay, edit harvest: Harvest) -> Event? {
   proved require harvest.is_within_limits()
   claim have_robbed([old jay], old harvest, harvest)
+  claim has_flown(old jay, jay)
 
   // It disturbs only the place that it believes is richest.
   claim every i, mushroom in old harvest.mushrooms {

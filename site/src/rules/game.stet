@@ -43,6 +43,9 @@ pub type Game {
   claim every method { @harvest.follows(old @harvest) }
   claim every method { identical(@weather, old @weather) }
   claim every method except [advance, finish_errands] { @step == old @step }
+  claim every method except [advance, finish_errands, run_errand, visit] {
+    @harvest.count(:carried) == (old @harvest).count(:carried)
+  }
   // The laws are about one step, and finish_errands takes many.
   claim every pub method except [finish_errands] {
     laws.only_weather_dries_or_soaks(old self, self)
@@ -52,8 +55,14 @@ pub type Game {
   claim every pub method except [finish_errands] {
     laws.a_landing_leaves_nothing_dry(old self, self)
   }
+  claim every pub method except [finish_errands] { laws.jays_believe_what_they_see(old self, self) }
 
 pub fn Game.new(seed: Int) -> Game {
+  claim result.step == 0 and result.harvest.mushrooms.is_empty()
+  claim every jay in result.jays {
+    every cache: Cache { not jay.saw_used(cache) and jay.belief(cache) == 0 }
+  }
+
   var rng = random.stream(seed, 0)
   jays = flock.gather(edit rng)
   var game = Game { seed, weather: Weather(seed), patches: Patches(edit rng), jays }
@@ -100,6 +109,7 @@ pub fn Game.advance(edit self) {
 fn Game.note(edit self, event: Event) { @diary.push(Entry { step: @step, event }) }
 
 fn Game.run_errand(edit self) {
+  claim laws.have_witnessed(laws.next_chore(old self), old self, self)
   claim every i, jay in old @jays { @jays[i].activity == jay.activity }
   claim every i, now in @harvest.mushrooms {
     if now.place is :stolen(_, _) { (old @harvest).mushrooms.get(i) == now }
@@ -135,6 +145,7 @@ fn Game.run_errand(edit self) {
 fn Game.visit(edit self, cache: Cache, deed: Deed) {
   // A jay that can't see the place is none the wiser.
   claim every i, jay in old @jays { jay.sees(cache) or identical(@jays[i], jay) }
+  claim laws.have_witnessed(:visit(cache, deed), old self, self)
 
   count = match deed {
     :hide(dryness) => @harvest.hide(dryness, cache)
@@ -152,9 +163,11 @@ fn Game.visit(edit self, cache: Cache, deed: Deed) {
 
 fn Game.continue_raids(edit self) {
   claim flock.have_robbed(old @jays, old @harvest, @harvest)
+  claim every i, jay in old @jays { flock.has_flown(jay, @jays[i]) }
 
   for i in 0..@jays.size {
     invariant flock.have_robbed((old @jays)[..i], old @harvest, @harvest)
+    invariant every done in 0..i { flock.has_flown((old @jays)[done], @jays[done]) }
     invariant every later in i..@jays.size { identical(@jays[later], (old @jays)[later]) }
 
     if flock.raid(edit @jays[i], edit @harvest) is some(event) { @note(event) }
@@ -162,6 +175,7 @@ fn Game.continue_raids(edit self) {
 }
 
 fn Game.keep_schedules(edit self) {
+  claim every i, jay in old @jays { @jays[i].remembers_as(jay) }
   claim identical(@harvest, old @harvest)
 
   is_raining = @is_raining()
@@ -172,6 +186,7 @@ fn Game.keep_schedules(edit self) {
 
 // Applies the weather of the step that has just ended.
 fn Game.dry_or_soak(edit self) {
+  claim identical(@jays, old @jays)
   claim @harvest.mushrooms.size == old @harvest.mushrooms.size
   claim every i, was in old @harvest.mushrooms {
     now = @harvest.mushrooms[i]
@@ -192,13 +207,14 @@ fn Game.dry_or_soak(edit self) {
 }
 
 fn Game.sprout(edit self, edit rng: Rng) {
-  claim identical(@harvest, old @harvest)
+  claim identical(@harvest, old @harvest) and identical(@jays, old @jays)
 
   if @step % steps_between_sprouts == 0 { @patches.sprout_somewhere(edit rng) }
   if @weather.is_raining(@step - 1) and not @is_raining() { @patches.sprout_everywhere(edit rng) }
 }
 
 fn Game.rot_overnight(edit self) {
+  claim identical(@jays, old @jays)
   claim @harvest.mushrooms.size == old @harvest.mushrooms.size
   claim every i, was in old @harvest.mushrooms {
     is_stored_damp = was.place is :hidden(_) and was.sun_needed > 0

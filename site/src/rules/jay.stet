@@ -43,6 +43,8 @@ pub spec fn Jay.is_richest(self, cache: Cache) -> Bool {
   @belief(cache) > 0 and every other: Cache { @belief(other) <= @belief(cache) }
 }
 
+pub spec fn Jay.remembers_as(self, other: Jay) -> Bool { identical(@memory, other.memory) }
+
 // Whether its raid has just one step left, which it will spend searching this place.
 pub spec fn Jay.is_landing_at(self, cache: Cache) -> Bool {
   @activity is :raiding(raid) and raid.target == cache and raid.steps_left <= 1

@@ -3,10 +3,12 @@
 //
 // They don't call the likes of `is_dry` or `is_sunny`, so that a slip in one of those can't change
 // a law along with the code.
-import ./game { Game }
+import ./errand { Errand }
+import ./game { Game, pretended_count }
 import ./harvest { Mushroom, Place, soaking }
+import ./jay { Jay }
 import ./weather { Weather, shower_steps, steps_a_day }
-import ./wood { Cache, Twig }
+import ./wood { Cache, Twig, overlooks }
 
 spec fn is_wet(weather: Weather, step: Int) -> Bool {
   any start in weather.showers { start <= step < start + shower_steps }
@@ -65,6 +67,57 @@ pub spec fn a_landing_leaves_nothing_dry(before: Game, after: Game) -> Bool {
   after.step == before.step or every now in after.harvest.mushrooms {
     if now.place is :hidden(cache) and now.sun_needed == 0 {
       every jay in before.jays { not jay.is_landing_at(cache) }
+    }
+  }
+}
+
+// The errand that the squirrel will finish in its next step, if it's already at the right spot.
+pub spec fn next_chore(game: Game) -> Errand? {
+  match game.errands.first() {
+    some(:pick(patch)) if game.squirrel == patch.spot => :pick(patch)
+    some(:tend(twig)) if game.squirrel == twig.spot => :tend(twig)
+    some(:visit(cache, deed)) if game.squirrel == cache.spot => :visit(cache, deed)
+    else => none
+  }
+}
+
+spec fn chore_done(before: Game, after: Game) -> Errand? {
+  if after.step == before.step { none } else { next_chore(before) }
+}
+
+// How many mushrooms a jay sees go into a place, which is negative if they come out. Unless it's a
+// pretense, that's the number that really left the squirrel's paws.
+spec fn seen_going_in(jay: Jay, cache: Cache, chore: Errand?, left_paws: Int) -> Int {
+  if jay.activity != :watching or not overlooks(jay.perch, cache) { return 0 }
+  match chore {
+    some(:visit(used, :pretend)) if used == cache => pretended_count
+    some(:visit(used, _)) if used == cache => left_paws
+    else => 0
+  }
+}
+
+// What the jays know once the squirrel has done its chore, and before any of them has searched.
+pub spec fn have_witnessed(chore: Errand?, before: Game, after: Game) -> Bool {
+  left_paws = before.harvest.count(:carried) - after.harvest.count(:carried)
+  every i, was in before.jays {
+    every cache: Cache {
+      seen = seen_going_in(was, cache, chore, left_paws)
+      after.jays[i].belief(cache) == max(was.belief(cache) + seen, 0)
+        and after.jays[i].saw_used(cache) == (was.saw_used(cache) or seen != 0)
+    }
+  }
+}
+
+// A jay's count changes by just what it sees go in or out, and its own search sets that to zero.
+pub spec fn jays_believe_what_they_see(before: Game, after: Game) -> Bool {
+  left_paws = before.harvest.count(:carried) - after.harvest.count(:carried)
+  every i, was in before.jays {
+    every cache: Cache {
+      seen = seen_going_in(was, cache, chore_done(before, after), left_paws)
+      has_searched = after.step != before.step and was.is_landing_at(cache)
+      after.jays[i].belief(cache)
+          == (if has_searched { 0 } else { max(was.belief(cache) + seen, 0) })
+        and after.jays[i].saw_used(cache) == (was.saw_used(cache) or seen != 0)
     }
   }
 }
