@@ -3,6 +3,7 @@ import random { Rng }
 import ./errand { Event }
 import ./harvest { Harvest, Mushroom }
 import ./jay { Jay, Name }
+import ./laws
 import ./weather { last_step, since_dawn, steps_a_day }
 import ./wood { Cache, Perch }
 
@@ -24,8 +25,22 @@ pub fn change_perches(edit jays: [Jay], step: Int, edit rng: Rng) {
   }
 }
 
+pub spec fn has_kept_schedule(before: Jay, after: Jay, step: Int, is_raining: Bool) -> Bool {
+  is_on_time = if laws.is_due(after, step) {
+    after.is_taking_off(after.name.tries)
+  } else if before.activity is :raiding(_) {
+    after.activity == before.activity
+  } else {
+    after.activity is not :raiding(_)
+  }
+
+  is_on_time and after.remembers_as(before) and laws.keeps_watch(after, is_raining, step)
+}
+
 // Brings a jay into the wood, or sends it off on a raid, if it's time for that.
 pub fn keep_schedule(edit jay: Jay, step: Int, is_raining: Bool) -> Event? {
+  claim has_kept_schedule(old jay, jay, step, is_raining)
+
   arrival = jay.name.first_day * steps_a_day
   if step < arrival { return none }
   jay.settle(is_raining)
@@ -60,7 +75,7 @@ pub spec fn have_robbed(jays: [Jay], before: Harvest, after: Harvest) -> Bool {
 
 // What a step of raiding does to a jay.
 pub spec fn has_flown(before: Jay, after: Jay) -> Bool {
-  every cache: Cache {
+  laws.flies_on(before, after) and every cache: Cache {
     after.saw_used(cache) == before.saw_used(cache)
       and after.belief(cache) == if before.is_landing_at(cache) { 0 } else { before.belief(cache) }
   }

@@ -56,8 +56,13 @@ pub type Game {
     laws.a_landing_leaves_nothing_dry(old self, self)
   }
   claim every pub method except [finish_errands] { laws.jays_believe_what_they_see(old self, self) }
+  claim every pub method except [finish_errands] { laws.raids_keep_time(old self, self) }
+  claim every pub method {
+    if laws.jays_watch_unless_it_rains(old self) { laws.jays_watch_unless_it_rains(self) }
+  }
 
 pub fn Game.new(seed: Int) -> Game {
+  claim laws.jays_watch_unless_it_rains(result)
   claim result.step == 0 and result.harvest.mushrooms.is_empty()
   claim every jay in result.jays {
     every cache: Cache { not jay.saw_used(cache) and jay.belief(cache) == 0 }
@@ -86,6 +91,8 @@ pub fn Game.finish_errands(edit self) {
 
 // Plays one step. The squirrel goes first, so it acts on the wood as the player last saw it.
 pub fn Game.advance(edit self) {
+  claim @step == old @step + Int(old @errands.size > 0 and old @step < last_step)
+
   // Nothing that was stored damp lasts the night, and the last night is the start of winter.
   claim if old @is_busy() and since_dawn(@step) == 0 {
     every it in @harvest.mushrooms {
@@ -175,7 +182,10 @@ fn Game.continue_raids(edit self) {
 }
 
 fn Game.keep_schedules(edit self) {
-  claim every i, jay in old @jays { @jays[i].remembers_as(jay) }
+  claim every i, jay in old @jays {
+    flock.has_kept_schedule(jay, @jays[i], @step, laws.is_wet(@weather, @step))
+  }
+
   claim identical(@harvest, old @harvest)
 
   is_raining = @is_raining()

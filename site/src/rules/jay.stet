@@ -45,6 +45,10 @@ pub spec fn Jay.is_richest(self, cache: Cache) -> Bool {
 
 pub spec fn Jay.remembers_as(self, other: Jay) -> Bool { identical(@memory, other.memory) }
 
+pub spec fn Jay.is_taking_off(self, tries: Int) -> Bool {
+  @activity is :raiding(raid) and raid.steps_left == flight_steps and raid.tries_left == tries
+}
+
 // Whether its raid has just one step left, which it will spend searching this place.
 pub spec fn Jay.is_landing_at(self, cache: Cache) -> Bool {
   @activity is :raiding(raid) and raid.target == cache and raid.steps_left <= 1

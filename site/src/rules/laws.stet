@@ -6,11 +6,11 @@
 import ./errand { Errand }
 import ./game { Game, pretended_count }
 import ./harvest { Mushroom, Place, soaking }
-import ./jay { Jay }
+import ./jay { Jay, Raid, flight_steps }
 import ./weather { Weather, shower_steps, steps_a_day }
 import ./wood { Cache, Twig, overlooks }
 
-spec fn is_wet(weather: Weather, step: Int) -> Bool {
+pub spec fn is_wet(weather: Weather, step: Int) -> Bool {
   any start in weather.showers { start <= step < start + shower_steps }
 }
 
@@ -120,4 +120,46 @@ pub spec fn jays_believe_what_they_see(before: Game, after: Game) -> Bool {
         and after.jays[i].saw_used(cache) == (was.saw_used(cache) or seen != 0)
     }
   }
+}
+
+// A jay that expects food anywhere sets off at its own time each day. At any other time, a flight
+// can only go on, or end, or lead to the next of its jay's tries.
+pub spec fn raids_keep_time(before: Game, after: Game) -> Bool {
+  every i, was in before.jays {
+    now = after.jays[i]
+    if after.step == before.step {
+      now.activity == was.activity
+    } else if is_due(now, after.step) {
+      now.is_taking_off(now.name.tries)
+    } else {
+      flies_on(was, now)
+    }
+  }
+}
+
+pub spec fn flies_on(was: Jay, now: Jay) -> Bool {
+  match was.activity {
+    :raiding(raid) if raid.steps_left > 1 =>
+      now.activity == :raiding(Raid { ..raid, steps_left: raid.steps_left - 1 })
+    :raiding(raid) if raid.tries_left > 1 =>
+      now.activity is not :raiding(_) or now.is_taking_off(raid.tries_left - 1)
+    else => now.activity is not :raiding(_)
+  }
+}
+
+pub spec fn is_due(jay: Jay, step: Int) -> Bool {
+  step > jay.name.first_day * steps_a_day
+    and step % steps_a_day == jay.name.raid_time
+    and any cache: Cache { jay.belief(cache) > 0 }
+}
+
+// A jay that has arrived and isn't raiding keeps watch, except in the rain.
+pub spec fn keeps_watch(jay: Jay, is_raining: Bool, step: Int) -> Bool {
+  if step >= jay.name.first_day * steps_a_day and jay.activity is not :raiding(_) {
+    jay.activity == if is_raining { :sheltering } else { :watching }
+  }
+}
+
+pub spec fn jays_watch_unless_it_rains(game: Game) -> Bool {
+  every jay in game.jays { keeps_watch(jay, is_wet(game.weather, game.step), game.step) }
 }
