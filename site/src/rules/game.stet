@@ -51,6 +51,10 @@ pub type Game {
     laws.only_weather_dries_or_soaks(old self, self)
   }
   claim every pub method except [finish_errands] { laws.dries_only_in_sun(old self, self) }
+  claim every pub method except [finish_errands] {
+    laws.no_damp_store_lasts_the_night(old self, self)
+  }
+  claim every pub method except [finish_errands] { laws.every_move_has_a_cause(old self, self) }
   claim every pub method except [finish_errands] { laws.only_a_landing_steals(old self, self) }
   claim every pub method except [finish_errands] {
     laws.a_landing_leaves_nothing_dry(old self, self)
@@ -119,12 +123,10 @@ fn Game.run_errand(edit self) {
   claim laws.have_witnessed(laws.next_chore(old self), old self, self)
   claim every i, jay in old @jays { @jays[i].activity == jay.activity }
   claim every i, now in @harvest.mushrooms {
-    if now.place is :stolen(_, _) { (old @harvest).mushrooms.get(i) == now }
-  }
-
-  claim every i, now in @harvest.mushrooms {
     if (old @harvest).mushrooms.get(i) is some(was) {
-      now.kind == was.kind and now.sun_needed == was.sun_needed
+      now.kind == was.kind
+        and now.sun_needed == was.sun_needed
+        and (now.place == was.place or laws.chore_moves(laws.next_chore(old self), was, now.place))
     } else {
       now.place == :carried and now.sun_needed == now.kind.drying_steps
     }

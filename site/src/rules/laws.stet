@@ -5,7 +5,7 @@
 // a law along with the code.
 import ./errand { Errand }
 import ./game { Game, pretended_count }
-import ./harvest { Mushroom, Place, soaking }
+import ./harvest { Dryness, Mushroom, Place, paws_hold, soaking }
 import ./jay { Jay, Raid, flight_steps }
 import ./weather { Weather, shower_steps, steps_a_day }
 import ./wood { Cache, Twig, overlooks }
@@ -162,4 +162,46 @@ pub spec fn keeps_watch(jay: Jay, is_raining: Bool, step: Int) -> Bool {
 
 pub spec fn jays_watch_unless_it_rains(game: Game) -> Bool {
   every jay in game.jays { keeps_watch(jay, is_wet(game.weather, game.step), game.step) }
+}
+
+// Whether this chore can take a mushroom to that place.
+pub spec fn chore_moves(chore: Errand?, mushroom: Mushroom, to: Place) -> Bool {
+  dryness: Dryness = if mushroom.sun_needed == 0 { :dry } else { :damp }
+  match (mushroom.place, to) {
+    (:carried, :hanging(twig)) => chore == :tend(twig) and dryness == :damp
+    (:hanging(twig), :carried) => chore == :tend(twig) and dryness == :dry
+    (:carried, :hidden(cache)) => chore == :visit(cache, :hide(dryness))
+    (:hidden(cache), :carried) => chore == :visit(cache, :dig_up) and dryness == :dry
+    else => false
+  }
+}
+
+// A mushroom stays where it is, unless the squirrel moves it, or it's stolen from its hiding place
+// or rots there at nightfall. That may be in the very step in which it's hidden.
+pub spec fn every_move_has_a_cause(before: Game, after: Game) -> Bool {
+  chore = chore_done(before, after)
+  every i, was in before.harvest.mushrooms {
+    after.harvest.mushrooms.get(i) is some(now)
+      and (now.place == was.place or match now.place {
+        :stolen(_, cache) => was.sun_needed == 0 and is_left_in(cache, was, chore)
+        :spoiled => was.sun_needed > 0
+          and night_falls(before, after)
+          and any cache: Cache { is_left_in(cache, was, chore) }
+        else => chore_moves(chore, was, now.place)
+      })
+  }
+}
+
+spec fn is_left_in(cache: Cache, mushroom: Mushroom, chore: Errand?) -> Bool {
+  mushroom.place == :hidden(cache) or chore_moves(chore, mushroom, :hidden(cache))
+}
+
+spec fn night_falls(before: Game, after: Game) -> Bool {
+  after.step != before.step and after.step % steps_a_day == 0
+}
+
+pub spec fn no_damp_store_lasts_the_night(before: Game, after: Game) -> Bool {
+  after.step - before.step is 0 | 1 and every now in after.harvest.mushrooms {
+    if night_falls(before, after) and now.place is :hidden(_) { now.sun_needed == 0 }
+  }
 }
