@@ -54,6 +54,7 @@ pub type Game {
   claim every pub method except [finish_errands] {
     laws.no_damp_store_lasts_the_night(old self, self)
   }
+  claim every pub method except [finish_errands] { laws.every_pick_is_recorded(old self, self) }
   claim every pub method except [finish_errands] { laws.every_move_has_a_cause(old self, self) }
   claim every pub method except [finish_errands] { laws.only_a_landing_steals(old self, self) }
   claim every pub method except [finish_errands] {
@@ -120,6 +121,7 @@ pub fn Game.advance(edit self) {
 fn Game.note(edit self, event: Event) { @diary.push(Entry { step: @step, event }) }
 
 fn Game.run_errand(edit self) {
+  claim laws.records_the_pick(laws.next_chore(old self), old self, self)
   claim laws.have_witnessed(laws.next_chore(old self), old self, self)
   claim every i, jay in old @jays { @jays[i].activity == jay.activity }
   claim every i, now in @harvest.mushrooms {

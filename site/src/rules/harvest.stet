@@ -76,6 +76,16 @@ pub spec fn Harvest.is_within_limits(self) -> Bool {
     and every cache: Cache { @count(:hidden(cache)) <= cache_holds }
 }
 
+// The new mushrooms are the last of those that were growing, as many as the paws had room for.
+pub spec fn Harvest.has_picked(self, growing: [Kind], earlier: Harvest) -> Bool {
+  start = earlier.mushrooms.size
+  @mushrooms.size == start + min(growing.size, paws_hold - earlier.count(:carried))
+    and every i in start..@mushrooms.size {
+      kind = growing[growing.size - 1 - (i - start)]
+      @mushrooms[i] == Mushroom { kind, place: :carried, sun_needed: kind.drying_steps }
+    }
+}
+
 pub fn Harvest.new() -> Harvest { Harvest { mushrooms: [] } }
 
 pub fn Harvest.at(self, place: Place) -> List<Mushroom> {
@@ -112,6 +122,7 @@ pub fn Harvest.tally(self) -> Tally {
 pub fn Harvest.pick(edit self, kind: Kind) -> Bool {
   spec fresh = Mushroom { kind, place: :carried, sun_needed: kind.drying_steps }
   claim @mushrooms == if result { old @mushrooms + [fresh] } else { old @mushrooms }
+  claim result == ((old self).count(:carried) < paws_hold)
 
   if @count(:carried) >= paws_hold { return false }
   @mushrooms.push(Mushroom { kind, place: :carried, sun_needed: kind.drying_steps })

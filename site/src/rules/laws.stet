@@ -5,7 +5,7 @@
 // a law along with the code.
 import ./errand { Errand }
 import ./game { Game, pretended_count }
-import ./harvest { Dryness, Mushroom, Place, paws_hold, soaking }
+import ./harvest { Dryness, Kind, Mushroom, Place, paws_hold, soaking }
 import ./jay { Jay, Raid, flight_steps }
 import ./weather { Weather, shower_steps, steps_a_day }
 import ./wood { Cache, Twig, overlooks }
@@ -204,4 +204,14 @@ pub spec fn no_damp_store_lasts_the_night(before: Game, after: Game) -> Bool {
   after.step - before.step is 0 | 1 and every now in after.harvest.mushrooms {
     if night_falls(before, after) and now.place is :hidden(_) { now.sun_needed == 0 }
   }
+}
+
+// The record grows only by a pick, which takes as much from its patch as the paws have room for.
+pub spec fn records_the_pick(chore: Errand?, before: Game, after: Game) -> Bool {
+  growing = if chore is some(:pick(patch)) { before.patches.growing(patch) } else { List<Kind>() }
+  after.harvest.has_picked(growing, before.harvest)
+}
+
+pub spec fn every_pick_is_recorded(before: Game, after: Game) -> Bool {
+  records_the_pick(chore_done(before, after), before, after)
 }

@@ -1,6 +1,6 @@
 // The mushrooms that are still growing.
 import random { Rng }
-import ./harvest { Harvest, Kind }
+import ./harvest { Harvest, Kind, paws_hold }
 import ./wood { Patch }
 
 const patch_holds = 3
@@ -32,9 +32,20 @@ fn Patches.sprout(edit self, patch: Patch, edit rng: Rng) {
 
 // Picks as many as the squirrel can carry, and returns how many that was.
 pub fn Patches.pick(edit self, patch: Patch, edit harvest: Harvest) -> Int {
+  proved require harvest.is_within_limits()
+  spec growing = (old self).growing(patch)
+  claim harvest.has_picked(growing, old harvest)
+  claim result == harvest.mushrooms.size - old harvest.mushrooms.size
+  claim @growing(patch) == growing[..growing.size - result]
+
   edit kinds = @kinds.get_or_insert(patch, [])
   var count = 0
   while kinds.last() is some(kind) and harvest.pick(kind) {
+    invariant 0 <= count <= growing.size and kinds == growing[..growing.size - count]
+    invariant harvest.mushrooms.size == old harvest.mushrooms.size + count
+    invariant harvest.count(:carried) == (old harvest).count(:carried) + count <= paws_hold
+    invariant harvest.has_picked(growing[growing.size - count..], old harvest)
+
     _ = kinds.pop()
     count += 1
   }
