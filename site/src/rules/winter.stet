@@ -1,6 +1,6 @@
 // The reckoning: how long the pantry lasts, and where each jay has it wrong.
 import ./game { Game }
-import ./harvest { Harvest }
+import ./harvest { Harvest, Mushroom }
 import ./jay { Jay, Name }
 import ./wood { Cache }
 
@@ -8,12 +8,35 @@ pub const winter_days = 80
 const feast_days = 100
 
 // Only dry mushrooms in a hiding place count.
+spec fn worth(mushroom: Mushroom) -> Int {
+  if mushroom.place is :hidden(_) and mushroom.sun_needed == 0 {
+    mushroom.kind.days_of_food
+  } else {
+    0
+  }
+}
+
 pub fn days_of_food(harvest: Harvest) -> Int {
+  claim result == harvest.mushrooms.sum(worth)
+
+  proof caches_add_up(harvest.mushrooms)
   Cache.all.sum(cache => days_of_food_in(harvest, cache))
 }
 
 pub fn days_of_food_in(harvest: Harvest, cache: Cache) -> Int {
+  claim result == worth_in(harvest.mushrooms, cache)
+
   harvest.at(:hidden(cache)).filter(it => it.is_dry()).sum(it => it.kind.days_of_food)
+}
+
+spec fn worth_in(mushrooms: [Mushroom], cache: Cache) -> Int {
+  mushrooms.sum(it => if it.place == :hidden(cache) { worth(it) } else { 0 })
+}
+
+proof fn caches_add_up(mushrooms: [Mushroom]) {
+  claim Cache.all.sum(cache => worth_in(mushrooms, cache)) == mushrooms.sum(worth)
+
+  if mushrooms.size > 0 { caches_add_up(mushrooms[..mushrooms.size - 1]) }
 }
 
 pub type Fate = bare | lean | fed | feasting
@@ -30,6 +53,13 @@ pub data Mark { key cache: Cache, believed: Int, actual: Int }
 pub fn Mark.is_wrong(self) -> Bool { @believed != @actual }
 
 pub fn map_of(jay: Jay, harvest: Harvest) -> List<Mark> {
+  claim result.map(mark => mark.cache) == Cache.all
+  claim every mark in result {
+    mark.believed == jay.belief(mark.cache)
+      and mark.actual
+        == harvest.mushrooms.count(it => it.place == :hidden(mark.cache) and it.sun_needed == 0)
+  }
+
   Cache.all.map(cache => Mark {
     cache,
     believed: jay.belief(cache),
