@@ -1,5 +1,6 @@
 // Simple players, which the tests use to get through a whole autumn.
-import ./errand { Errand }
+import random { Rng }
+import ./errand { Deed, Errand }
 import ./game { Game }
 import ./plan { Plan, rehearse }
 import ./recording { Recording, Seed }
@@ -78,4 +79,31 @@ fn quickest(game: Game, errands: [Errand], is_wanted: fn(Plan) -> Bool) -> Erran
   }
 
   best
+}
+
+// An erratic player's next errand. Wholly random ones would seldom get a mushroom dry, so it mostly
+// gets on with its work, but it also digs, bluffs, hides damp mushrooms and wastes its time.
+pub fn whim(game: Game, edit rng: Rng) -> Errand {
+  harvest = game.harvest
+  var choices = List<Errand>()
+  if rng.below(5) == 0 {
+    deeds: List<Deed> = [:hide(:damp), :hide(:dry), :pretend, :dig_up]
+    choices = Cache.all.flat_map(cache => deeds.map(deed => Errand.visit(cache, deed)))
+    choices += Twig.all.map(twig => Errand.tend(twig))
+    choices += Patch.all.map(patch => Errand.pick(patch))
+  } else if harvest.count_dry(:carried) > 0 {
+    stores = Cache.all.filter(cache => has_food(game, cache))
+    choices = hiding_in(Cache.all) + hiding_in(stores + stores + stores)
+  } else if harvest.count(:carried) > rng.below(4) {
+    choices = Twig.all.map(twig => Errand.tend(twig))
+  } else if rng.below(6) == 0 {
+    stores = Cache.all.filter(cache => has_food(game, cache))
+    choices = stores.map(cache => Errand.visit(cache, :dig_up))
+  } else {
+    ready = Twig.all.filter(twig => harvest.count_dry(:hanging(twig)) > 0)
+    choices = ready.map(twig => Errand.tend(twig))
+    if choices.is_empty() { choices = Patch.all.map(patch => Errand.pick(patch)) }
+  }
+
+  rng.choice(choices) else :wait
 }

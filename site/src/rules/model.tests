@@ -1,0 +1,240 @@
+// A plain model of the game, for what the claims leave open: the numbers in the tables, ties,
+// second tries, how many a chore moves, and the diary. It has its own copy of each number, on
+// purpose. From the real game it takes only the squirrel's walk and what's random: the showers, the
+// perches and what's growing.
+import random
+import ./errand { Deed, Entry, Errand, Event }
+import ./game { Game }
+import ./harvest { Kind, Mushroom, Place }
+import ./jay { Name }
+import ./players
+import ./recording { Seed }
+import ./wood { Cache, Perch, Twig }
+
+table sun_to_dry(kind: Kind) -> Size {
+  :chanterelle => 9
+  :agaric      => 13
+  :bolete      => 18
+}
+
+table has_sun(twig: Twig, time: Int) -> Bool {
+  :birch   | 0..=27  => true
+  :east    | 0..=41  => true
+  :treetop | _       => true
+  :west    | 18..=59 => true
+  :pine    | 32..=59 => true
+  _        | _       => false
+}
+
+table is_in_view(cache: Cache, perch: Perch) -> Bool {
+  :stump or :knothole | :birch_low or :oak_east or :pine_top  => true
+  :stone              | :birch_top or :birch_low or :oak_east => true
+  :leaves             | :birch_top or :oak_west or :pine_top or :pine_low => true
+  :log                | :birch_top or :oak_west or :pine_low  => true
+  :hollow             | :birch_top or :birch_low or :pine_top or :pine_low => true
+  :nest               | :birch_top or :pine_top or :pine_low  => true
+  _                   | _                                     => false
+}
+
+data Belief { cache: Cache, count: Int = 0 }
+data Flight { target: Cache, lands_at: Int }
+
+// Its beliefs are in the order in which it first saw each place used.
+data Bird {
+  name: Name,
+  arrives: Int,
+  raids_at: Int,
+  beliefs: List<Belief> = [],
+  flight: Flight? = none,
+}
+
+fn Bird.count_in(edit self, cache: Cache, change: Int) {
+  if not @beliefs.any(it => it.cache == cache) { @beliefs.push(Belief { cache }) }
+  for edit belief in @beliefs {
+    if belief.cache == cache { belief.count = max(belief.count + change, 0) }
+  }
+}
+
+fn Bird.expects(self, cache: Cache) -> Int? { @beliefs.first_where(it => it.cache == cache)?.count }
+
+fn Bird.take_off(edit self, step: Int) {
+  most = @beliefs.map(it => it.count).max() else 0
+  richest = @beliefs.first_where(it => it.count == most and most > 0) else return
+  @flight = Flight { target: richest.cache, lands_at: step + 8 }
+}
+
+data Model {
+  step: Int = 0,
+  mushrooms: List<Mushroom> = [],
+  birds: List<Bird> = [
+    Bird { name: :pip, arrives: 0, raids_at: 48 },
+    Bird { name: :madge, arrives: 60, raids_at: 18 },
+    Bird { name: :gall, arrives: 120, raids_at: 32 },
+  ],
+  diary: List<Entry> = [Entry { step: 0, event: :arrived(:pip) }],
+}
+
+fn is_wet(game: Game, step: Int) -> Bool {
+  game.weather.showers.any(start => step - start is 0..=5)
+}
+
+fn Model.note(edit self, event: Event) { @diary.push(Entry { step: @step, event }) }
+
+fn Model.count(self, place: Place) -> Int { @mushrooms.count(it => it.place == place) }
+
+// Moves the dry ones, or else the damp ones, until `to` has as many as it holds.
+fn Model.fill(
+  edit self,
+  to: Place,
+  from: Place,
+  is_dry: Bool,
+  holds: Int = Int.max_value(),
+) -> Int {
+  had = @count(to)
+  while @count(to) < holds {
+    i = @mushrooms.find_where(it => it.place == from and (it.sun_needed == 0) == is_dry) else break
+    @mushrooms[i].place = to
+  }
+
+  @count(to) - had
+}
+
+// Takes the step that the game is about to take.
+fn Model.advance(edit self, game: Game) {
+  @step += 1
+  @do_chore(game)
+  @apply_weather(game)
+  for i in 0..3 { @land(i) }
+  for i in 0..3 { @keep_schedule(i) }
+  if @step % 60 != 0 { return }
+  for cache in Cache.all {
+    count = @fill(:spoiled, :hidden(cache), false)
+    if count > 0 { @note(:rotted(cache, count)) }
+  }
+}
+
+fn Model.do_chore(edit self, game: Game) {
+  match game.errands[0] {
+    :pick(patch) if game.squirrel == patch.spot => {
+      var kinds = game.patches.growing(patch).reversed()
+      kinds.truncate(4 - @count(:carried))
+      @mushrooms += kinds.map(kind => Mushroom {
+        kind,
+        place: :carried,
+        sun_needed: sun_to_dry(kind),
+      })
+
+      if kinds.size > 0 { @note(:picked(patch, kinds.size)) }
+    }
+    :tend(twig) if game.squirrel == twig.spot => {
+      ready = @mushrooms.count(it => it.place == :hanging(twig) and it.sun_needed == 0)
+      hung = @fill(:hanging(twig), :carried, false, holds: 4 + ready)
+      taken = @fill(:carried, :hanging(twig), true, holds: 4)
+      if hung + taken > 0 { @note(:tended(twig, hung, taken)) }
+    }
+    :visit(cache, deed) if game.squirrel == cache.spot => @visit(game, cache, deed)
+    else => {}
+  }
+}
+
+fn Model.visit(edit self, game: Game, cache: Cache, deed: Deed) {
+  change = match deed {
+    :hide(dryness) => @fill(:hidden(cache), :carried, dryness == :dry, holds: 6)
+    :pretend => 3
+    :dig_up => -@fill(:carried, :hidden(cache), true, holds: 4)
+  }
+
+  if change == 0 { return }
+  var seen_by = List<Name>()
+  for i, edit bird in @birds {
+    is_watching = game.step >= bird.arrives and bird.flight is none and not is_wet(game, game.step)
+    if is_watching and is_in_view(cache, game.jays[i].perch) {
+      bird.count_in(cache, change)
+      seen_by.push(bird.name)
+    }
+  }
+
+  @note(:visited(cache, deed, change.abs(), seen_by))
+}
+
+fn Model.apply_weather(edit self, game: Game) {
+  var soaked = 0
+  for edit mushroom in @mushrooms {
+    :hanging(twig) = mushroom.place else continue
+    if is_wet(game, game.step) {
+      mushroom.sun_needed = min(mushroom.sun_needed + 3, sun_to_dry(mushroom.kind))
+      soaked += 1
+    } else if has_sun(twig, game.step % 60) and mushroom.sun_needed > 0 {
+      mushroom.sun_needed -= 1
+    }
+  }
+
+  if soaked > 0 and game.weather.showers.has(game.step) { @note(:soaked(soaked)) }
+}
+
+fn Model.land(edit self, i: Int) {
+  Flight { target, lands_at } = @birds[i].flight else return
+  if lands_at != @step { return }
+  name = @birds[i].name
+  count = @fill(:stolen(name, target), :hidden(target), true)
+  @note(:searched(name, target, count))
+  edit bird = @birds[i]
+  bird.count_in(target, -(bird.expects(target) else 0))
+  bird.flight = none
+  is_first_try = @step % 60 == bird.raids_at + 8
+  if name == :gall and count == 0 and is_first_try { bird.take_off(@step) }
+}
+
+fn Model.keep_schedule(edit self, i: Int) {
+  Bird { name, arrives, raids_at, .. } = @birds[i]
+  if @step == arrives { @note(:arrived(name)) }
+  if @step % 60 != raids_at { return }
+  @birds[i].take_off(@step)
+  if @birds[i].flight?.target is some(target) { @note(:set_off(name, target)) }
+}
+
+fn compare(game: Game, model: Model) {
+  expect game.harvest.mushrooms == model.mushrooms
+  expect game.diary == model.diary
+  for i, bird in model.birds {
+    jay = game.jays[i]
+    expect jay.target() == bird.flight?.target
+    for cache in Cache.all {
+      expect jay.saw_used(cache) == (bird.expects(cache) is not none)
+      expect jay.belief(cache) == (bird.expects(cache) else 0)
+    }
+  }
+}
+
+// Plays a whole autumn on both, and returns all that happened.
+fn play_both(seed: Seed) -> List<Entry> {
+  var game = Game(seed), model = Model {}, rng = random.new(seed)
+  for _ in 0..300 {
+    if not game.is_busy() { game.send(players.whim(game, edit rng)) }
+    model.advance(game)
+    game.advance()
+    compare(game, model)
+  }
+
+  expect game.is_over()
+  game.diary
+}
+
+test "the game agrees with a plain model at every step" (seed: Seed) {
+  set_time_limit(120s)
+  _ = play_both(seed)
+}
+
+test "the games that are compared reach the rare cases" {
+  set_time_limit(120s)
+  entries = List.filled_by(300, i => i + 1).flat_map(seed => play_both(seed))
+  expect entries.any(it => it.event is :searched(_, _, 6))
+  expect entries.any(it => it.event is :searched(:madge, _, 0))
+  expect entries.any(it => it.event is :searched(:gall, _, 1) and it.step % 60 == 40)
+  expect entries.any(it => it.event is :searched(:gall, _, 1..=6) and it.step % 60 == 48)
+  expect entries.any(it => it.event is :visited(_, :dig_up, 4, [_, ..]))
+  for cache in Cache.all {
+    expect entries.any(it => it.event is :searched(_, robbed, 1..=6) and robbed == cache)
+    expect entries.any(it => it.event is :rotted(rotten, _) and rotten == cache)
+  }
+}
