@@ -1,6 +1,8 @@
+import json
+import random
 import ./harvest { Tally }
 import ./players { Style }
-import ./recording { Seed }
+import ./recording { Recording, Seed }
 import ./wood { Patch, Perch }
 
 fn run(edit game: Game, errands: [Errand]) {
@@ -192,4 +194,31 @@ test "the diary accounts for every raid and belief" (seed: Seed, style: Style, w
   audit(game)
   wait_until(edit game, last_step)
   audit(game)
+}
+
+// The laws leave finish_errands out, so it must add nothing of its own.
+test "finishing the errands is just taking their steps" (seed: Seed) {
+  set_time_limit(120s)
+  var game = Game(seed), rng = random.new(seed)
+  while not game.is_over() {
+    for _ in 0..=rng.below(2) { game.send(players.whim(game, edit rng)) }
+    var stepped = copy game
+    while stepped.is_busy() { stepped.advance() }
+    game.finish_errands()
+    expect game == stepped
+  }
+}
+
+test "a save replays to the same game, however errands were queued or called off" (seed: Seed) {
+  set_time_limit(120s)
+  var game = Game(seed), recording = Recording { seed }, rng = random.new(seed)
+  for _ in 0..rng.between(0, last_step) {
+    if rng.below(20) == 0 { game.stop() }
+    if not game.is_busy() or rng.below(20) == 0 { game.send(players.whim(game, edit rng)) }
+    recording.steps.push(game.errands[0])
+    game.advance()
+  }
+
+  game.stop()
+  expect json.decode<Recording>(json.encode(recording)).replay() == game
 }

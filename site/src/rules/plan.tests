@@ -1,3 +1,7 @@
+import random
+import ./players
+import ./recording { Seed }
+
 fn after(errands: [Errand]) -> Game {
   var game = Game(1)
   for errand in errands { game.send(errand) }
@@ -42,4 +46,32 @@ test "the witnesses that a plan warns of are the jays that then remember" {
   game.send(:visit(cache, :pretend))
   game.finish_errands()
   expect game.jays.filter(jay => jay.saw_used(cache)).map(jay => jay.name) == warned
+}
+
+// Runs an errand a step at a time, as the page does, and returns what the squirrel did, if
+// anything.
+fn carry_out(edit game: Game, errand: Errand) -> Event? {
+  written = game.diary.size
+  game.send(errand)
+  while game.is_busy() { game.advance() }
+  game.diary[written..].first_where(entry => entry.event.is_chore())?.event
+}
+
+test "every plan comes true, even if it's made behind another errand" (seed: Seed) {
+  set_time_limit(120s)
+  var game = Game(seed), rng = random.new(seed)
+  while not game.is_over() {
+    first = players.whim(game, edit rng)
+    var queued = copy game
+    queued.send(first)
+    _ = carry_out(edit game, first)
+
+    second = players.whim(game, edit rng)
+    if second == :wait { continue }  // A wait has no plan.
+    plan = rehearse(queued, second)
+    due = game.step + plan.steps()
+    done = carry_out(edit game, second)
+    expect done == if plan.outcome is :done(event) { some(event) } else { none }
+    expect game.step == min(due, 300) and (plan.outcome == :in_vain(:too_late)) == (due > 300)
+  }
 }
