@@ -1,5 +1,7 @@
 import test_tabs { css }
-import ../steps { choose, open_game, open_with_two_dry, pass_steps, run }
+import ../rules/jay { Name }
+import ../rules/players
+import ../steps { choose, open_game, open_saved, open_with_two_dry, pass_steps, run }
 
 with test_tabs
 
@@ -25,6 +27,8 @@ test "winter sets the pantry beside each jay's mistakes" {
   expect tab.texts(css(".guess")) == ["3"]
     and tab.count(css("#map-gall [data-cache=stone] .guess")) == 1
   expect tab.texts(css("#map-gall .correction")) == ["missed 2", "empty!"]
+  expect tab.attribute(css("#map-gall [data-cache=stone]"), "aria-label")
+    == "Stone: expects 3, really 0"
   expect tab.texts(css("#map-gall p"))
     == ["Wrong about 2 of 7 places.", "Stole 0 mushrooms, and was fooled 0 times."]
 }
@@ -42,6 +46,26 @@ test "a thief's card owns up, and the same autumn can be tried again" {
   expect tab.has_text(css("#map-madge"), "Stole 0 mushrooms")
   run(tab, ["Try this one again"])
   expect tab.texts(css("#day, #outlook")) == ["Day 1 of 5", "Shower in 47 steps"]
+  tab.reload()
+  expect tab.texts(css("#day, #outlook")) == ["Day 1 of 5", "Shower in 47 steps"]
+}
+
+test "each jay's card has its own thefts and failures, as the diary told them" {
+  set_time_limit(120s)
+  recording = players.record(each(1, 3), :sly)
+  diary = recording.replay().diary
+  tab = open_saved(recording)
+  for name in Name.all {
+    hauls = diary.filter_map(it => if it.event is :searched(jay, _, count) and jay == name {
+      some(count)
+    } else {
+      none
+    })
+
+    card = css("#map-{name.name}")
+    expect tab.has_text(card, "Stole {hauls.sum()} mushroom")
+    expect tab.has_text(card, "fooled {hauls.count(count => count == 0)} time")
+  }
 }
 
 test "a new autumn has its own address" {

@@ -52,6 +52,18 @@ pub fn keep_schedule(edit jay: Jay, step: Int, is_raining: Bool) -> Event? {
 
 // How long until a jay's next time for raiding, if that comes before winter.
 pub fn steps_until_raid(name: Name, step: Int) -> Int? {
+  claim if result is some(steps) {
+    steps > 0
+      and step + steps < last_step
+      and (step + steps).floor_mod(steps_a_day) == name.raid_time
+  }
+
+  claim every later in step + 1..last_step {
+    if later.floor_mod(steps_a_day) == name.raid_time {
+      result is some(steps) and step + steps <= later
+    }
+  }
+
   steps = (name.raid_time - step - 1).floor_mod(steps_a_day) + 1
   if step + steps < last_step { steps } else { none }
 }
