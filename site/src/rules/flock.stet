@@ -25,6 +25,7 @@ pub fn change_perches(edit jays: [Jay], step: Int, edit rng: Rng) {
   }
 }
 
+// The jay has set off if it was due to, and otherwise no raid has begun or ended.
 pub spec fn has_kept_schedule(before: Jay, after: Jay, step: Int, is_raining: Bool) -> Bool {
   is_on_time = if laws.is_due(after, step) {
     after.is_taking_off(after.name.tries)

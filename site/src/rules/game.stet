@@ -42,26 +42,24 @@ pub type Game {
   claim @harvest.is_within_limits()
   claim every method { @harvest.follows(old @harvest) }
   claim every method { identical(@weather, old @weather) }
+  // The parts of a step leave the clock alone, and only the squirrel's part changes what it
+  // carries.
   claim every method except [advance, finish_errands] { @step == old @step }
   claim every method except [advance, finish_errands, run_errand, visit] {
     @harvest.count(:carried) == (old @harvest).count(:carried)
   }
-  // The laws are about one step, and finish_errands takes many.
+  // These laws are about one step, and finish_errands takes many.
   claim every pub method except [finish_errands] {
     laws.only_weather_dries_or_soaks(old self, self)
+      and laws.dries_only_in_sun(old self, self)
+      and laws.no_damp_store_lasts_the_night(old self, self)
+      and laws.every_pick_is_recorded(old self, self)
+      and laws.every_move_has_a_cause(old self, self)
+      and laws.only_a_landing_steals(old self, self)
+      and laws.a_landing_leaves_nothing_dry(old self, self)
+      and laws.jays_believe_what_they_see(old self, self)
+      and laws.raids_keep_time(old self, self)
   }
-  claim every pub method except [finish_errands] { laws.dries_only_in_sun(old self, self) }
-  claim every pub method except [finish_errands] {
-    laws.no_damp_store_lasts_the_night(old self, self)
-  }
-  claim every pub method except [finish_errands] { laws.every_pick_is_recorded(old self, self) }
-  claim every pub method except [finish_errands] { laws.every_move_has_a_cause(old self, self) }
-  claim every pub method except [finish_errands] { laws.only_a_landing_steals(old self, self) }
-  claim every pub method except [finish_errands] {
-    laws.a_landing_leaves_nothing_dry(old self, self)
-  }
-  claim every pub method except [finish_errands] { laws.jays_believe_what_they_see(old self, self) }
-  claim every pub method except [finish_errands] { laws.raids_keep_time(old self, self) }
   claim every pub method {
     if laws.jays_watch_unless_it_rains(old self) { laws.jays_watch_unless_it_rains(self) }
   }

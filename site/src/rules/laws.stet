@@ -147,6 +147,7 @@ pub spec fn flies_on(was: Jay, now: Jay) -> Bool {
   }
 }
 
+// Whether it has to set off at this step.
 pub spec fn is_due(jay: Jay, step: Int) -> Bool {
   step > jay.name.first_day * steps_a_day
     and step % steps_a_day == jay.name.raid_time
@@ -200,6 +201,7 @@ spec fn night_falls(before: Game, after: Game) -> Bool {
   after.step != before.step and after.step % steps_a_day == 0
 }
 
+// The clock moves a step at a time, so it can't skip a nightfall.
 pub spec fn no_damp_store_lasts_the_night(before: Game, after: Game) -> Bool {
   after.step - before.step is 0 | 1 and every now in after.harvest.mushrooms {
     if night_falls(before, after) and now.place is :hidden(_) { now.sun_needed == 0 }
