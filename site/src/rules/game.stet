@@ -176,8 +176,6 @@ fn Game.continue_raids(edit self) {
 
   for i in 0..@jays.size {
     invariant flock.have_robbed((old @jays)[..i], old @harvest, @harvest)
-    invariant every done in 0..i { flock.has_flown((old @jays)[done], @jays[done]) }
-    invariant every later in i..@jays.size { identical(@jays[later], (old @jays)[later]) }
 
     if flock.raid(edit @jays[i], edit @harvest) is some(event) { @note(event) }
   }

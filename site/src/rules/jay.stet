@@ -70,6 +70,8 @@ pub fn Jay.favorite(self) -> Cache? {
   var best: Cache? = none, most = 0
   for cache, count in @memory {
     invariant if best is some(found) { @belief(found) == most > 0 } else { most == 0 }
+
+    // No place that it has considered so far is richer.
     invariant every other: Cache { _rest.has(other) or @belief(other) <= most }
 
     if count > most { (best, most) = (cache, count) }
