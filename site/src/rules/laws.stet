@@ -1,5 +1,5 @@
 // What one step may do, in terms of the game before and after it. game.stet claims these laws of
-// every way to change a Game, however the work is shared among its helpers.
+// Game's public methods, however the work is shared among their helpers.
 //
 // They don't call the likes of `is_dry` or `is_sunny`, so that a slip in one of those can't change
 // a law along with the code.
@@ -10,48 +10,30 @@ import ./jay { Jay, Raid, flight_steps }
 import ./weather { Weather, shower_steps, steps_a_day }
 import ./wood { Cache, Twig, overlooks }
 
+// The errand that the squirrel will finish in its next step, if it's already at the right spot.
+pub spec fn next_chore(game: Game) -> Errand? {
+  match game.errands.first() {
+    some(:pick(patch)) if game.squirrel == patch.spot => :pick(patch)
+    some(:tend(twig)) if game.squirrel == twig.spot => :tend(twig)
+    some(:visit(cache, deed)) if game.squirrel == cache.spot => :visit(cache, deed)
+    else => none
+  }
+}
+
+spec fn chore_done(before: Game, after: Game) -> Errand? {
+  if after.step == before.step { none } else { next_chore(before) }
+}
+
 pub spec fn is_wet(weather: Weather, step: Int) -> Bool {
   any start in weather.showers { start <= step < start + shower_steps }
 }
 
-spec fn is_in_sun(twig: Twig, weather: Weather, step: Int) -> Bool {
-  twig.sun_from <= step % steps_a_day < twig.sun_until and not is_wet(weather, step)
+spec fn night_falls(before: Game, after: Game) -> Bool {
+  after.step != before.step and after.step % steps_a_day == 0
 }
 
-// How much more sun a mushroom needs once it has spent the given step in this place.
-pub spec fn sun_needed_after(mushroom: Mushroom, place: Place, weather: Weather, step: Int) -> Int {
-  needed = mushroom.sun_needed
-  match place {
-    :hanging(_) if is_wet(weather, step) => min(needed + soaking, mushroom.kind.drying_steps)
-    :hanging(twig) if is_in_sun(twig, weather, step) => max(needed - 1, 0)
-    else => needed
-  }
-}
-
-// Sun and rain act on all that's hanging, and nothing else makes a mushroom drier or damper.
-pub spec fn only_weather_dries_or_soaks(before: Game, after: Game) -> Bool {
-  every i, was in before.harvest.mushrooms {
-    after.harvest.mushrooms.get(i) is some(now)
-      and now.sun_needed
-        == if after.step == before.step {
-          was.sun_needed
-        } else {
-          sun_needed_after(was, now.place, before.weather, before.step)
-        }
-  }
-}
-
-// A mushroom starts out needing all of its sun, and gets it only on a sunny twig, a step at a time.
-pub spec fn dries_only_in_sun(before: Game, after: Game) -> Bool {
-  every i, now in after.harvest.mushrooms {
-    needed = before.harvest.mushrooms.get(i)?.sun_needed else now.kind.drying_steps
-    if now.sun_needed < needed {
-      now.place is :hanging(twig)
-        and is_in_sun(twig, before.weather, before.step)
-        and needed - now.sun_needed == after.step - before.step
-    }
-  }
-}
+// Rule 1. A jay raids only places that it saw used, and goes first to the one it believes is
+// richest.
 
 // A thief has landed on a place that it saw used, and believes that no other holds more.
 pub spec fn only_a_landing_steals(before: Game, after: Game) -> Bool {
@@ -71,28 +53,17 @@ pub spec fn a_landing_leaves_nothing_dry(before: Game, after: Game) -> Bool {
   }
 }
 
-// The errand that the squirrel will finish in its next step, if it's already at the right spot.
-pub spec fn next_chore(game: Game) -> Errand? {
-  match game.errands.first() {
-    some(:pick(patch)) if game.squirrel == patch.spot => :pick(patch)
-    some(:tend(twig)) if game.squirrel == twig.spot => :tend(twig)
-    some(:visit(cache, deed)) if game.squirrel == cache.spot => :visit(cache, deed)
-    else => none
-  }
-}
-
-spec fn chore_done(before: Game, after: Game) -> Errand? {
-  if after.step == before.step { none } else { next_chore(before) }
-}
-
-// How many mushrooms a jay sees go into a place, which is negative if they come out. Unless it's a
-// pretense, that's the number that really left the squirrel's paws.
-spec fn seen_going_in(jay: Jay, cache: Cache, chore: Errand?, left_paws: Int) -> Int {
-  if jay.activity != :watching or not overlooks(jay.perch, cache) { return 0 }
-  match chore {
-    some(:visit(used, :pretend)) if used == cache => pretended_count
-    some(:visit(used, _)) if used == cache => left_paws
-    else => 0
+// A jay's count changes by just what it sees go in or out, and its own search sets that to zero.
+pub spec fn jays_believe_what_they_see(before: Game, after: Game) -> Bool {
+  left_paws = before.harvest.count(:carried) - after.harvest.count(:carried)
+  every i, was in before.jays {
+    every cache: Cache {
+      seen = seen_going_in(was, cache, chore_done(before, after), left_paws)
+      has_searched = after.step != before.step and was.is_landing_at(cache)
+      after.jays[i].belief(cache)
+          == (if has_searched { 0 } else { max(was.belief(cache) + seen, 0) })
+        and after.jays[i].saw_used(cache) == (was.saw_used(cache) or seen != 0)
+    }
   }
 }
 
@@ -108,17 +79,14 @@ pub spec fn have_witnessed(chore: Errand?, before: Game, after: Game) -> Bool {
   }
 }
 
-// A jay's count changes by just what it sees go in or out, and its own search sets that to zero.
-pub spec fn jays_believe_what_they_see(before: Game, after: Game) -> Bool {
-  left_paws = before.harvest.count(:carried) - after.harvest.count(:carried)
-  every i, was in before.jays {
-    every cache: Cache {
-      seen = seen_going_in(was, cache, chore_done(before, after), left_paws)
-      has_searched = after.step != before.step and was.is_landing_at(cache)
-      after.jays[i].belief(cache)
-          == (if has_searched { 0 } else { max(was.belief(cache) + seen, 0) })
-        and after.jays[i].saw_used(cache) == (was.saw_used(cache) or seen != 0)
-    }
+// How many mushrooms a jay sees go into a place, which is negative if they come out. Unless it's a
+// pretense, that's the number that really left the squirrel's paws.
+spec fn seen_going_in(jay: Jay, cache: Cache, chore: Errand?, left_paws: Int) -> Int {
+  if jay.activity != :watching or not overlooks(jay.perch, cache) { return 0 }
+  match chore {
+    some(:visit(used, :pretend)) if used == cache => pretended_count
+    some(:visit(used, _)) if used == cache => left_paws
+    else => 0
   }
 }
 
@@ -137,6 +105,13 @@ pub spec fn raids_keep_time(before: Game, after: Game) -> Bool {
   }
 }
 
+// Whether it has to set off at this step.
+pub spec fn is_due(jay: Jay, step: Int) -> Bool {
+  step > jay.name.first_day * steps_a_day
+    and step % steps_a_day == jay.name.raid_time
+    and any cache: Cache { jay.belief(cache) > 0 }
+}
+
 pub spec fn flies_on(was: Jay, now: Jay) -> Bool {
   match was.activity {
     :raiding(raid) if raid.steps_left > 1 =>
@@ -147,11 +122,8 @@ pub spec fn flies_on(was: Jay, now: Jay) -> Bool {
   }
 }
 
-// Whether it has to set off at this step.
-pub spec fn is_due(jay: Jay, step: Int) -> Bool {
-  step > jay.name.first_day * steps_a_day
-    and step % steps_a_day == jay.name.raid_time
-    and any cache: Cache { jay.belief(cache) > 0 }
+pub spec fn jays_watch_unless_it_rains(game: Game) -> Bool {
+  every jay in game.jays { keeps_watch(jay, is_wet(game.weather, game.step), game.step) }
 }
 
 // A jay that has arrived and isn't raiding keeps watch, except in the rain.
@@ -161,20 +133,64 @@ pub spec fn keeps_watch(jay: Jay, is_raining: Bool, step: Int) -> Bool {
   }
 }
 
-pub spec fn jays_watch_unless_it_rains(game: Game) -> Bool {
-  every jay in game.jays { keeps_watch(jay, is_wet(game.weather, game.step), game.step) }
+// Rule 2. A mushroom stored before it is dry will rot.
+
+// A mushroom starts out needing all of its sun, and gets it only on a sunny twig, a step at a time.
+pub spec fn dries_only_in_sun(before: Game, after: Game) -> Bool {
+  every i, now in after.harvest.mushrooms {
+    needed = before.harvest.mushrooms.get(i)?.sun_needed else now.kind.drying_steps
+    if now.sun_needed < needed {
+      now.place is :hanging(twig)
+        and is_in_sun(twig, before.weather, before.step)
+        and needed - now.sun_needed == after.step - before.step
+    }
+  }
 }
 
-// Whether this chore can take a mushroom to that place.
-pub spec fn chore_moves(chore: Errand?, mushroom: Mushroom, to: Place) -> Bool {
-  dryness: Dryness = if mushroom.sun_needed == 0 { :dry } else { :damp }
-  match (mushroom.place, to) {
-    (:carried, :hanging(twig)) => chore == :tend(twig) and dryness == :damp
-    (:hanging(twig), :carried) => chore == :tend(twig) and dryness == :dry
-    (:carried, :hidden(cache)) => chore == :visit(cache, :hide(dryness))
-    (:hidden(cache), :carried) => chore == :visit(cache, :dig_up) and dryness == :dry
-    else => false
+// Sun and rain act on all that's hanging, and nothing else makes a mushroom drier or damper.
+pub spec fn only_weather_dries_or_soaks(before: Game, after: Game) -> Bool {
+  every i, was in before.harvest.mushrooms {
+    after.harvest.mushrooms.get(i) is some(now)
+      and now.sun_needed
+        == if after.step == before.step {
+          was.sun_needed
+        } else {
+          sun_needed_after(was, now.place, before.weather, before.step)
+        }
   }
+}
+
+// How much more sun a mushroom needs once it has spent the given step in this place.
+pub spec fn sun_needed_after(mushroom: Mushroom, place: Place, weather: Weather, step: Int) -> Int {
+  needed = mushroom.sun_needed
+  match place {
+    :hanging(_) if is_wet(weather, step) => min(needed + soaking, mushroom.kind.drying_steps)
+    :hanging(twig) if is_in_sun(twig, weather, step) => max(needed - 1, 0)
+    else => needed
+  }
+}
+
+spec fn is_in_sun(twig: Twig, weather: Weather, step: Int) -> Bool {
+  twig.sun_from <= step % steps_a_day < twig.sun_until and not is_wet(weather, step)
+}
+
+// The clock moves a step at a time, so it can't skip a nightfall.
+pub spec fn no_damp_store_lasts_the_night(before: Game, after: Game) -> Bool {
+  after.step - before.step is 0 | 1 and every now in after.harvest.mushrooms {
+    if night_falls(before, after) and now.place is :hidden(_) { now.sun_needed == 0 }
+  }
+}
+
+// Rule 3. Every picked mushroom is carried, hanging, hidden, stolen or spoiled.
+
+pub spec fn every_pick_is_recorded(before: Game, after: Game) -> Bool {
+  records_the_pick(chore_done(before, after), before, after)
+}
+
+// The record grows only by a pick, which takes as much from its patch as the paws have room for.
+pub spec fn records_the_pick(chore: Errand?, before: Game, after: Game) -> Bool {
+  growing = if chore is some(:pick(patch)) { before.patches.growing(patch) } else { List<Kind>() }
+  after.harvest.has_picked(growing, before.harvest)
 }
 
 // A mushroom stays where it is, unless the squirrel moves it, or it's stolen from its hiding place
@@ -193,27 +209,18 @@ pub spec fn every_move_has_a_cause(before: Game, after: Game) -> Bool {
   }
 }
 
-spec fn is_left_in(cache: Cache, mushroom: Mushroom, chore: Errand?) -> Bool {
-  mushroom.place == :hidden(cache) or chore_moves(chore, mushroom, :hidden(cache))
-}
-
-spec fn night_falls(before: Game, after: Game) -> Bool {
-  after.step != before.step and after.step % steps_a_day == 0
-}
-
-// The clock moves a step at a time, so it can't skip a nightfall.
-pub spec fn no_damp_store_lasts_the_night(before: Game, after: Game) -> Bool {
-  after.step - before.step is 0 | 1 and every now in after.harvest.mushrooms {
-    if night_falls(before, after) and now.place is :hidden(_) { now.sun_needed == 0 }
+// Whether this chore can take a mushroom to that place.
+pub spec fn chore_moves(chore: Errand?, mushroom: Mushroom, to: Place) -> Bool {
+  dryness: Dryness = if mushroom.sun_needed == 0 { :dry } else { :damp }
+  match (mushroom.place, to) {
+    (:carried, :hanging(twig)) => chore == :tend(twig) and dryness == :damp
+    (:hanging(twig), :carried) => chore == :tend(twig) and dryness == :dry
+    (:carried, :hidden(cache)) => chore == :visit(cache, :hide(dryness))
+    (:hidden(cache), :carried) => chore == :visit(cache, :dig_up) and dryness == :dry
+    else => false
   }
 }
 
-// The record grows only by a pick, which takes as much from its patch as the paws have room for.
-pub spec fn records_the_pick(chore: Errand?, before: Game, after: Game) -> Bool {
-  growing = if chore is some(:pick(patch)) { before.patches.growing(patch) } else { List<Kind>() }
-  after.harvest.has_picked(growing, before.harvest)
-}
-
-pub spec fn every_pick_is_recorded(before: Game, after: Game) -> Bool {
-  records_the_pick(chore_done(before, after), before, after)
+spec fn is_left_in(cache: Cache, mushroom: Mushroom, chore: Errand?) -> Bool {
+  mushroom.place == :hidden(cache) or chore_moves(chore, mushroom, :hidden(cache))
 }
