@@ -34,27 +34,64 @@ reload resumes the tab's game, and the browser keeps your best score.
 
 ## The rules, and what's proved
 
+The main claims are about a whole step of the game, and are in site/src/rules/laws.stet.
+
 **A jay raids only places that it saw used, and goes first to the one it believes is richest.**
-Proved: a raiding jay's target is a place that it saw used, and it believes that no other holds
-more. It knows of a place only if the diary names it as a witness there, and it learns nothing from
-a use that it can't see. Its count changes by just what it's shown going in or out, to no less than
-zero, and a search sets it to zero. Every stolen mushroom was taken from a place that its thief saw
-used. Which places each perch overlooks, that the jay is shown the true number, and that raids set
-off and land on time are only tested.
+Proved:
 
-**A mushroom stored before it is dry will rot.** Proved: once it's hidden damp, it can only stay
-there or spoil, so it can't be dug up or stolen, and none is left hidden after nightfall. A dry
-mushroom never spoils. How fast sun dries and rain soaks is only tested.
+- A raiding jay's target is a place that it saw used, and it believes that no other holds more.
+- A mushroom is stolen only in the step in which its thief's raid lands on its hiding place. A
+  landing leaves nothing dry there.
+- A jay that expects food anywhere sets off at its own time each day. No other flight begins, except
+  as a raid's next try, and each counts down to its landing a step at a time.
+- A jay starts out knowing nothing, and learns of a place only by watching it used, from a perch
+  that overlooks it. Once it has arrived, it watches whenever it isn't raiding and there's no rain.
+- In a step, its count changes by just the number that it saw leave or enter the squirrel's paws, or
+  by a pretense that it saw, to no less than zero. Its own search sets the count to zero.
 
-**Every picked mushroom is carried, hanging, hidden, stolen or spoiled.** Proved: a pick adds one
-carried mushroom to the record, no step drops one, what's stolen or spoiled stays so, and the five
-counts add up to the whole record. That a pick takes it from the patch, and the limits on paws,
-twigs and hiding places, are only tested.
+Only tested: how a tie is broken, that Old Gall tries again just when he finds nothing, and that a
+jay stays away until its first day.
 
-Nothing is proved about what the page draws, the warnings of who will see, the winter's score or
-saving. Page tests play through those, and read the figures back. Three simple players check the
-balance: one that ignores the jays goes hungry, and those that sneak or bluff do more than twice as
-well.
+**A mushroom stored before it is dry will rot.** Proved:
+
+- A mushroom is picked needing all of its sun, and dries only while it hangs on a twig in the sun,
+  by one step at a time. Rain soaks all that's hanging, and nothing else makes a mushroom damper.
+- Once it's hidden damp, it can only stay there or spoil, so it can't be dried, dug up or stolen. It
+  spoils at the next nightfall, and nothing spoils in any other way.
+- A mushroom that has once been dry never spoils. Rain can soak it again on its twig, but it comes
+  down only when it's dry, and then stays dry.
+- The winter's score is the food in the dry, hidden mushrooms, and no others.
+
+**Every picked mushroom is carried, hanging, hidden, stolen or spoiled.** Proved:
+
+- A pick takes as many from its patch as the paws have room for, and adds just those to the record.
+  Nothing else adds one, no step drops one, and what's stolen or spoiled stays so.
+- Theft and rot aside, a mushroom moves only by the errand that moves it, done on the spot.
+- Each of the five counts is the number of mushrooms in that state, and they add up to the record.
+- The paws, the twigs and the hiding places are within their limits after every step.
+
+Only tested: that hanging, taking down, hiding and digging up move as many as they can.
+
+**Where the proofs stop.**
+
+- They take the tables and constants as given: what each perch overlooks, each twig's hours of sun,
+  how fast mushrooms dry and soak, the jays' timetable, the size of a pretense, and the limits.
+- The laws of a step bind every public method of Game, including one that's added later, except
+  `finish_errands`. That takes many steps to look ahead, and is tested to match taking them singly.
+  They wouldn't bind a function in game.stet that changed a Game without being its method.
+- The diary is proved to name a jay as a witness at each place that it knows of. The rest of it is
+  only tested, as are the squirrel's routes, the showers, the sprouting and the changes of perch.
+- The figures for the winter's maps and the countdown to a raid are proved, but nothing is about
+  what the page draws, the warnings of who will see, each jay's totals, or saving.
+- The claims say nothing of a step that panics. Indexes and arithmetic are checked at run time,
+  wherever the compiler can't show that they're safe.
+
+**Tests.** rules/model.tests has a plain model of the game, with its own copy of those tables. An
+erratic player plays hundreds of autumns on both, and the mushrooms, the jays and the diary have to
+agree after every step. Such games also check that each plan and warning comes true, and that a save
+replays to the same game. Page tests play through what's drawn, and read the figures back. Three
+simple players check the balance: one that ignores the jays goes hungry, and those that sneak or
+bluff do more than twice as well.
 
 ## The code
 
