@@ -48,3 +48,12 @@ test "the best score rises, is shared between tabs, and never falls" {
     expect tab.is_visible("That was autumn no. 1. Your best in any autumn is {days} days.")
   }
 }
+
+test "the player is told if the game can't be saved, and can play on" {
+  tab = open_game()
+  run(tab, ["Pick in the moss"])
+  expect not tab.screen().contains("couldn't be saved")
+  tab.set_storage_full(true)
+  run(tab, ["Pick in the clover"])
+  expect tab.screen().contains("couldn't be saved") and paws(tab).size == 4
+}
