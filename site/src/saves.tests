@@ -57,3 +57,20 @@ test "the player is told if the game can't be saved, and can play on" {
   run(tab, ["Pick in the clover"])
   expect tab.screen().contains("couldn't be saved") and paws(tab).size == 4
 }
+
+test "a game is still there after a move in a friend's autumn" {
+  tab = open_game()
+  run(tab, ["Pick in the moss"])
+  tab.visit("/?autumn=2")
+  run(tab, ["Wait 1"])
+  tab.back()
+  expect tab.address() == "/?autumn=1" and paws(tab) == ["damp", "damp"]
+}
+
+test "a game outlasts its tab, whether or not the player remembers its number" {
+  first = open_game()
+  run(first, ["Pick in the moss"])
+  first.close()
+  tab = open_tab(each("/?autumn=1", "/"))
+  expect tab.address() == "/?autumn=1" and paws(tab) == ["damp", "damp"]
+}
