@@ -1,5 +1,6 @@
-import test_tabs { css, open_tab, wait }
+import test_tabs { BrowserTab, css, open_tab, wait }
 import ./rules/errand { Errand }
+import ./rules/weather { Weather }
 import ./steps { open_game, open_saved, paws, run }
 
 with test_tabs
@@ -73,4 +74,44 @@ test "a game outlasts its tab, whether or not the player remembers its number" {
   first.close()
   tab = open_tab(each("/?autumn=1", "/"))
   expect tab.address() == "/?autumn=1" and paws(tab) == ["damp", "damp"]
+}
+
+type Linked = Int where 1 <= it <= 3
+type Move = step | reload | follow_link(Linked) | reopen(Linked) | give_up
+type Moves = List<Move> where it.size <= 20
+
+// How many steps have been played, which the forecast shows until the first shower.
+fn steps_played(tab: BrowserTab, seed: Int) -> Int {
+  steps_left = tab.texts(css("#outlook"))[0].words().list()[2].to_int() else panic("a count")
+  Weather(seed).showers[0] - steps_left
+}
+
+test "each autumn keeps its steps until the player agrees to leave it" (moves: Moves) {
+  set_time_limit(120s)
+  var tab = open_game(), seed = 1, played = Map<Int, Int>()
+  for move in moves {
+    match move {
+      :step => {
+        run(tab, ["Wait 1"])
+        played.get_or_insert(seed, 0) += 1
+      }
+      :reload => tab.reload()
+      :follow_link(linked) => {
+        seed = linked
+        tab.visit("/?autumn={seed}")
+      }
+      :reopen(linked) => {
+        seed = linked
+        tab.close()
+        tab = open_tab("/?autumn={seed}")
+      }
+      :give_up => {
+        tab.click("New autumn")
+        if played.swap_remove(seed) is not none { tab.click("Leave it") }
+        tab.visit("/?autumn={seed}")
+      }
+    }
+
+    expect steps_played(tab, seed) == (played.get(seed) else 0)
+  }
 }
