@@ -29,8 +29,10 @@ wait, and S stops.
   prefer the place that they saw used first.
 - Only what's dry and hidden counts when winter comes.
 
-The address names the autumn, so a friend who opens it gets the same weather and the same jays. A
-reload resumes the tab's game, and the browser keeps your best score.
+The address names the autumn, so a friend who opens it gets the same weather and the same jays. The
+browser keeps your best score, and each game until you finish it or agree to leave it. An autumn's
+address resumes its game, and the bare address resumes the latest. Errands that were still lined up
+aren't kept.
 
 ## The rules, and what's proved
 

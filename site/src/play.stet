@@ -44,6 +44,7 @@ pub fn start_new() { start(saves.random_seed()) }
 pub fn start_over() { start(@recording.seed) }
 
 fn start(seed: Seed) {
+  saves.forget(@recording)
   @recording = Recording { seed }
   saves.keep(@recording)
   @game = Game(seed)
@@ -87,7 +88,10 @@ fn take_step() {
   show_move(from, @game.squirrel, errand)
   @recording.steps.push(errand)
   saves.keep(@recording)
-  if @game.is_over() { saves.note_score(days_of_food(@game.harvest)) }
+  if @game.is_over() {
+    saves.forget(@recording)
+    saves.note_score(days_of_food(@game.harvest))
+  }
 }
 
 fn show_move(from: Spot, to: Spot, errand: Errand) {

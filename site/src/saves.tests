@@ -1,3 +1,4 @@
+import random
 import test_tabs { BrowserTab, css, open_tab, wait }
 import ./rules/errand { Errand }
 import ./rules/weather { Weather }
@@ -26,6 +27,7 @@ test "a bad link or a damaged save starts a new game" {
   tab = open_tab("/?autumn={each("acorn", "0", "10000")}")
   expect Seed.of((tab.address().cut('=').1 else "").to_int() else 0) is not none
   tab.store(:tab, "game", "[")
+  tab.store(:local, "unfinished", "[")
   tab.reload()
   expect tab.is_visible("Day 1 of 5")
 }
@@ -76,19 +78,20 @@ test "a game outlasts its tab, whether or not the player remembers its number" {
   expect tab.address() == "/?autumn=1" and paws(tab) == ["damp", "damp"]
 }
 
-type Linked = Int where 1 <= it <= 3
-type Move = step | reload | follow_link(Linked) | reopen(Linked) | give_up
-type Moves = List<Move> where it.size <= 20
-
 // How many steps have been played, which the forecast shows until the first shower.
 fn steps_played(tab: BrowserTab, seed: Int) -> Int {
   steps_left = tab.texts(css("#outlook"))[0].words().list()[2].to_int() else panic("a count")
   Weather(seed).showers[0] - steps_left
 }
 
-test "each autumn keeps its steps until the player agrees to leave it" (moves: Moves) {
+type Move = step | reload | follow_link | reopen | give_up
+
+// Loading a page is slow, so this draws a few long runs, and not hundreds of short ones.
+test "each autumn keeps its steps until the player agrees to leave it" {
   set_time_limit(120s)
-  var tab = open_game(), seed = 1, played = Map<Int, Int>()
+  var tab = open_game(), seed = 1, played = Map<Int, Int>(), rng = random.new(each(0..3))
+  var moves = Move.all.flat_map(move => List.filled(if move == :step { 14 } else { 4 }, move))
+  rng.shuffle(edit moves)
   for move in moves {
     match move {
       :step => {
@@ -96,12 +99,12 @@ test "each autumn keeps its steps until the player agrees to leave it" (moves: M
         played.get_or_insert(seed, 0) += 1
       }
       :reload => tab.reload()
-      :follow_link(linked) => {
-        seed = linked
+      :follow_link => {
+        seed = 1 + rng.below(2)
         tab.visit("/?autumn={seed}")
       }
-      :reopen(linked) => {
-        seed = linked
+      :reopen => {
+        seed = 1 + rng.below(2)
         tab.close()
         tab = open_tab("/?autumn={seed}")
       }
@@ -114,4 +117,36 @@ test "each autumn keeps its steps until the player agrees to leave it" (moves: M
 
     expect steps_played(tab, seed) == (played.get(seed) else 0)
   }
+}
+
+test "two tabs that play one autumn at once each keep their own game" {
+  (picker, idler) = (open_game(), open_game())
+  picker.click("Pick in the ferns")
+  run(idler, ["Wait 5"])
+  picker.reload()
+  idler.reload()
+  expect steps_played(picker, 1) == 4 and steps_played(idler, 1) == 5
+  picker.close()
+  idler.close()
+
+  // The later game comes back first, and the other once that's been given up.
+  tab = open_game()
+  expect steps_played(tab, 1) == 5
+  run(tab, ["New autumn", "Leave it"])
+  expect steps_played(open_game(), 1) == 4
+}
+
+test "winter outlasts a reload, but a new tab starts that autumn afresh" {
+  tab = open_saved(Recording { seed: 1, steps: List.filled(298, Errand.wait) })
+  run(tab, ["Wait 5"])
+  tab.reload()
+  expect tab.is_visible("Try this one again")
+  expect open_game().is_visible("Day 1 of 5")
+}
+
+test "a game that an earlier version saved is resumed" {
+  tab = open_game()
+  tab.store(:tab, "game", `{"seed":1,"steps":["wait",{"pick":"moss"},{"pick":"moss"}]}`)
+  tab.reload()
+  expect steps_played(tab, 1) == 3 and paws(tab) == ["damp", "damp"]
 }

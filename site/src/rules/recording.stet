@@ -11,6 +11,12 @@ pub type Seed = Int where 1 <= it <= autumn_count
 // The errand that the squirrel was on at each step.
 pub data Recording is Json { seed: Seed, steps: List<Errand> = [] }
 
+// Whether this is the same game, at the same step or a later one.
+pub fn Recording.continues(self, earlier: Recording) -> Bool {
+  count = earlier.steps.size
+  @seed == earlier.seed and count <= @steps.size and @steps[..count] == earlier.steps
+}
+
 pub fn Recording.replay(self) -> Game {
   var game = Game(@seed)
   for errand in @steps {
