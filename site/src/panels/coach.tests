@@ -40,3 +40,21 @@ test "the coach warns of showers and of winter" {
   errands.grow_by(step - errands.size, :wait)
   expect says(open_saved(Recording { seed: 1, steps: errands }), warning)
 }
+
+test "one pretense doesn't put Old Gall off, and the warnings say so" {
+  set_time_limit(120s)
+  tab = open_with_two_dry()
+  pass_steps(tab, 95)
+  choose(tab, "Old Nest", "Hide 2 dry")
+  expect says(tab, "Old Gall is after your store at the Old Nest")
+  choose(tab, "Hollow", "Pretend to bury 3")
+  expect says(tab, "Old Gall is after your store at the Old Nest")
+  expect tab.texts(css("#about-gall .danger"))
+    == ["Expects 3 at the Hollow, and sets off in 21 steps. The Old Nest is next."]
+  pass_steps(tab, 21)
+  expect says(tab, "Old Gall will try the Old Nest next!")
+  pass_steps(tab, 8)
+  expect says(tab, "Old Gall is flying to the Old Nest!")
+  pass_steps(tab, 8)
+  expect tab.is_visible("Old Gall stole 2 from the Old Nest.")
+}
