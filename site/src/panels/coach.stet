@@ -7,7 +7,7 @@ import ../rules/winter { winter_days }
 pub view Coach() {
   live advice = advise(play.game)
 
-  <p id="coach" class.urgent={@advice is :rescue(_, _) | :protect(_, _)}>
+  <p id="coach" class.urgent={@advice is :rescue(_, _) | :rescue_next(_, _) | :protect(_, _)}>
     <Icon name={icons.lightbulb}/>
     <span>{explain(@advice)}</span>
   </p>
@@ -18,6 +18,8 @@ fn explain(advice: Advice) -> Text {
     :begin => "Hide {winter_days} days of food from the jays. Click some mushrooms to pick them. Time passes only when you move."
     :rescue(jay, cache) =>
       "{jay.label} is flying to the {cache.label}! Dig up your store, if you can get there first."
+    :rescue_next(jay, cache) =>
+      "{jay.label} will try the {cache.label} next! Dig up your store, if you can get there first."
     :protect(jay, cache) => "{jay.label} is after your store at the {cache.label}. Move it, or be seen pretending to bury more somewhere else."
     :beat_winter => "Winter is nearly here. Only what's dry and hidden will count."
     :use_rain =>

@@ -11,6 +11,7 @@ pub view Watchers() {
     <h2>"The jays"</h2>
     <ul>
       for jay in play.game.jays key jay.name {
+        threatened = threatened_by(jay, play.game)
         <li
           id="about-{jay.name.name}"
           class="jay-{jay.name.name}"
@@ -19,8 +20,9 @@ pub view Watchers() {
           <Portrait name={jay.name}/>
           <div>
             <p><strong>{jay.name.label}</strong>" {doing(jay)}"</p>
-            <p class="intent" class.danger={threatened_by(jay, play.game) is not none}>
+            <p class="intent" class.danger={threatened is not none}>
               {intent(jay, play.game.step)}
+              if threatened is some(cache) and cache != jay.favorite() { " The {cache.label} is next." }
             </p>
           </div>
         </li>

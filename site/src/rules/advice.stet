@@ -10,6 +10,7 @@ const last_call = 20
 pub type Advice =
   | begin
   | rescue(jay: Name, cache: Cache)
+  | rescue_next(jay: Name, cache: Cache)
   | protect(jay: Name, cache: Cache)
   | beat_winter
   | use_rain
@@ -19,18 +20,18 @@ pub type Advice =
   | hang
   | pick
 
-// The real store that a jay will make for next, if it has a raid still to come.
+// The real store that a jay will find next, if it has a raid still to come.
 pub fn threatened_by(jay: Jay, game: Game) -> Cache? {
   if jay.target() is none and flock.steps_until_raid(jay.name, game.step) is none { return none }
-  cache = try jay.favorite()
-  if game.harvest.count_dry(:hidden(cache)) > 0 { cache } else { none }
+  jay.itinerary().first_where(cache => game.harvest.count_dry(:hidden(cache)) > 0)
 }
 
 // A jay that's already flying comes first. It isn't watching, so it's too late to fool it.
 fn worst_threat(game: Game) -> Advice? {
   for jay in game.jays.sorted_by(it => it.target() is none) {
     cache = threatened_by(jay, game) else continue
-    return if jay.target() is none { :protect(jay.name, cache) } else { :rescue(jay.name, cache) }
+    target = jay.target() else return :protect(jay.name, cache)
+    return if target == cache { :rescue(jay.name, cache) } else { :rescue_next(jay.name, cache) }
   }
 
   none

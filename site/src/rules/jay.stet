@@ -155,3 +155,15 @@ pub fn Jay.finish_search(edit self, found_any: Bool) {
   here = raid.target.spot
   if not found_any and raid.tries_left > 1 { @set_off((here.x, here.y), raid.tries_left - 1) }
 }
+
+// The places that its present or next raid will search, for as long as it finds nothing.
+pub fn Jay.itinerary(self) -> List<Cache> {
+  var raider = copy self, places = List<Cache>()
+  if raider.target() is none { raider.begin_raid() }
+  while raider.target() is some(cache) {
+    places.push(cache)
+    raider.finish_search(false)
+  }
+
+  places
+}
