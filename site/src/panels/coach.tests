@@ -58,3 +58,14 @@ test "one pretense doesn't put Old Gall off, and the warnings say so" {
   pass_steps(tab, 8)
   expect tab.is_visible("Old Gall stole 2 from the Old Nest.")
 }
+
+test "of two jays that are after a store, the coach names the one that will get it" {
+  tab = open_with_two_dry()
+  pass_steps(tab, 30)
+  choose(tab, "Hollow", "Hide 2 dry")
+  expect tab.texts(css(".danger")) == [
+    "Expects 2 at the Hollow, and sets off in 45 steps.",
+    "Expects 2 at the Hollow, and sets off in 15 steps.",
+  ]
+  expect says(tab, "Madge is after your store at the Hollow")
+}
