@@ -22,6 +22,13 @@ fn coming_theft(take game: Game) -> (Name, Cache)? {
   none
 }
 
+fn warning(advice: Advice) -> (Name, Cache)? {
+  match advice {
+    :rescue(name, cache) | :rescue_next(name, cache) | :protect(name, cache) => (name, cache)
+    else => none
+  }
+}
+
 test "the warnings foretell the next theft, and there are none if it won't come" (seed: Seed) {
   set_time_limit(120s)
   var game = Game(seed), rng = random.new(seed)
@@ -30,8 +37,10 @@ test "the warnings foretell the next theft, and there are none if it won't come"
     while game.is_busy() { game.advance() }
     if coming_theft(game) is some((thief, cache)) {
       expect threatened_by(game.jays[Int(thief)], game) == cache
+      expect warning(advise(game)) == (thief, cache)
     } else {
       expect game.jays.all(jay => threatened_by(jay, game) is none)
+      expect warning(advise(game)) is none
     }
   }
 }
