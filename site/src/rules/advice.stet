@@ -20,15 +20,20 @@ pub type Advice =
   | hang
   | pick
 
+// How long until a jay sets off, if it has a raid still to come. That's zero if it's flying.
+fn steps_until_flight(jay: Jay, step: Int) -> Int? {
+  if jay.target() is none { flock.steps_until_raid(jay.name, step) } else { 0 }
+}
+
 // The real store that a jay will find next, if it has a raid still to come.
 pub fn threatened_by(jay: Jay, game: Game) -> Cache? {
-  if jay.target() is none and flock.steps_until_raid(jay.name, game.step) is none { return none }
+  if steps_until_flight(jay, game.step) is none { return none }
   jay.itinerary().first_where(cache => game.harvest.count_dry(:hidden(cache)) > 0)
 }
 
-// A jay that's already flying comes first. It isn't watching, so it's too late to fool it.
+// The nearest raid comes first. A jay that's flying isn't watching, so it's too late to fool it.
 fn worst_threat(game: Game) -> Advice? {
-  for jay in game.jays.sorted_by(it => it.target() is none) {
+  for jay in game.jays.sorted_by(it => steps_until_flight(it, game.step) else last_step) {
     cache = threatened_by(jay, game) else continue
     target = jay.target() else return :protect(jay.name, cache)
     return if target == cache { :rescue(jay.name, cache) } else { :rescue_next(jay.name, cache) }
