@@ -1,5 +1,7 @@
 import test_tabs { BrowserTab, css, wait }
-import ../steps { choose, open_game, open_with_two_dry, pass_steps, paws, run }
+import ../rules/errand { Errand }
+import ../rules/recording { Recording }
+import ../steps { choose, open_game, open_saved, open_with_two_dry, pass_steps, paws, run }
 
 with test_tabs
 
@@ -84,4 +86,10 @@ test "a menu that's opened on the run allows for the errands ahead" {
   expect paws(tab).is_empty() and tab.is_visible("Hide 2 damp, to rot tonight")
   wait(3s)
   expect tab.is_visible("Hide 2 damp, to rot tonight")
+}
+
+test "a place is no nearer for winter's being close" {
+  tab = open_saved(Recording { seed: 1, steps: List.filled(each(0, 299), Errand.wait) })
+  tab.click("Log")
+  expect tab.texts(css(".contents p")) == ["Log · 0 of 6 · 5 steps"]
 }
