@@ -69,6 +69,7 @@ test "every plan comes true, even if it's made behind another errand" (seed: See
     second = players.whim(game, edit rng)
     if second == :wait { continue }  // A wait has no plan.
     plan = rehearse(queued, second)
+    expect plan.start == game.squirrel and (plan.route.last() else plan.start) == second.spot()
     due = game.step + plan.steps()
     done = carry_out(edit game, second)
     expect done == if plan.outcome is :done(event) { some(event) } else { none }
