@@ -30,21 +30,15 @@ pub fn Plan.witnesses(self) -> List<Name> {
 
 // What would come of an errand, if it were run after those that the squirrel already has.
 pub fn rehearse(take game: Game, errand: Errand) -> Plan {
-  require errand != :wait
-
+  goal = errand.spot() else panic("a wait needs no plan")
   game.finish_errands()
-  game.send(errand)
   start = game.squirrel
-  var route = List<Spot>()
-  while game.is_busy() and errand.spot() != game.squirrel {
-    game.advance()
-    route.push(game.squirrel)
-  }
-
-  Plan { start, route, outcome: outcome_on_arrival(game, errand) }
+  Plan { start, route: wood.route(start, goal), outcome: play_out(game, errand) }
 }
 
-fn outcome_on_arrival(take game: Game, errand: Errand) -> Outcome {
+fn play_out(take game: Game, errand: Errand) -> Outcome {
+  game.send(errand)
+  while game.is_busy() and errand.spot() != game.squirrel { game.advance() }
   if game.is_over() { return :in_vain(:too_late) }
   snag = likely_snag(game.harvest, errand)
   written = game.diary.size
