@@ -22,7 +22,9 @@ pub view Watchers() {
             <p><strong>{jay.name.label}</strong>" {doing(jay)}"</p>
             <p class="intent" class.danger={threatened is not none}>
               {intent(jay, play.game.step)}
-              if threatened is some(cache) and cache != jay.favorite() { " The {cache.label} is next." }
+              if threatened is some(cache) and cache != jay.favorite() {
+                " The {cache.label} is next."
+              }
             </p>
           </div>
         </li>
