@@ -37,6 +37,14 @@ test "a click that would do nothing says why, and the squirrel stays put" {
   expect tab.is_visible("You have no damp mushrooms.") and tab.is_disabled("Stop")
 }
 
+test "mushrooms that a shower will reach first aren't called damp" {
+  tab = open_game()
+  run(tab, ["Pick in the moss", "Treetop", "Log", css(".deed", text: "Pretend to bury 3")])
+  pass_steps(tab, 25)
+  tab.click("Treetop")
+  expect tab.count(css(".ready")) == 2 and tab.is_visible("The shower will soak these first.")
+}
+
 test "clicks queue up in order, and a double click counts once" {
   tab = open_game()
   tab.double_click("Pick in the ferns")

@@ -93,3 +93,12 @@ test "a place is no nearer for winter's being close" {
   tab.click("Log")
   expect tab.texts(css(".contents p")) == ["Log · 0 of 6 · 5 steps"]
 }
+
+test "a store that a jay will reach first isn't called empty" {
+  tab = open_with_two_dry()
+  choose(tab, "Stone", "Hide 2 dry")
+  run(tab, ["Pick in the pine needles"])
+  pass_steps(tab, 10)
+  tab.click("Stone")
+  expect stock(tab, :stone) == ["2"] and tab.is_visible("A jay will get there first.")
+}
