@@ -1,6 +1,7 @@
 import random
 import ./players
 import ./recording { Seed }
+import ./wood { Cache, Patch }
 
 fn after(errands: [Errand]) -> Game {
   var game = Game(1)
@@ -41,7 +42,7 @@ test "an errand can end on the very last step, and no later" {
 test "the witnesses that a plan warns of are the jays that then remember" {
   var game = Game(each(1..4))
   for _ in 0..each(0, 70, 130, 200) { game.send(:wait) }
-  cache = each(:stump, :hollow, :nest, wood.Cache.log)
+  cache = each(:stump, :hollow, :nest, Cache.log)
   warned = rehearse(game, :visit(cache, :pretend)).witnesses()
   game.send(:visit(cache, :pretend))
   game.finish_errands()
@@ -74,5 +75,39 @@ test "every plan comes true, even if it's made behind another errand" (seed: See
     done = carry_out(edit game, second)
     expect done == if plan.outcome is :done(event) { some(event) } else { none }
     expect game.step == min(due, 300) and (plan.outcome == :in_vain(:too_late)) == (due > 300)
+  }
+}
+
+// Whether the reason fits the wood as the player sees it when it's given.
+fn rings_true(snag: Snag, errand: Errand, game: Game, steps: Int) -> Bool {
+  harvest = game.harvest
+  match (snag, errand) {
+    (:too_late, _) => game.step + steps > 300
+    (:paws_full, _) => harvest.count(:carried) == 4
+    (:none_carried(:dry), _) => harvest.count_dry(:carried) == 0
+    (:none_carried(:damp), _) => harvest.count_dry(:carried) == harvest.count(:carried)
+    (:nothing_growing, :pick(patch)) => game.patches.growing(patch).is_empty()
+    (:twig_full, :tend(twig)) => harvest.count(:hanging(twig)) == 4
+    (:not_dry_yet, :tend(twig)) => harvest.count_dry(:hanging(twig)) == 0
+    (:cache_full, :visit(cache, _)) => harvest.count(:hidden(cache)) == 6
+    (:nothing_to_dig, :visit(cache, _)) => harvest.count_dry(:hidden(cache)) == 0
+    else => false
+  }
+}
+
+test "no refusal contradicts what the player can see" (seed: Seed) {
+  set_time_limit(120s)
+  errands = Patch.all.map(patch => Errand.pick(patch))
+    + Twig.all.map(twig => Errand.tend(twig))
+    + Cache.all.map(cache => Errand.visit(cache, :hide(:dry)))
+    + Cache.all.map(cache => Errand.visit(cache, :dig_up))
+  var game = Game(seed), rng = random.new(seed)
+  while not game.is_over() {
+    for errand in rng.sample(errands, 4) {
+      plan = rehearse(game, errand)
+      if plan.outcome is :in_vain(snag) { expect rings_true(snag, errand, game, plan.steps()) }
+    }
+
+    _ = carry_out(edit game, players.whim(game, edit rng))
   }
 }
