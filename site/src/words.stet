@@ -12,10 +12,12 @@ pub table snag(snag: Snag) -> Str {
   :nothing_growing     => "There's nothing here to pick."
   :twig_full           => "This twig is full."
   :not_dry_yet         => "These need more sun."
+  :soaked_first        => "The shower will soak these first."
   :none_carried(:damp) => "You have no damp mushrooms."
   :none_carried(:dry)  => "You have no dry mushrooms."
   :cache_full          => "This hiding place is full."
   :nothing_to_dig      => "There's nothing good to dig up."
+  :robbed_first        => "A jay will get there first."
 }
 
 pub fn steps(count: Int) -> Text { count.with_noun("step", "steps") }

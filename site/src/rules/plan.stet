@@ -13,9 +13,11 @@ pub type Snag =
   | nothing_growing
   | twig_full
   | not_dry_yet
+  | soaked_first
   | none_carried(Dryness)
   | cache_full
   | nothing_to_dig
+  | robbed_first
 
 pub type Outcome = done(Event) | in_vain(Snag)
 
@@ -37,10 +39,11 @@ pub fn rehearse(take game: Game, errand: Errand) -> Plan {
 }
 
 fn play_out(take game: Game, errand: Errand) -> Outcome {
+  at_start = game.harvest
   game.send(errand)
   while game.is_busy() and errand.spot() != game.squirrel { game.advance() }
   if game.is_over() { return :in_vain(:too_late) }
-  snag = likely_snag(game.harvest, errand)
+  snag = likely_snag(at_start, game.harvest, errand)
   written = game.diary.size
   game.advance()
 
@@ -49,24 +52,23 @@ fn play_out(take game: Game, errand: Errand) -> Outcome {
   if entry.event.is_chore() { :done(entry.event) } else { :in_vain(snag) }
 }
 
-// The reason to give if the errand comes to nothing.
-fn likely_snag(harvest: Harvest, errand: Errand) -> Snag {
+// The reason to give if the errand comes to nothing, from the harvest at its start and on arrival.
+fn likely_snag(at_start: Harvest, harvest: Harvest, errand: Errand) -> Snag {
   are_paws_full = harvest.count(:carried) >= paws_hold
   match errand {
-    :tend(twig) => twig_snag(harvest, twig)
+    :tend(twig) => twig_snag(at_start, harvest, twig)
     :visit(cache, :hide(_)) if harvest.count(:hidden(cache)) >= cache_holds => :cache_full
     :visit(_, :hide(dryness)) => :none_carried(dryness)
-    :visit(cache, _) => if harvest.count_dry(:hidden(cache)) > 0 {
-      :paws_full
-    } else {
-      :nothing_to_dig
-    }
+    :visit(cache, _) if harvest.count_dry(:hidden(cache)) > 0 => :paws_full
+    :visit(cache, _) if at_start.count_dry(:hidden(cache)) > 0 => :robbed_first
+    :visit(_, _) => :nothing_to_dig
     :pick(_) | :wait => if are_paws_full { :paws_full } else { :nothing_growing }
   }
 }
 
-fn twig_snag(harvest: Harvest, twig: Twig) -> Snag {
+fn twig_snag(at_start: Harvest, harvest: Harvest, twig: Twig) -> Snag {
   if harvest.count_dry(:hanging(twig)) > 0 { return :paws_full }
   if harvest.count_dry(:carried) < harvest.count(:carried) { return :twig_full }
+  if at_start.count_dry(:hanging(twig)) > 0 { return :soaked_first }
   if harvest.count(:hanging(twig)) > 0 { :not_dry_yet } else { :none_carried(:damp) }
 }

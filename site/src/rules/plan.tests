@@ -89,8 +89,10 @@ fn rings_true(snag: Snag, errand: Errand, game: Game, steps: Int) -> Bool {
     (:nothing_growing, :pick(patch)) => game.patches.growing(patch).is_empty()
     (:twig_full, :tend(twig)) => harvest.count(:hanging(twig)) == 4
     (:not_dry_yet, :tend(twig)) => harvest.count_dry(:hanging(twig)) == 0
+    (:soaked_first, :tend(twig)) => harvest.count_dry(:hanging(twig)) > 0
     (:cache_full, :visit(cache, _)) => harvest.count(:hidden(cache)) == 6
     (:nothing_to_dig, :visit(cache, _)) => harvest.count_dry(:hidden(cache)) == 0
+    (:robbed_first, :visit(cache, _)) => harvest.count_dry(:hidden(cache)) > 0
     else => false
   }
 }
