@@ -154,6 +154,33 @@ test "the jays arrive a day apart, and never share a perch" {
   }
 }
 
+test "each jay changes perch on time, and in the same way whatever the player does" (seed: Seed) {
+  set_time_limit(120s)
+  var game = Game(seed), idle = Game(seed), rng = random.new(seed)
+  for step in 1..=300 {
+    if not game.is_busy() { game.send(players.whim(game, edit rng)) }
+    perches = game.jays.map(jay => jay.perch)
+    game.advance()
+    wait_until(edit idle, step)
+    for i, stay in [9, 13, 17] {
+      expect (game.jays[i].perch != perches[i]) == (step % stay == 0)
+      expect game.jays[i].perch == idle.jays[i].perch
+    }
+  }
+}
+
+test "a mushroom comes up every five steps, and one in each patch after a shower" (seed: Seed) {
+  set_time_limit(120s)
+  var game = Game(seed)
+  two_in_each = copy game.patches
+  for step in 1..=300 {
+    game.patches = two_in_each  // This leaves room for just one more.
+    wait_until(edit game, step)
+    sprouted = Patch.all.sum(patch => game.patches.growing(patch).size - 2)
+    expect sprouted == if game.weather.showers.has(step - 6) { 4 } else { Int(step % 5 == 0) }
+  }
+}
+
 // Works out each jay's beliefs from the diary alone, and holds its raids and its memory to them.
 fn audit(game: Game) {
   var beliefs = Map<(Name, Cache), Int>()
