@@ -4,7 +4,7 @@ import widgets/toasts
 import ./art/animals { Gait }
 import ./rules/errand { Errand }
 import ./rules/game { Game }
-import ./rules/plan { Plan, rehearse }
+import ./rules/plan { Plan, finished, rehearse }
 import ./rules/recording { Recording, Seed }
 import ./rules/winter { days_of_food }
 import ./rules/wood { Spot }
@@ -24,11 +24,6 @@ pub var considered: Errand? = none
 
 // Every button has a plan, and they all start from here, so the queue is played out only once.
 live after_errands = finished(@game)
-
-fn finished(take ahead: Game) -> Game {
-  ahead.finish_errands()
-  ahead
-}
 
 pub fn plan_for(errand: Errand) -> Plan { rehearse(@after_errands, errand) }
 

@@ -44,12 +44,12 @@ pub type Game {
   claim every method { identical(@weather, old @weather) }
   // The parts of a step leave the clock alone, and only the squirrel's part changes what it
   // carries.
-  claim every method except [advance, finish_errands] { @step == old @step }
-  claim every method except [advance, finish_errands, run_errand, visit] {
+  claim every method except [advance] { @step == old @step }
+  claim every method except [advance, run_errand, visit] {
     @harvest.count(:carried) == (old @harvest).count(:carried)
   }
-  // These laws are about one step, and finish_errands takes many.
-  claim every pub method except [finish_errands] {
+  // These laws are about one step, so no method may take more.
+  claim every pub method {
     laws.only_weather_dries_or_soaks(old self, self)
       and laws.dries_only_in_sun(old self, self)
       and laws.no_damp_store_lasts_the_night(old self, self)
@@ -87,10 +87,6 @@ pub fn Game.is_raining(self) -> Bool { @weather.is_raining(@step) }
 pub fn Game.send(edit self, errand: Errand) { @errands.push(errand) }
 
 pub fn Game.stop(edit self) { @errands.clear() }
-
-pub fn Game.finish_errands(edit self) {
-  while @is_busy() { @advance() }
-}
 
 // Plays one step. The squirrel goes first, so it acts on the wood as the player last saw it.
 pub fn Game.advance(edit self) {

@@ -1,13 +1,14 @@
 import json
 import random
 import ./harvest { Tally }
+import ./plan { finished }
 import ./players { Style }
 import ./recording { Recording, Seed }
 import ./wood { Patch, Perch }
 
 fn run(edit game: Game, errands: [Errand]) {
   for errand in errands { game.send(errand) }
-  game.finish_errands()
+  game = finished(game)
 }
 
 fn wait_until(edit game: Game, step: Int) {
@@ -43,7 +44,7 @@ test "a stopped squirrel stays where it had got to" {
   game.send(:pick(:ferns))
   game.advance()
   game.stop()
-  game.finish_errands()
+  game = finished(game)
   expect game.squirrel == :moss and game.step == 1
 }
 
@@ -223,7 +224,6 @@ test "the diary accounts for every raid and belief" (seed: Seed, style: Style, w
   audit(game)
 }
 
-// The laws leave finish_errands out, so it must add nothing of its own.
 test "finishing the errands is just taking their steps" (seed: Seed) {
   set_time_limit(120s)
   var game = Game(seed), rng = random.new(seed)
@@ -231,7 +231,7 @@ test "finishing the errands is just taking their steps" (seed: Seed) {
     for _ in 0..=rng.below(2) { game.send(players.whim(game, edit rng)) }
     var stepped = copy game
     while stepped.is_busy() { stepped.advance() }
-    game.finish_errands()
+    game = finished(game)
     expect game == stepped
   }
 }

@@ -30,12 +30,18 @@ pub fn Plan.witnesses(self) -> List<Name> {
   if @outcome is :done(:visited(_, _, _, seen_by)) { seen_by } else { [] }
 }
 
+// The game once the squirrel has run all of its errands.
+pub fn finished(take game: Game) -> Game {
+  while game.is_busy() { game.advance() }
+  game
+}
+
 // What would come of an errand, if it were run after those that the squirrel already has.
 pub fn rehearse(take game: Game, errand: Errand) -> Plan {
   goal = errand.spot() else panic("a wait needs no plan")
-  game.finish_errands()
-  start = game.squirrel
-  Plan { start, route: wood.route(start, goal), outcome: play_out(game, errand) }
+  ahead = finished(game)
+  start = ahead.squirrel
+  Plan { start, route: wood.route(start, goal), outcome: play_out(ahead, errand) }
 }
 
 fn play_out(take game: Game, errand: Errand) -> Outcome {

@@ -45,7 +45,7 @@ test "the witnesses that a plan warns of are the jays that then remember" {
   cache = each(:stump, :hollow, :nest, Cache.log)
   warned = rehearse(game, :visit(cache, :pretend)).witnesses()
   game.send(:visit(cache, :pretend))
-  game.finish_errands()
+  game = finished(game)
   expect game.jays.filter(jay => jay.saw_used(cache)).map(jay => jay.name) == warned
 }
 
