@@ -35,6 +35,7 @@ pub spec fn has_kept_schedule(before: Jay, after: Jay, step: Int, is_raining: Bo
     after.activity is not :raiding(_)
   }
 
+  if step < before.name.first_day * steps_a_day { return identical(after, before) }
   is_on_time and after.remembers_as(before) and laws.keeps_watch(after, is_raining, step)
 }
 
@@ -88,6 +89,7 @@ pub spec fn have_robbed(jays: [Jay], before: Harvest, after: Harvest) -> Bool {
 
 // What a step of raiding does to a jay.
 pub spec fn has_flown(before: Jay, after: Jay) -> Bool {
+  if before.activity is not :raiding(_) { return identical(after, before) }
   laws.flies_on(before, after) and every cache: Cache {
     after.saw_used(cache) == before.saw_used(cache)
       and after.belief(cache) == if before.is_landing_at(cache) { 0 } else { before.belief(cache) }

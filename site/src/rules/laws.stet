@@ -126,9 +126,11 @@ pub spec fn jays_watch_unless_it_rains(game: Game) -> Bool {
   every jay in game.jays { keeps_watch(jay, is_wet(game.weather, game.step), game.step) }
 }
 
-// A jay that has arrived and isn't raiding keeps watch, except in the rain.
+// A jay stays away until its first day. Then it keeps watch, except on a raid or in the rain.
 pub spec fn keeps_watch(jay: Jay, is_raining: Bool, step: Int) -> Bool {
-  if step >= jay.name.first_day * steps_a_day and jay.activity is not :raiding(_) {
+  if step < jay.name.first_day * steps_a_day {
+    jay.activity == :away
+  } else if jay.activity is not :raiding(_) {
     jay.activity == if is_raining { :sheltering } else { :watching }
   }
 }
