@@ -55,6 +55,7 @@ pub type Game {
       and laws.no_damp_store_lasts_the_night(old self, self)
       and laws.every_pick_is_recorded(old self, self)
       and laws.every_move_has_a_cause(old self, self)
+      and laws.chores_move_all_they_can(old self, self)
       and laws.only_a_landing_steals(old self, self)
       and laws.a_landing_leaves_nothing_dry(old self, self)
       and laws.jays_believe_what_they_see(old self, self)
@@ -116,6 +117,7 @@ fn Game.note(edit self, event: Event) { @diary.push(Entry { step: @step, event }
 
 fn Game.run_errand(edit self) {
   claim laws.records_the_pick(laws.next_chore(old self), old self, self)
+  claim laws.moves_all_it_can(laws.next_chore(old self), old self, self)
   claim laws.have_witnessed(laws.next_chore(old self), old self, self)
   claim every i, jay in old @jays { @jays[i].activity == jay.activity }
   claim every i, now in @harvest.mushrooms {
@@ -150,6 +152,7 @@ fn Game.run_errand(edit self) {
 fn Game.visit(edit self, cache: Cache, deed: Deed) {
   // A jay that can't see the place is none the wiser.
   claim every i, jay in old @jays { jay.sees(cache) or identical(@jays[i], jay) }
+  claim laws.moves_all_it_can(:visit(cache, deed), old self, self)
   claim laws.have_witnessed(:visit(cache, deed), old self, self)
 
   count = match deed {

@@ -98,6 +98,10 @@ pub fn Harvest.count_dry(self, place: Place) -> Size {
   @mushrooms.count(it => it.place == place and it.is_dry())
 }
 
+pub spec fn Harvest.how_many(self, dryness: Dryness, place: Place) -> Int {
+  @mushrooms.count(it => it.place == place and (it.sun_needed == 0) == (dryness == :dry))
+}
+
 pub data Tally { carried: Int, hanging: Int, hidden: Int, stolen: Int, spoiled: Int }
 
 pub fn Harvest.tally(self) -> Tally {
@@ -132,8 +136,17 @@ pub fn Harvest.pick(edit self, kind: Kind) -> Bool {
 // Hangs damp mushrooms and takes down dry ones, and returns how many of each. It's a swap, so it
 // works even when the paws and the twig are both full.
 pub fn Harvest.tend(edit self, twig: Twig) -> (Size, Size) {
+  proved require @is_within_limits()
+  spec was = old self
+  spec to_hang =
+    min(was.how_many(:damp, :carried), twig_holds - was.how_many(:damp, :hanging(twig)))
+  spec to_take = min(was.how_many(:dry, :hanging(twig)), paws_hold - was.count(:carried) + to_hang)
+  claim result == (to_hang, to_take)
+  claim @count(:hanging(twig)) == was.count(:hanging(twig)) + to_hang - to_take
+
   hanging = Place.hanging(twig)
   twig_room = twig_holds - @count(hanging) + @count_dry(hanging)
+  prove twig_room == twig_holds - @how_many(:damp, hanging)
   hung = @move(:damp, :carried, hanging, twig_room)
   (hung, @move(:dry, hanging, :carried, paws_hold - @count(:carried)))
 }
@@ -170,11 +183,17 @@ fn Harvest.move(edit self, dryness: Dryness, from: Place, to: Place, room: Int) 
     @mushrooms[i] == earlier or (is_movable and @mushrooms[i] == Mushroom { ..earlier, place: to })
   }
 
-  spec movable = old @mushrooms.count(it => it.place == from and it.is_dry() == (dryness == :dry))
+  spec movable = (old self).how_many(dryness, from)
   claim result == min(movable, max(room, 0))
   claim every place: Place {
     @count(place)
       == (old self).count(place) + Int(place == to) * result - Int(place == from) * result
+  }
+
+  claim every other: Dryness {
+    every place: Place {
+      other == dryness or @how_many(other, place) == (old self).how_many(other, place)
+    }
   }
 
   var moved: Size = 0

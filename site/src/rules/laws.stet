@@ -5,7 +5,7 @@
 // a law along with the code.
 import ./errand { Errand }
 import ./game { Game, pretended_count }
-import ./harvest { Dryness, Kind, Mushroom, Place, paws_hold, soaking }
+import ./harvest { Dryness, Kind, Mushroom, Place, cache_holds, paws_hold, soaking }
 import ./jay { Jay, Raid, flight_steps }
 import ./weather { Weather, shower_steps, steps_a_day }
 import ./wood { Cache, Twig, overlooks }
@@ -208,6 +208,23 @@ pub spec fn every_move_has_a_cause(before: Game, after: Game) -> Bool {
           and any cache: Cache { is_left_in(cache, was, chore) }
         else => chore_moves(chore, was, now.place)
       })
+  }
+}
+
+pub spec fn chores_move_all_they_can(before: Game, after: Game) -> Bool {
+  moves_all_it_can(chore_done(before, after), before, after)
+}
+
+// What's hidden or dug up is as many as there are, or as many as there's room for.
+pub spec fn moves_all_it_can(chore: Errand?, before: Game, after: Game) -> Bool {
+  was = before.harvest
+  left_paws = was.count(:carried) - after.harvest.count(:carried)
+  match chore {
+    some(:visit(cache, :hide(dryness))) =>
+      left_paws == min(was.how_many(dryness, :carried), cache_holds - was.count(:hidden(cache)))
+    some(:visit(cache, :dig_up)) =>
+      -left_paws == min(was.how_many(:dry, :hidden(cache)), paws_hold - was.count(:carried))
+    else => true
   }
 }
 
