@@ -102,6 +102,14 @@ pub fn raid(edit jay: Jay, edit harvest: Harvest) -> Event? {
   claim have_robbed([old jay], old harvest, harvest)
   claim has_flown(old jay, jay)
 
+  // It flies on from a landing just when it found nothing, has a try left, and expects food
+  // elsewhere.
+  claim if (old jay).activity is :raiding(flight) and flight.steps_left <= 1 {
+    found = (old harvest).how_many(:dry, :hidden(flight.target))
+    (jay.activity is :raiding(_))
+      == (found == 0 and flight.tries_left > 1 and any cache: Cache { jay.belief(cache) > 0 })
+  }
+
   // It disturbs only the place that it believes is richest.
   claim every i, mushroom in old harvest.mushrooms {
     harvest.mushrooms[i] == mushroom

@@ -117,6 +117,13 @@ fn Game.note(edit self, event: Event) { @diary.push(Entry { step: @step, event }
 
 fn Game.run_errand(edit self) {
   claim laws.records_the_pick(laws.next_chore(old self), old self, self)
+
+  // What the record gains by a pick, the patch loses.
+  claim if laws.next_chore(old self) is some(:pick(patch)) {
+    @patches.growing(patch).size + @harvest.mushrooms.size
+      == (old @patches).growing(patch).size + (old @harvest).mushrooms.size
+  }
+
   claim laws.moves_all_it_can(laws.next_chore(old self), old self, self)
   claim laws.have_witnessed(laws.next_chore(old self), old self, self)
   claim every i, jay in old @jays { @jays[i].activity == jay.activity }

@@ -63,6 +63,12 @@ pub fn Jay.target(self) -> Cache? {
 // The place that it believes is richest. In a tie, it prefers the one that it saw used first.
 pub fn Jay.favorite(self) -> Cache? {
   claim if result is some(cache) { @is_richest(cache) }
+  claim every i, cache in @memory.keys() {
+    if result == cache {
+      every earlier in @memory.keys()[..i] { @belief(earlier) < @belief(cache) }
+    }
+  }
+
   claim if result is none {
     every cache: Cache { @belief(cache) == 0 }
   }
@@ -92,6 +98,10 @@ pub fn Jay.witness(edit self, cache: Cache, use: Use) {
   claim every other: Cache {
     other == cache or @memory.get(other) == (old @memory).get(other)
   }
+
+  // Its memory stays in the order in which it first saw each place used, which settles ties.
+  spec is_news = is_seen and not (old self).saw_used(cache)
+  claim @memory.keys() == if is_news { old @memory.keys() + [cache] } else { old @memory.keys() }
 
   if not @sees(cache) { return }
   @memory[cache] = match use {
@@ -144,6 +154,7 @@ pub fn Jay.fly(edit self) -> Cache? {
 // Having searched its target, the jay knows that nothing is left there. If it found nothing and
 // has tries left, it goes on to the next richest place.
 pub fn Jay.finish_search(edit self, found_any: Bool) {
+  claim @memory.keys() == old @memory.keys()
   claim every cache: Cache { @saw_used(cache) == (old self).saw_used(cache) }
   claim every cache: Cache {
     @belief(cache) == if old @target() == cache { 0 } else { (old self).belief(cache) }
