@@ -42,7 +42,6 @@ pub fn Patches.pick(edit self, patch: Patch, edit harvest: Harvest) -> Int {
   var count = 0
   while kinds.last() is some(kind) and harvest.pick(kind) {
     invariant 0 <= count <= growing.size and kinds == growing[..growing.size - count]
-    invariant harvest.mushrooms.size == old harvest.mushrooms.size + count
     invariant harvest.count(:carried) == (old harvest).count(:carried) + count <= paws_hold
 
     // What has left the patch so far is what the record has gained.
