@@ -12,6 +12,18 @@ been tried only in Chromium.
     stet prove          # proves the claims
     stet release        # writes the site to site/dist
 
+## Questions for the owner
+
+The spec leaves these open.
+
+- Should "richest" mean the most food? A jay counts mushrooms, so it prefers three chanterelles
+  (6 days) to two boletes (10).
+- Should a jay believe that a place holds more than fits? Pretenses add up without limit, so three
+  of them outbid a full store.
+- Is a jay "fooled" whenever it finds nothing? The winter says so even if a rival got there first or
+  the store rotted, neither of which a jay notices. It could count only the player's tricks.
+- Should damp mushrooms spoil in the paws or on a twig? Only hidden ones do.
+
 ## How to play
 
 Click mushrooms to pick them, a sunny twig to hang them, and the twig again once they sparkle. Then
@@ -46,13 +58,13 @@ Proved:
   landing leaves nothing dry there.
 - A jay that expects food anywhere sets off at its own time each day. No other flight begins, except
   as a raid's next try, and each counts down to its landing a step at a time.
+- A jay's favorite, in a tie, is the place that it saw used first. It flies on from a landing just
+  when it found nothing, has a try left and expects food elsewhere.
 - A jay starts out knowing nothing, and learns of a place only by watching it used, from a perch
-  that overlooks it. Once it has arrived, it watches whenever it isn't raiding and there's no rain.
+  that overlooks it. It stays away until its first day, and then watches whenever it isn't raiding
+  and there's no rain.
 - In a step, its count changes by just the number that it saw leave or enter the squirrel's paws, or
   by a pretense that it saw, to no less than zero. Its own search sets the count to zero.
-
-Only tested: how a tie is broken, that Old Gall tries again just when he finds nothing, and that a
-jay stays away until its first day.
 
 **A mushroom stored before it is dry will rot.** Proved:
 
@@ -69,31 +81,35 @@ jay stays away until its first day.
 - A pick takes as many from its patch as the paws have room for, and adds just those to the record.
   Nothing else adds one, no step drops one, and what's stolen or spoiled stays so.
 - Theft and rot aside, a mushroom moves only by the errand that moves it, done on the spot.
+- Hanging, taking down, hiding and digging up each move as many as they can.
 - Each of the five counts is the number of mushrooms in that state, and they add up to the record.
 - The paws, the twigs and the hiding places are within their limits after every step.
-
-Only tested: that hanging, taking down, hiding and digging up move as many as they can.
 
 **Where the proofs stop.**
 
 - They take the tables and constants as given: what each perch overlooks, each twig's hours of sun,
   how fast mushrooms dry and soak, the jays' timetable, the size of a pretense, and the limits.
-- The laws of a step bind every public method of Game, including one that's added later, except
-  `finish_errands`. That takes many steps to look ahead, and is tested to match taking them singly.
-  They wouldn't bind a function in game.stet that changed a Game without being its method.
+- The laws of a step bind every public method of Game, including one that's added later. They
+  wouldn't bind a function in game.stet that changed a Game without being its method, and there's
+  none.
+- Ties, second tries, how many are hung or taken down, and what a patch loses are proved of the
+  functions that do those jobs. That a whole step uses them rightly is only tested.
 - The diary is proved to name a jay as a witness at each place that it knows of. The rest of it is
   only tested, as are the squirrel's routes, the showers, the sprouting and the changes of perch.
-- The figures for the winter's maps and the countdown to a raid are proved, but nothing is about
-  what the page draws, the warnings of who will see, each jay's totals, or saving.
+- The figures for each jay's winter map and the countdown to a raid are proved. The pantry's own
+  map, each jay's totals, the warnings, the coach's advice and all drawing are only tested.
+- Saving a game is proved to replace only the saves that it continues. Telling which those are, and
+  the rest of saving and resuming, is only tested.
 - The claims say nothing of a step that panics. Indexes and arithmetic are checked at run time,
   wherever the compiler can't show that they're safe.
 
 **Tests.** rules/model.tests has a plain model of the game, with its own copy of those tables. An
 erratic player plays hundreds of autumns on both, and the mushrooms, the jays and the diary have to
-agree after every step. Such games also check that each plan and warning comes true, and that a save
-replays to the same game. Page tests play through what's drawn, and read the figures back. Three
-simple players check the balance: one that ignores the jays goes hungry, and those that sneak or
-bluff do more than twice as well.
+agree after every step. Such games also check that each plan and warning comes true, that the coach
+names the next theft, and that a save replays to the same game. Page tests play through what's
+drawn, read the figures back, and come and go between autumns and tabs. Three simple players check
+the balance: one that ignores the jays goes hungry, and those that sneak or bluff do more than twice
+as well.
 
 ## The code
 
