@@ -12,18 +12,6 @@ been tried only in Chromium.
     stet prove          # proves the claims
     stet release        # writes the site to site/dist
 
-## Questions for the owner
-
-The spec leaves these open.
-
-- Should "richest" mean the most food? A jay counts mushrooms, so it prefers three chanterelles
-  (6 days) to two boletes (10).
-- Should a jay believe that a place holds more than fits? Pretenses add up without limit, so three
-  of them outbid a full store.
-- Is a jay "fooled" whenever it finds nothing? The winter says so even if a rival got there first or
-  the store rotted, neither of which a jay notices. It could count only the player's tricks.
-- Should damp mushrooms spoil in the paws or on a twig? Only hidden ones do.
-
 ## How to play
 
 Click mushrooms to pick them, a sunny twig to hang them, and the twig again once they sparkle. Then
@@ -37,8 +25,11 @@ wait, and S stops.
 - A shower soaks whatever is hanging, but jays see nothing in the rain, or while they're raiding.
 - Each jay raids once a day, and takes all that's dry from one place. Old Gall tries a second place
   if the first is empty.
-- A pretense looks like three mushrooms. Jays count mushrooms, whatever their kind, and in a tie
-  prefer the place that they saw used first.
+- To a jay, the richest place is the one with the most mushrooms, whatever their kind, so cheap ones
+  make good decoys. In a tie, it prefers the place that it saw used first.
+- A pretense looks like three mushrooms. A jay doesn't know how much a place holds, so its count has
+  no cap.
+- A damp mushroom spoils only in a hiding place, and never in your paws or on a twig.
 - Only what's dry and hidden counts when winter comes.
 
 The address names the autumn, so a friend who opens it gets the same weather and the same jays. The
