@@ -97,6 +97,11 @@ test "the help gives each mushroom's figures, and the keys rest while it's open"
   expect not tab.is_visible(role(:dialog)) and tab.is_visible("Shower in 47 steps")
 }
 
+test "Old Gall is said to fly on from any empty place, tricked or not" {
+  expect open_game().texts(css("#about-gall .intent"))
+    == ["Raids at noon. If he finds nothing, he tries a second place."]
+}
+
 test "leaving a game asks first, and the old errands don't follow into the new one" {
   tab = open_game()
   run(tab, ["Pick in the moss"])

@@ -1,3 +1,5 @@
+import ./errand { Errand, Event }
+import ./plan { finished }
 import ./players { Style }
 
 expect [39, 40, 79, 80, 99, 100].map(fate) == [:bare, :lean, :lean, :fed, :fed, :feasting]
@@ -47,4 +49,68 @@ test "ignoring the jays leaves the pantry bare, while stealth and bluffing both 
 
 test "the winter can be got through" {
   expect [1, 2, 3, 4].any(seed => days_of_food(players.play(seed, :wary).harvest) >= winter_days)
+}
+
+// The tricks below are played in autumn 1.
+fn run(edit game: Game, errands: [Errand]) {
+  for errand in errands { game.send(errand) }
+  game = finished(game)
+}
+
+fn wait_until(edit game: Game, step: Int) { run(edit game, List.filled(step - game.step, :wait)) }
+
+fn dry_two(edit game: Game) {
+  run(edit game, [:pick(:moss), :tend(:treetop)])
+  wait_until(edit game, 40)
+  run(edit game, [:tend(:treetop)])
+}
+
+fn fooled_by_winter(edit game: Game) -> List<Int> {
+  wait_until(edit game, 300)
+  Name.all.map(name => times_fooled(game, name))
+}
+
+fn searches(game: Game) -> List<(Int, Event)> {
+  game.diary.filter(it => it.event is :searched(_, _, _)).map(it => (it.step, it.event))
+}
+
+test "a damp store fools no jay" {
+  var game = Game(1)
+  run(edit game, [:pick(:clover), :visit(:leaves, :hide(:damp))])
+  expect fooled_by_winter(edit game) == [0, 0, 0]
+  expect searches(game) == [(56, :searched(:pip, :leaves, 0))]
+}
+
+test "a jay that a rival beat isn't fooled, even where it once fell for a pretense" {
+  pretends = each(true, false)
+  var game = Game(1)
+  if pretends { run(edit game, [:visit(:hollow, :pretend)]) }
+  dry_two(edit game)
+  wait_until(edit game, 72)
+  run(edit game, [:visit(:hollow, :hide(:dry))])
+  expect fooled_by_winter(edit game) == [Int(pretends), 0, 0]
+  expect searches(game)[Int(pretends)..]
+    == [(86, :searched(:madge, :hollow, 2)), (116, :searched(:pip, :hollow, 0))]
+}
+
+test "digging up a store in the rain fools the jay that saw it hidden" {
+  var game = Game(1)
+  dry_two(edit game)
+  run(edit game, [:visit(:hollow, :hide(:dry))])
+  wait_until(edit game, 47)
+  run(edit game, [:visit(:hollow, :dig_up)])
+  expect fooled_by_winter(edit game) == [1, 0, 0]
+  expect searches(game) == [(56, :searched(:pip, :hollow, 0))]
+}
+
+test "each of Old Gall's tries can be fooled" {
+  var game = Game(1)
+  wait_until(edit game, 120)
+  run(edit game, [:visit(:nest, :pretend), :visit(:hollow, :pretend)])
+  expect fooled_by_winter(edit game) == [1, 0, 2]
+  expect searches(game) == [
+    (160, :searched(:gall, :nest, 0)),
+    (168, :searched(:gall, :hollow, 0)),
+    (176, :searched(:pip, :nest, 0)),
+  ]
 }
