@@ -1,5 +1,6 @@
 import test_tabs { css }
 import ../rules/jay { Name }
+import ../rules/model
 import ../rules/players
 import ../steps { choose, open_game, open_saved, open_with_two_dry, pass_steps, run }
 
@@ -50,7 +51,7 @@ test "a thief's card owns up, and the same autumn can be tried again" {
   expect tab.texts(css("#day, #outlook")) == ["Day 1 of 5", "Shower in 47 steps"]
 }
 
-test "each jay's card has its own thefts and failures, as the diary told them" {
+test "each jay's card has its own thefts, and the times that it was fooled" {
   set_time_limit(120s)
   recording = players.record(each(1, 3), :sly)
   diary = recording.replay().diary
@@ -64,7 +65,7 @@ test "each jay's card has its own thefts and failures, as the diary told them" {
 
     card = css("#map-{name.name}")
     expect tab.has_text(card, "Stole {hauls.sum()} mushroom")
-    expect tab.has_text(card, "fooled {hauls.count(count => count == 0)} time")
+    expect tab.has_text(card, "fooled {model.times_fooled(recording, name)} time")
   }
 }
 

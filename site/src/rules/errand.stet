@@ -36,6 +36,9 @@ pub fn Event.is_chore(self) -> Bool {
   self is :picked(_, _) | :tended(_, _, _) | :visited(_, _, _, _)
 }
 
+// Whether this is a pretense or a dig, seen or not.
+pub spec fn Event.is_trick(self) -> Bool { self is :visited(_, :pretend | :dig_up, _, _) }
+
 // Whether this is a use of the hiding place that the jay saw.
 pub spec fn Event.shows(self, cache: Cache, jay: Name) -> Bool {
   self is :visited(used, _, _, seen_by) and used == cache and seen_by.has(jay)

@@ -48,6 +48,9 @@ pub type Game {
   claim every method except [advance, run_errand, visit] {
     @harvest.count(:carried) == (old @harvest).count(:carried)
   }
+  claim every method except [advance, run_errand, visit, note] {
+    laws.tricks_noted(self) == laws.tricks_noted(old self)
+  }
   // These laws are about one step, so no method may take more.
   claim every pub method {
     laws.only_weather_dries_or_soaks(old self, self)
@@ -60,6 +63,7 @@ pub type Game {
       and laws.a_landing_leaves_nothing_dry(old self, self)
       and laws.jays_believe_what_they_see(old self, self)
       and laws.raids_keep_time(old self, self)
+      and laws.no_trick_is_made_up(old self, self)
   }
   claim every pub method {
     if laws.jays_watch_unless_it_rains(old self) { laws.jays_watch_unless_it_rains(self) }
@@ -67,7 +71,7 @@ pub type Game {
 
 pub fn Game.new(seed: Int) -> Game {
   claim laws.jays_watch_unless_it_rains(result)
-  claim result.step == 0 and result.harvest.mushrooms.is_empty()
+  claim result.step == 0 and result.harvest.mushrooms.is_empty() and laws.tricks_noted(result) == 0
   claim every jay in result.jays {
     every cache: Cache { not jay.saw_used(cache) and jay.belief(cache) == 0 }
   }
@@ -126,6 +130,7 @@ fn Game.run_errand(edit self) {
 
   claim laws.moves_all_it_can(laws.next_chore(old self), old self, self)
   claim laws.have_witnessed(laws.next_chore(old self), old self, self)
+  claim laws.notes_no_other_trick(laws.next_chore(old self), old self, self)
   claim every i, jay in old @jays { @jays[i].activity == jay.activity }
   claim every i, now in @harvest.mushrooms {
     if (old @harvest).mushrooms.get(i) is some(was) {
@@ -161,6 +166,7 @@ fn Game.visit(edit self, cache: Cache, deed: Deed) {
   claim every i, jay in old @jays { jay.sees(cache) or identical(@jays[i], jay) }
   claim laws.moves_all_it_can(:visit(cache, deed), old self, self)
   claim laws.have_witnessed(:visit(cache, deed), old self, self)
+  claim laws.notes_no_other_trick(:visit(cache, deed), old self, self)
 
   count = match deed {
     :hide(dryness) => @harvest.hide(dryness, cache)

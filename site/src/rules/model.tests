@@ -1,14 +1,15 @@
 // A plain model of the game, for what the claims leave open: the numbers in the tables, ties,
-// second tries, how many a chore moves, and the diary. It has its own copy of each number, on
-// purpose. From the real game it takes only the squirrel's walk and what's random: the showers, the
-// perches and what's growing.
+// second tries, how many a chore moves, the diary, and who was fooled. It has its own copy of each
+// number, on purpose. From the real game it takes only the squirrel's walk and what's random: the
+// showers, the perches and what's growing.
 import random
 import ./errand { Deed, Entry, Errand, Event }
 import ./game { Game }
 import ./harvest { Kind, Mushroom, Place }
 import ./jay { Name }
 import ./players
-import ./recording { Seed }
+import ./recording { Recording, Seed }
+import ./winter
 import ./wood { Cache, Perch, Twig }
 
 table sun_to_dry(kind: Kind) -> Size {
@@ -46,6 +47,9 @@ data Bird {
   raids_at: Int,
   beliefs: List<Belief> = [],
   flight: Flight? = none,
+  // Where it has been tricked since its count there was last zero.
+  tricked_at: List<Cache> = [],
+  times_fooled: Int = 0,
 }
 
 fn Bird.count_in(edit self, cache: Cache, change: Int) {
@@ -106,6 +110,10 @@ fn Model.advance(edit self, game: Game) {
   @apply_weather(game)
   for i in 0..3 { @land(i) }
   for i in 0..3 { @keep_schedule(i) }
+  for edit bird in @birds {
+    bird.tricked_at = bird.tricked_at.filter(cache => (bird.expects(cache) else 0) > 0)
+  }
+
   if @step % 60 != 0 { return }
   for cache in Cache.all {
     count = @fill(:spoiled, :hidden(cache), false)
@@ -151,6 +159,9 @@ fn Model.visit(edit self, game: Game, cache: Cache, deed: Deed) {
     if is_watching and is_in_view(cache, game.jays[i].perch) {
       bird.count_in(cache, change)
       seen_by.push(bird.name)
+      if deed == :pretend { bird.tricked_at.push(cache) }
+    } else if deed == :dig_up {
+      bird.tricked_at.push(cache)
     }
   }
 
@@ -179,6 +190,7 @@ fn Model.land(edit self, i: Int) {
   count = @fill(:stolen(name, target), :hidden(target), true)
   @note(:searched(name, target, count))
   edit bird = @birds[i]
+  if count == 0 and bird.tricked_at.has(target) { bird.times_fooled += 1 }
   bird.count_in(target, -(bird.expects(target) else 0))
   bird.flight = none
   is_first_try = @step % 60 == bird.raids_at + 8
@@ -199,6 +211,7 @@ fn compare(game: Game, model: Model) {
   for i, bird in model.birds {
     jay = game.jays[i]
     expect jay.target() == bird.flight?.target
+    expect winter.times_fooled(game, bird.name) == bird.times_fooled
     for cache in Cache.all {
       expect jay.saw_used(cache) == (bird.expects(cache) is not none)
       expect jay.belief(cache) == (bird.expects(cache) else 0)
@@ -218,6 +231,19 @@ fn play_both(seed: Seed) -> List<Entry> {
 
   expect game.is_over()
   game.diary
+}
+
+// The model's answer for a saved game.
+pub fn times_fooled(recording: Recording, name: Name) -> Int {
+  var game = Game(recording.seed), model = Model {}
+  for errand in recording.steps {
+    game.send(errand)
+    model.advance(game)
+    game.advance()
+    game.stop()
+  }
+
+  model.birds[Int(name)].times_fooled
 }
 
 test "the game agrees with a plain model at every step" (seed: Seed) {

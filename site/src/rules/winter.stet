@@ -2,6 +2,7 @@
 import ./game { Game }
 import ./harvest { Harvest, Mushroom }
 import ./jay { Jay, Name }
+import ./laws
 import ./wood { Cache }
 
 pub const winter_days = 80
@@ -72,5 +73,11 @@ pub fn stolen_by(harvest: Harvest, name: Name) -> Int {
 }
 
 pub fn times_fooled(game: Game, name: Name) -> Int {
+  // A player who never pretends and never digs fools no jay.
+  claim if laws.tricks_noted(game) == 0 { result == 0 }
+
+  // Only its own empty searches count, and each once at most.
+  claim result <= game.diary.count(it => it.event is :searched(jay, _, 0) and jay == name)
+
   game.diary.count(entry => entry.event is :searched(jay, _, 0) and jay == name)
 }
