@@ -29,6 +29,9 @@ wait, and S stops.
   make good decoys. In a tie, it prefers the place that it saw used first.
 - A pretense looks like three mushrooms. A jay doesn't know how much a place holds, so its count has
   no cap.
+- A jay is fooled by a search that finds nothing to eat if, since its count for that place was last
+  zero, it saw a pretense there or missed you digging something up there. That holds even if a rival
+  or rot also had a part. Each of Old Gall's tries is a search.
 - A damp mushroom spoils only in a hiding place, and never in your paws or on a twig.
 - Only what's dry and hidden counts when winter comes.
 
@@ -76,6 +79,10 @@ Proved:
 - Each of the five counts is the number of mushrooms in that state, and they add up to the record.
 - The paws, the twigs and the hiding places are within their limits after every step.
 
+**A player who never pretends and never digs fools no jay.** That's proved, and so is that a jay is
+fooled no more often than the diary has it finding nothing. Just which of those searches count is
+only tested.
+
 **Where the proofs stop.**
 
 - They take the tables and constants as given: what each perch overlooks, each twig's hours of sun,
@@ -85,8 +92,9 @@ Proved:
   none.
 - Ties, second tries, how many are hung or taken down, and what a patch loses are proved of the
   functions that do those jobs. That a whole step uses them rightly is only tested.
-- The diary is proved to name a jay as a witness at each place that it knows of. The rest of it is
-  only tested, as are the squirrel's routes, the showers, the sprouting and the changes of perch.
+- The diary is proved to name a jay as a witness at each place that it knows of, and to gain a
+  pretense or a dig only in a step in which the squirrel does that errand. The rest of it is only
+  tested, as are the squirrel's routes, the showers, the sprouting and the changes of perch.
 - The figures for each jay's winter map and the countdown to a raid are proved. The pantry's own
   map, each jay's totals, the warnings, the coach's advice and all drawing are only tested.
 - Saving a game is proved to replace only the saves that it continues. Telling which those are, and
@@ -95,8 +103,8 @@ Proved:
   wherever the compiler can't show that they're safe.
 
 **Tests.** rules/model.tests has a plain model of the game, with its own copy of those tables. An
-erratic player plays hundreds of autumns on both, and the mushrooms, the jays and the diary have to
-agree after every step. Such games also check that each plan and warning comes true, that the coach
+erratic player plays hundreds of autumns on both, and the mushrooms, the jays, the diary and the times
+fooled have to agree after every step. Such games also check that each plan and warning comes true, that the coach
 names the next theft, and that a save replays to the same game. Page tests play through what's
 drawn, read the figures back, and come and go between autumns and tabs. Three simple players check
 the balance: one that ignores the jays goes hungry, and those that sneak or bluff do more than twice

@@ -74,7 +74,7 @@ expect warning(Name.all) == "Pip, Madge and Old Gall will see."
 pub table character(name: Name) -> Str {
   :pip   => "Can't sit still. Raids at dusk."
   :madge => "An early bird. Raids in the morning."
-  :gall  => "Raids at noon. If he's fooled, he tries a second place."
+  :gall  => "Raids at noon. If he finds nothing, he tries a second place."
 }
 
 // A line of the diary.

@@ -1,4 +1,5 @@
 // The reckoning: how long the pantry lasts, and where each jay has it wrong.
+import ./errand { Entry }
 import ./game { Game }
 import ./harvest { Harvest, Mushroom }
 import ./jay { Jay, Name }
@@ -79,5 +80,37 @@ pub fn times_fooled(game: Game, name: Name) -> Int {
   // Only its own empty searches count, and each once at most.
   claim result <= game.diary.count(it => it.event is :searched(jay, _, 0) and jay == name)
 
-  game.diary.count(entry => entry.event is :searched(jay, _, 0) and jay == name)
+  var times = 0
+  for line, entry in game.diary {
+    if entry.event is :searched(jay, cache, 0) and jay == name {
+      times += Int(is_misled(name, cache, game.diary[..line]))
+    }
+  }
+
+  times
+}
+
+// Whether, since this jay's count for the place was last zero, it has seen a pretense there or
+// missed a dig. If so, it's fooled by a search that finds nothing.
+pub fn is_misled(name: Name, cache: Cache, diary: [Entry]) -> Bool {
+  claim if result {
+    any entry in diary { entry.event.is_trick() }
+  }
+
+  var believed = 0, is_tricked = false
+  for entry in diary {
+    match entry.event {
+      :visited(place, deed, count, seen_by) if place == cache and seen_by.has(name) => {
+        believed += if deed == :dig_up { -count } else { count }
+        if deed == :pretend { is_tricked = true }
+      }
+      :visited(place, :dig_up, _, _) if place == cache => is_tricked = true
+      :searched(jay, place, _) if place == cache and jay == name => believed = 0
+      else => {}
+    }
+
+    if believed <= 0 { (believed, is_tricked) = (0, false) }
+  }
+
+  is_tricked
 }

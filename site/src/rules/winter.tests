@@ -103,6 +103,23 @@ test "digging up a store in the rain fools the jay that saw it hidden" {
   expect searches(game) == [(56, :searched(:pip, :hollow, 0))]
 }
 
+fn misleads_pip(events: [Event]) -> Bool {
+  is_misled(:pip, :log, events.map(event => Entry { step: 0, event }))
+}
+
+test "a trick lasts until the jay's count for that place is back to zero" {
+  hide = Event.visited(:log, :hide(:dry), 2, [:pip])
+  pretend = Event.visited(:log, :pretend, 3, [:pip])
+  sneak_out = Event.visited(:log, :dig_up, 2, [:madge])
+  expect misleads_pip([hide, sneak_out, hide])
+  expect misleads_pip([pretend, :visited(:log, :dig_up, 2, [:pip])])
+  expect misleads_pip([pretend, :searched(:madge, :log, 2), :searched(:pip, :nest, 0)])
+  expect not misleads_pip([pretend, :visited(:log, :dig_up, 4, [:pip]), hide])
+  expect not misleads_pip([pretend, :searched(:pip, :log, 2), hide])
+  expect not misleads_pip([sneak_out, hide])
+  expect not misleads_pip([hide, :visited(:log, :pretend, 3, [:madge])])
+}
+
 test "each of Old Gall's tries can be fooled" {
   var game = Game(1)
   wait_until(edit game, 120)

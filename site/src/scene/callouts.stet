@@ -1,6 +1,7 @@
 // Speech bubbles, which say what has just happened at a hiding place.
 import ../play
-import ../rules/errand { Event }
+import ../rules/errand { Entry, Event }
+import ../rules/winter { is_misled }
 import ../rules/wood { Cache }
 import ./frame { percent_across, percent_down }
 
@@ -11,13 +12,15 @@ type Mood = good | bad
 
 data Callout { cache: Cache, text: Text, mood: Mood }
 
-fn callout(event: Event) -> Callout? {
+fn callout(event: Event, earlier: [Entry]) -> Callout? {
   (cache, text, mood) = match event {
     :visited(cache, :pretend, _, []) => (cache, "Nobody saw", Mood.bad)
     :visited(cache, :pretend, _, _) => (cache, "They fell for it", Mood.good)
     :visited(cache, _, _, []) => (cache, "Unseen", Mood.good)
     :visited(cache, _, _, _) => (cache, "Seen!", Mood.bad)
-    :searched(jay, cache, 0) => (cache, "{jay.label} is fooled!", Mood.good)
+    :searched(jay, cache, 0) if is_misled(jay, cache, earlier) =>
+      (cache, "{jay.label} is fooled!", Mood.good)
+    :searched(jay, cache, 0) => (cache, "{jay.label} found nothing", Mood.good)
     :searched(jay, cache, stolen) => (cache, "{jay.label} stole {stolen}!", Mood.bad)
     :rotted(cache, count) => (cache, "{count} rotted", Mood.bad)
     else => return none
@@ -29,7 +32,7 @@ fn callout(event: Event) -> Callout? {
 pub view Callouts() {
   for i, entry in play.game.diary key i {
     if entry.step + steps_kept < play.game.step { continue }
-    bubble = callout(entry.event) else continue
+    bubble = callout(entry.event, play.game.diary[..i]) else continue
     <p
       class="callout {bubble.mood.name}"
       aria-hidden="true"
