@@ -16,8 +16,8 @@ been tried only in Chromium.
 
 Click mushrooms to pick them, a sunny twig to hang them, and the twig again once they sparkle. Then
 click a hiding place, where you can hide them, dig them up or only pretend. Time passes only while
-the squirrel runs, works or waits, and clicks line up as errands. Tab and Enter work too, 1 and 5
-wait, and S stops.
+the squirrel runs, works or waits, and clicks line up as errands. A badge gives each place its first
+turn, not counting waits. Tab and Enter work too, 1 and 5 wait, and S stops.
 
 - Beams show what each jay can see now. A green label means that none will see by the time you get
   there.

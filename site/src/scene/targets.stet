@@ -29,7 +29,7 @@ pub view Target(errand: Errand, children: view(), ...div) {
     ...
   >
     children()
-    if play.game.errands.find_where(other => other.spot() == spot) is some(turn) {
+    if play.game.errands.filter_map(it => it.spot()).find(spot) is some(turn) {
       <span class="turn" aria-hidden="true">"{turn + 1}"</span>
     }
   </div>
