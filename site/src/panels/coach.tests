@@ -1,4 +1,4 @@
-import test_tabs { BrowserTab, css }
+import test_tabs { BrowserTab, css, open_tab }
 import ../rules/errand { Errand }
 import ../rules/recording { Recording }
 import ../steps { choose, open_game, open_saved, open_with_two_dry, pass_steps, run }
@@ -39,6 +39,19 @@ test "the coach warns of showers and of winter" {
   var errands = List.filled(2, Errand.pick(:moss)) + List.filled(7, Errand.tend(:treetop))
   errands.grow_by(step - errands.size, :wait)
   expect says(open_saved(Recording { seed: 1, steps: errands }), warning)
+}
+
+test "before a shower, the coach says to take mushrooms down only if some are dry" {
+  late = open_game()
+  pass_steps(late, 30)
+  run(late, ["Pick in the moss", "Treetop"])
+  expect late.texts(css("#coach")) == ["A shower is coming, and will soak whatever is hanging."]
+
+  early = open_tab("/?autumn=1", browser: "another")
+  run(early, ["Pick in the moss", "Treetop"])
+  pass_steps(early, 31)
+  expect early.texts(css("#coach"))
+    == ["A shower is coming, and will soak whatever is hanging. Take down all that's dry."]
 }
 
 test "one pretense doesn't put Old Gall off, and the warnings say so" {
