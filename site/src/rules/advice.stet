@@ -1,6 +1,7 @@
 // What most needs the player's attention.
 import ./flock
 import ./game { Game }
+import ./harvest { Harvest }
 import ./jay { Jay, Name }
 import ./weather { last_step }
 import ./wood { Cache, Twig }
@@ -42,7 +43,22 @@ fn worst_threat(game: Game) -> Advice? {
   none
 }
 
+// Whether the mushrooms that the advice speaks of are really there.
+spec fn fits(advice: Advice, harvest: Harvest) -> Bool {
+  match advice {
+    :rescue(_, cache) | :rescue_next(_, cache) | :protect(_, cache) =>
+      harvest.how_many(:dry, :hidden(cache)) > 0
+    :beat_shower => any twig: Twig { harvest.how_many(:dry, :hanging(twig)) > 0 }
+    :fetch(twig) => harvest.how_many(:dry, :hanging(twig)) > 0
+    :hide => harvest.how_many(:dry, :carried) > 0
+    :hang => harvest.how_many(:damp, :carried) > 0
+    :begin | :beat_winter | :use_rain | :pick => true
+  }
+}
+
 pub fn advise(game: Game) -> Advice {
+  claim fits(result, game.harvest)
+
   harvest = game.harvest
   if harvest.mushrooms.is_empty() { return :begin }
   if worst_threat(game) is some(warning) { return warning }
