@@ -26,6 +26,7 @@ fn explain(advice: Advice) -> Text {
       "Jays shut their eyes in the rain. This is the time to hide things, or to move them."
     :beat_shower =>
       "A shower is coming, and will soak whatever is hanging. Take down all that's dry."
+    :expect_shower => "A shower is coming, and will soak whatever is hanging."
     :hide =>
       "Hide your dry mushrooms. A green label means that no jay will be looking when you get there."
     :fetch(twig) => "There's something dry on the {twig.label}. Click there to take it down."

@@ -16,6 +16,7 @@ pub type Advice =
   | beat_winter
   | use_rain
   | beat_shower
+  | expect_shower
   | hide
   | fetch(Twig)
   | hang
@@ -49,6 +50,8 @@ spec fn fits(advice: Advice, harvest: Harvest) -> Bool {
     :rescue(_, cache) | :rescue_next(_, cache) | :protect(_, cache) =>
       harvest.how_many(:dry, :hidden(cache)) > 0
     :beat_shower => any twig: Twig { harvest.how_many(:dry, :hanging(twig)) > 0 }
+    :expect_shower => any it in harvest.mushrooms { it.place is :hanging(_) }
+      and every twig: Twig { harvest.how_many(:dry, :hanging(twig)) == 0 }
     :fetch(twig) => harvest.how_many(:dry, :hanging(twig)) > 0
     :hide => harvest.how_many(:dry, :carried) > 0
     :hang => harvest.how_many(:damp, :carried) > 0
@@ -65,9 +68,10 @@ pub fn advise(game: Game) -> Advice {
   if last_step - game.step <= last_call { return :beat_winter }
   if game.is_raining() { return :use_rain }
   is_overcast = game.weather.outlook(game.step).is_overcast()
-  if is_overcast and harvest.tally().hanging > 0 { return :beat_shower }
-  if harvest.count_dry(:carried) > 0 { return :hide }
   ready = Twig.all.first_where(twig => harvest.count_dry(:hanging(twig)) > 0)
+  if is_overcast and ready is not none { return :beat_shower }
+  if is_overcast and harvest.tally().hanging > 0 { return :expect_shower }
+  if harvest.count_dry(:carried) > 0 { return :hide }
   if ready is some(twig) { return :fetch(twig) }
   if harvest.count(:carried) > 0 { :hang } else { :pick }
 }
