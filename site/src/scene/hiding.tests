@@ -102,3 +102,22 @@ test "a store that a jay will reach first isn't called empty" {
   tab.click("Stone")
   expect stock(tab, :stone) == ["2"] and tab.is_visible("A jay will get there first.")
 }
+
+test "a store that a jay saw hidden stays until its raid lands" {
+  set_time_limit(120s)
+  tab = open_game()
+  run(tab, ["Pick in the moss", "Treetop"])
+  pass_steps(tab, 31)
+  run(tab, ["Treetop"])
+  pass_steps(tab, 163)
+  choose(tab, "Old Nest", "Hide 2 dry")
+  expect tab.is_visible("You hid 2 dry at the Old Nest. Old Gall saw.")
+
+  // That was step 208, and he lands at step 220.
+  for _ in 208..220 {
+    expect stock(tab, :nest) == ["2"]
+    pass_steps(tab, 1)
+  }
+
+  expect stock(tab, :nest).is_empty() and tab.is_visible("Old Gall stole 2 from the Old Nest.")
+}
