@@ -88,8 +88,9 @@ only tested.
 - They take the tables and constants as given: what each perch overlooks, each twig's hours of sun,
   how fast mushrooms dry and soak, the jays' timetable, the size of a pretense, and the limits.
 - The laws of a step bind every public method of Game, including one that's added later. They
-  wouldn't bind a function in game.stet that changed a Game without being its method, and there's
-  none.
+  wouldn't bind a plain function in game.stet, so package.stet lets other modules call only the
+  methods that it lists there, and app.stet claims that every theft is made inside a step. The
+  compiler checks both. Replacing the whole game, as a new autumn does, is outside the laws.
 - Ties, second tries, how many are hung or taken down, and what a patch loses are proved of the
   functions that do those jobs. That a whole step uses them rightly is only tested.
 - The diary is proved to name a jay as a witness at each place that it knows of, and to gain a

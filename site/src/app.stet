@@ -13,7 +13,12 @@ import ./panels/pantry { Pantry }
 import ./panels/paws { Paws }
 import ./panels/watchers { Watchers }
 import ./play
+import ./rules/game { Game }
+import ./rules/harvest { Harvest }
 import ./scene/scene { Scene }
+
+// Every theft is part of a step, whose laws allow it only as its thief's raid lands.
+claim never uses Harvest.steal except [Game.advance]
 
 type Shortcut = wait(steps: Int) | stop | help
 
