@@ -1,6 +1,10 @@
 // Where the labels lie in the picture. These need layout, so they run in Chromium.
+import json
 import test_tabs { BoundingBox, BrowserTab, css, role }
-import ../rules/wood { Cache }
+import ../rules/advice { advise }
+import ../rules/errand { Errand }
+import ../rules/recording { Recording }
+import ../rules/wood { Cache, Twig }
 import ../steps { choose, open_game, pass_steps, run }
 
 with test_tabs
@@ -41,4 +45,58 @@ test "on a phone, a twig shows its name while the coach is naming it" {
   expect not tab.is_visible(css(".name", text: "Birch Twig"))
   run(tab, ["Treetop"])
   expect not tab.is_visible(name)
+}
+
+// Autumn 1, once these errands have been run.
+fn record(errands: [Errand]) -> Recording {
+  var recording = Recording { seed: 1 }, game = recording.replay()
+  for errand in errands { game.send(errand) }
+  while game.is_busy() {
+    recording.steps.push(game.errands[0])
+    game.advance()
+  }
+
+  recording
+}
+
+fn with_both_counts(cache: Cache) -> Recording {
+  var errands: List<Errand> = [:pick(:moss), :tend(:treetop)]
+  errands.grow_by(18, :wait)
+  errands.extend([:tend(:treetop), :pick(:clover)])
+  errands.extend([:visit(cache, :hide(:dry)), :visit(cache, :hide(:damp))])
+  record(errands)
+}
+
+fn with_coach_naming(twig: Twig) -> Recording {
+  var recording = record([:pick(:clover), :tend(twig)])
+  while advise(recording.replay()) != :fetch(twig) { recording.steps.push(:wait) }
+  recording
+}
+
+// From a small phone to a large screen, and on each side of where the layout changes.
+const window_widths = [360, 390, 575, 576, 652, 653, 895, 896, 1280, 1920]
+
+// Each label is measured in a game in which it's at its largest, so any two are clear at once.
+test "every label is named, inside the picture, and clear of the others and of the patches" {
+  set_time_limit(120s)
+  tab = open_game()
+  var measured = Map<Int, List<BoundingBox>>()
+  cases = Cache.all.map(cache => (cache.label, with_both_counts(cache), 2))
+    + Twig.all.map(twig => (twig.label, with_coach_naming(twig), 0))
+  for (name, recording, counts) in cases {
+    tab.store(:tab, "game", json.encode(recording))
+    tab.reload()
+    tag = "[aria-label='{name}'] .tag"
+    expect tab.count(css("{tag} b")) == counts
+    for width in window_widths {
+      tab.resize(width, 1000)
+      label = tab.bounding_box(css(tag))
+      expect is_inside(label, picture(tab))
+      expect is_inside(tab.bounding_box(css("{tag} span", text: name)), label)
+      expect tab.bounding_boxes(css(".patch")).all(patch => not patch.overlaps(label))
+      edit others = measured.get_or_insert(width, [])
+      expect others.all(other => not other.overlaps(label))
+      others.push(label)
+    }
+  }
 }
