@@ -21,6 +21,8 @@ turn, not counting waits. Tab and Enter work too, 1 and 5 wait, and S stops.
 
 - Beams show what each jay can see now. A green label means that none will see by the time you get
   there.
+- Every hiding place shows its name. On a phone, a twig shows its own only while the coach is naming
+  it.
 - Your paws and each twig hold four mushrooms, and a hiding place holds six.
 - A shower soaks whatever is hanging, but jays see nothing in the rain, or while they're raiding.
 - Each jay raids once a day, and takes all that's dry from one place. Old Gall tries a second place
@@ -109,9 +111,10 @@ only tested.
 erratic player plays hundreds of autumns on both, and the mushrooms, the jays, the diary and the times
 fooled have to agree after every step. Such games also check that each plan and warning comes true, that the coach
 names the next theft, and that a save replays to the same game. Page tests play through what's
-drawn, read the figures back, and come and go between autumns and tabs. Three simple players check
-the balance: one that ignores the jays goes hungry, and those that sneak or bluff do more than twice
-as well.
+drawn, read the figures back, and come and go between autumns and tabs. In windows from 360 to 1920
+pixels wide, they check that each label is inside the picture, and clear of the others and of the
+patches. Three simple players check the balance: one that ignores the jays goes hungry, and those
+that sneak or bluff do more than twice as well.
 
 ## The code
 

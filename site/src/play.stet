@@ -2,6 +2,7 @@
 import router
 import widgets/toasts
 import ./art/animals { Gait }
+import ./rules/advice { advise }
 import ./rules/errand { Errand }
 import ./rules/game { Game }
 import ./rules/plan { Plan, finished, rehearse }
@@ -26,6 +27,8 @@ pub var considered: Errand? = none
 live after_errands = finished(@game)
 
 pub fn plan_for(errand: Errand) -> Plan { rehearse(@after_errands, errand) }
+
+pub live advice = advise(@game)
 
 // The address names the autumn, so that a friend can be sent the same one.
 task show_seed {

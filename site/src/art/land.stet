@@ -12,7 +12,7 @@ pub view Land() {
   </g>
   <path d="M0 530 Q200 510 420 532 T1000 522 V660 H0Z" fill="#aeb067"/>
   <path d="M0 574 Q260 548 520 570 T1000 562 V660 H0Z" fill="#959f56"/>
-  <path d="M0 636 Q240 610 520 634 T1000 628 V660 H0Z" fill="#7f8d4a"/>
+  <path d="M0 636 Q240 610 520 634 T1000 628 V810 H0Z" fill="#7f8d4a"/>
   <path d={Clump(500, 596, 560, 56).flecks()} fill="#d98b3d" opacity="0.6"/>
 }
 

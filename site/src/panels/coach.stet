@@ -1,15 +1,13 @@
 // A line of advice, which teaches the game as it's played.
 import icons { Icon }
 import ../play
-import ../rules/advice { Advice, advise }
+import ../rules/advice { Advice }
 import ../rules/winter { winter_days }
 
 pub view Coach() {
-  live advice = advise(play.game)
-
-  <p id="coach" class.urgent={@advice is :rescue(_, _) | :rescue_next(_, _) | :protect(_, _)}>
+  <p id="coach" class.urgent={play.advice is :rescue(_, _) | :rescue_next(_, _) | :protect(_, _)}>
     <Icon name={icons.lightbulb}/>
-    <span>{explain(@advice)}</span>
+    <span>{explain(play.advice)}</span>
   </p>
 }
 

@@ -1,8 +1,10 @@
 .callout {
   position: absolute;
+  left: var(--x);
   margin: -9cqw 0 0;
   padding: 0.15em 0.7em;
-  translate: -50%;
+  /* Centered, unless that would cross an edge of the picture. */
+  translate: clamp(2px - var(--x), -50%, 100cqw - var(--x) - 100% - 2px);
   border: 2px solid white;
   border-radius: 1em;
   color: white;

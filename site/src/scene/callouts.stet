@@ -36,8 +36,8 @@ pub view Callouts() {
     <p
       class="callout {bubble.mood.name}"
       aria-hidden="true"
-      style.left="{percent_across(bubble.cache.spot).clamp(12.0, 88.0)}%"
-      style.top="{percent_down(bubble.cache.spot)}%"
+      style.--x="{percent_across(bubble.cache.spot)}cqw"
+      style.top="{percent_down(bubble.cache.spot)}cqw"
     >
       {bubble.text}
     </p>

@@ -5,10 +5,13 @@ pub const width = 1000
 pub const height = 700
 pub const top = -40
 
-// Where a spot is, as a percentage of the picture, for the HTML that lies over it.
+// More ground is drawn below that, which a small picture shows to make room for its labels.
+pub const verge = 150
+
+// Where a spot is, as a percentage of the picture's width, for the HTML that lies over it.
 pub fn percent_across(spot: Spot) -> F64 { F64(spot.x) * 100.0 / F64(width) }
 
-pub fn percent_down(spot: Spot) -> F64 { F64(spot.y - top) * 100.0 / F64(height) }
+pub fn percent_down(spot: Spot) -> F64 { F64(spot.y - top) * 100.0 / F64(width) }
 
 pub view At(spot: Spot, children: view(), ...g) {
   <g transform="translate({spot.x} {spot.y})" ...>children()</g>

@@ -1,4 +1,5 @@
-.stock { display: flex; gap: 0.2em; margin-right: -0.4em; }
+.place { display: flex; align-items: center; gap: 0.3em; }
+.stock { display: flex; gap: 0.2em; margin: 0.1em -0.15em; }
 .stock:not(:has(b)) { display: none; }
 b { min-width: 1.4em; padding: 0 0.35em; border-radius: 1em; background: var(--ink); color: white; text-align: center; }
 .rotting { background: var(--bad); }
@@ -22,7 +23,3 @@ b { min-width: 1.4em; padding: 0 0.35em; border-radius: 1em; background: var(--i
 .deed { font-weight: 600; }
 .safe { color: var(--good); }
 .seen { color: var(--bad); }
-
-@media (width < 36rem) {
-  .place { display: none; }
-}

@@ -37,18 +37,20 @@ view Label(cache: Cache) {
   is_unseen = plan.outcome is :done(_) and plan.witnesses().is_empty()
 
   <Tag class.unseen={is_unseen} data-cache={cache.name}>
-    <Icon name={if is_unseen { icons.eye_off } else { icons.eye }}/>
-    <span class="place">{cache.label}</span>
+    <span class="place">
+      <Icon name={if is_unseen { icons.eye_off } else { icons.eye }}/>
+      {cache.label}
+    </span>
     <span id="stock-{cache.name}" class="stock">
       if good > 0 { <b>"{good}"</b> }
       if rotting > 0 { <b class="rotting">"{rotting} damp"</b> }
     </span>
+    <span class="suspects">
+      for jay in play.game.jays key jay.name {
+        if jay.belief(cache) > 0 { <Portrait name={jay.name}/> }
+      }
+    </span>
   </Tag>
-  <span class="suspects">
-    for jay in play.game.jays key jay.name {
-      if jay.belief(cache) > 0 { <Portrait name={jay.name}/> }
-    }
-  </span>
 }
 
 view Contents(cache: Cache) {

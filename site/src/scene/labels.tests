@@ -78,7 +78,7 @@ const window_widths = [360, 390, 575, 576, 652, 653, 895, 896, 1280, 1920]
 
 // Each label is measured in a game in which it's at its largest, so any two are clear at once.
 test "every label is named, inside the picture, and clear of the others and of the patches" {
-  set_time_limit(120s)
+  set_time_limit(240s)
   tab = open_game()
   var measured = Map<Int, List<BoundingBox>>()
   cases = Cache.all.map(cache => (cache.label, with_both_counts(cache), 2))
@@ -90,8 +90,9 @@ test "every label is named, inside the picture, and clear of the others and of t
     expect tab.count(css("{tag} b")) == counts
     for width in window_widths {
       tab.resize(width, 1000)
-      label = tab.bounding_box(css(tag))
-      expect is_inside(label, picture(tab))
+      (label, frame) = (tab.bounding_box(css(tag)), picture(tab))
+      expect tab.bounding_boxes(css(".tag, .suspects > *, .callout"))
+        .all(it => is_inside(it, frame))
       expect is_inside(tab.bounding_box(css("{tag} span", text: name)), label)
       expect tab.bounding_boxes(css(".patch")).all(patch => not patch.overlaps(label))
       edit others = measured.get_or_insert(width, [])

@@ -8,7 +8,12 @@
   user-select: none;
 }
 
-svg { display: block; width: 100%; }
+svg { display: block; width: 100%; height: 70cqw; }
+
+/* The lowest labels go under the patches when there's no room between them. */
+@container (width < 40rem) {
+  svg { height: calc(72cqw + 36px); }
+}
 
 .route polyline {
   fill: none;

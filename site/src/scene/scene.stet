@@ -14,7 +14,8 @@ import ./targets { Targets }
 pub view Scene() {
   <div class="scene">
     <svg
-      viewBox="0 {frame.top} {frame.width} {frame.height}"
+      viewBox="0 {frame.top} {frame.width} {frame.height + frame.verge}"
+      preserveAspectRatio="xMidYMin slice"
       role="img"
       aria-label="An autumn wood"
     >

@@ -68,12 +68,18 @@ pub view Air() {
         stroke-width="2"
       />
     </pattern>
-    <rect y={frame.top} width={frame.width} height={frame.height} fill="#2c4763" opacity="0.16"/>
+    <rect
+      y={frame.top}
+      width={frame.width}
+      height={frame.height + frame.verge}
+      fill="#2c4763"
+      opacity="0.16"
+    />
     <rect
       class="rainfall"
       y={frame.top - 120}
       width={frame.width}
-      height={frame.height + 120}
+      height={frame.height + frame.verge + 120}
       fill="url(#drops)"
     />
   }

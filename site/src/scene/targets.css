@@ -1,5 +1,5 @@
 /* One cqw is ten of the picture's units. */
-.target { position: absolute; width: 10.4cqw; height: 9cqw; translate: -50% -50%; }
+.target { position: absolute; left: var(--x); width: 10.4cqw; height: 9cqw; translate: -50% -50%; }
 .patch { translate: -50% -66%; }
 .cache { translate: -50% -53%; }
 .twig { width: 14cqw; height: 10cqw; translate: -50% -27%; }
@@ -34,7 +34,8 @@
   position: absolute;
   bottom: 0;
   left: 50%;
-  translate: -50%;
+  /* Centered, unless that would cross an edge of the picture. */
+  translate: clamp(2px - var(--x), -50%, 100cqw - var(--x) - 100% - 2px);
   display: flex;
   align-items: center;
   gap: 0.3em;
@@ -50,7 +51,7 @@
 }
 
 .sunny { background: #ffe27a; }
-.cache .tag { background: var(--leaf); }
+.cache .tag { flex-direction: column-reverse; gap: 0; border-radius: 0.8em; background: var(--leaf); }
 .cache .unseen { background: var(--good); color: white; }
 
 .turn {
@@ -68,7 +69,15 @@
   pointer-events: none;
 }
 
+/* Labels stop shrinking before the picture does, so in a small one they move out of the way: the
+   lowest go under the patches, and the Knothole's over its hole, clear of the Morning Bough's. */
+@container (width < 40rem) {
+  .cache .tag { top: calc(100% - 1.6em); bottom: auto; flex-direction: column; }
+  .cache .tag:is([data-cache="stump"], [data-cache="stone"], [data-cache="leaves"], [data-cache="log"]) { top: 11.1cqw; }
+  .cache .tag[data-cache="knothole"] { top: auto; bottom: 10.5cqw; }
+}
+
 @media (width < 36rem) {
   .tag { padding: 0.1em 0.35em; }
-  .twig .name { display: none; }
+  .name:not(.mentioned) { display: none; }
 }

@@ -20,8 +20,8 @@ pub view Target(errand: Errand, children: view(), ...div) {
 
   <div
     class="target"
-    style.left="{percent_across(spot)}%"
-    style.top="{percent_down(spot)}%"
+    style.--x="{percent_across(spot)}cqw"
+    style.top="{percent_down(spot)}cqw"
     on.pointerenter={play.consider(errand)}
     on.pointerleave={play.consider(none)}
     on.focusin={play.consider(errand)}
@@ -77,7 +77,7 @@ view TwigButton(twig: Twig) {
     >
       <Tag class.sunny={@is_sunny}>
         <Icon name={if @is_sunny { icons.sun } else { icons.cloud }}/>
-        <span class="name">{twig.label}</span>
+        <span class="name" class.mentioned={play.advice == :fetch(twig)}>{twig.label}</span>
       </Tag>
       <span id="twig-{twig.name}" class="sr-only">
         if @is_sunny { "Sunny" } else { "No sun" }
