@@ -96,12 +96,13 @@ only tested.
 - Ties, second tries, how many are hung or taken down, and what a patch loses are proved of the
   functions that do those jobs. That a whole step uses them rightly is only tested.
 - The diary is proved to name a jay as a witness at each place that it knows of, and to gain a
-  pretense or a dig only in a step in which the squirrel does that errand. The rest of it is only
+  pretense or a dig only in a step in which the squirrel pretends or digs. The rest of it is only
   tested, as are the squirrel's routes, the showers, the sprouting and the changes of perch.
 - The figures for each jay's winter map and the countdown to a raid are proved. The pantry's own
   map, each jay's totals, the warnings and all drawing are only tested.
-- When the coach says to rescue, take down, hide or hang mushrooms, it's proved that there are some,
-  and dry or damp as it says. Which advice comes first, and its wording, are only tested.
+- When the coach points to a threatened store, to dry mushrooms to take down or hide, or to damp
+  ones to hang, it's proved that they're there. Which advice comes first, and its wording, are only
+  tested.
 - Saving a game is proved to replace only the saves that it continues. Telling which those are, and
   the rest of saving and resuming, is only tested.
 - The claims say nothing of a step that panics. Indexes and arithmetic are checked at run time,
