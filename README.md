@@ -109,13 +109,13 @@ only tested.
   wherever the compiler can't show that they're safe.
 
 **Tests.** rules/model.tests has a plain model of the game, with its own copy of those tables. An
-erratic player plays hundreds of autumns on both, and the mushrooms, the jays, the diary and the times
-fooled have to agree after every step. Such games also check that each plan and warning comes true, that the coach
-names the next theft, and that a save replays to the same game. Page tests play through what's
-drawn, read the figures back, and come and go between autumns and tabs. In windows from 360 to 1920
-pixels wide, they check that each label is inside the picture, and clear of the others and of the
-patches. Three simple players check the balance: one that ignores the jays goes hungry, and those
-that sneak or bluff do more than twice as well.
+erratic player plays hundreds of autumns on both, and the mushrooms, the jays, the diary and the
+times fooled have to agree after every step. Such games also check that each plan and warning comes
+true, that the coach names the next theft, and that a save replays to the same game. Page tests play
+through what's drawn, read the figures back, and come and go between autumns and tabs. In windows
+from 360 to 1920 pixels wide, they check that each label is inside the picture, and clear of the
+others and of the patches. Three simple players check the balance: one that ignores the jays goes
+hungry, and those that sneak or bluff do more than twice as well.
 
 ## The code
 

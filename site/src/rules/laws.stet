@@ -135,17 +135,6 @@ pub spec fn keeps_watch(jay: Jay, is_raining: Bool, step: Int) -> Bool {
   }
 }
 
-// The winter credits tricks from the diary, so that has to have none that the player didn't play.
-pub spec fn no_trick_is_made_up(before: Game, after: Game) -> Bool {
-  notes_no_other_trick(chore_done(before, after), before, after)
-}
-
-pub spec fn notes_no_other_trick(chore: Errand?, before: Game, after: Game) -> Bool {
-  chore is some(:visit(_, :pretend | :dig_up)) or tricks_noted(after) == tricks_noted(before)
-}
-
-pub spec fn tricks_noted(game: Game) -> Int { game.diary.count(it => it.event.is_trick()) }
-
 // Rule 2. A mushroom stored before it is dry will rot.
 
 // A mushroom starts out needing all of its sun, and gets it only on a sunny twig, a step at a time.
@@ -254,3 +243,16 @@ pub spec fn chore_moves(chore: Errand?, mushroom: Mushroom, to: Place) -> Bool {
 spec fn is_left_in(cache: Cache, mushroom: Mushroom, chore: Errand?) -> Bool {
   mushroom.place == :hidden(cache) or chore_moves(chore, mushroom, :hidden(cache))
 }
+
+// A player who never pretends and never digs fools no jay.
+
+// The winter credits tricks from the diary, so that has to have none that the player didn't play.
+pub spec fn no_trick_is_made_up(before: Game, after: Game) -> Bool {
+  notes_no_other_trick(chore_done(before, after), before, after)
+}
+
+pub spec fn notes_no_other_trick(chore: Errand?, before: Game, after: Game) -> Bool {
+  chore is some(:visit(_, :pretend | :dig_up)) or tricks_noted(after) == tricks_noted(before)
+}
+
+pub spec fn tricks_noted(game: Game) -> Int { game.diary.count(it => it.event.is_trick()) }
