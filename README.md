@@ -37,10 +37,35 @@ turn, not counting waits. Tab and Enter work too, 1 and 5 wait, and S stops.
 - A damp mushroom spoils only in a hiding place, and never in your paws or on a twig.
 - Only what's dry and hidden counts when winter comes.
 
-The address names the autumn, so a friend who opens it gets the same weather and the same jays. The
-browser keeps your best score, and each game until you finish it or agree to leave it. An autumn's
-address resumes its game, and the bare address resumes the latest. Errands that were still lined up
-aren't kept.
+### Wily autumns
+
+That's a plain autumn, which is what a first visit gets. "New autumn" and the winter also offer a
+wily one, which has the same showers, sprouting and perches, and two more rules. A game never
+changes kind.
+
+- **Tailing.** A jay that would be watching, and whose count is zero for every place, tails you. It
+  has no beams, and sees whatever you do at any hiding place. While any count is above zero, it
+  watches from its perch. It shelters there from the rain too.
+- **Doubt.** A jay that's fooled at a place doubts it, and nothing that it sees buried there raises
+  its count. The doubt ends only when that jay sees you dig something up there, and its count stays
+  zero until the next burial that it sees.
+- A label is green if no jay would believe a burial there by the time you arrive, because none will
+  see or all who will see doubt the place. Under it, a jay with a question mark doubts the place
+  now.
+- A pretense that a jay didn't believe has no part in fooling it later.
+- When you're tailed and carry dry mushrooms, the coach teaches the pretense. Its warnings of a
+  raid, of winter and of the weather come first.
+
+### Addresses and saves
+
+The address names the autumn, as in `?autumn=7` or `?autumn=7&jays=wily`, so a friend who opens it
+gets the same weather and the same jays. Any other value for `jays` means plain. The browser keeps
+your best score of each kind, and each game until you finish it or agree to leave it. The two kinds
+of a number are separate games, and saves from before there were two are plain.
+
+An autumn's address resumes its game, and the bare address resumes the latest of either kind. One
+with `jays` but no number resumes the latest of that kind, or else starts one. Errands that were
+still lined up aren't kept.
 
 ## The rules, and what's proved
 
