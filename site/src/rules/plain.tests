@@ -1,0 +1,38 @@
+// Plain autumns have to go on playing as they did before there were wily ones, since a save is only
+// a list of moves. The figures here came from that version of the game.
+import codec
+import random
+import sha256
+import ./game { Game }
+import ./players
+import ./winter
+
+// The raids, the pantry and the maps of an erratic player's autumn.
+fn outcome(seed: Int) -> Text {
+  var game = Game(seed), rng = random.new(seed), text = ""
+  while not game.is_over() {
+    if not game.is_busy() { game.send(players.whim(game, edit rng)) }
+    game.advance()
+  }
+
+  for entry in game.diary {
+    :searched(jay, cache, stolen) = entry.event else continue
+    text.add("{entry.step} {jay.name} {cache.name} {stolen}, ")
+  }
+
+  text.add("{winter.days_of_food(game.harvest)} days")
+  for jay in game.jays {
+    marks = winter.map_of(jay, game.harvest).map(it => "{it.believed}/{it.actual}")
+    text.add(", {marks.join(" ")} fooled {winter.times_fooled(game, jay.name)}")
+  }
+
+  text
+}
+
+test "the same moves give the same raids, pantry and maps as before" {
+  set_time_limit(120s)
+  outcomes = List.filled_by(200, i => outcome(i + 1))
+  expect outcomes[0].starts_with("56 pip stone 2, 116 pip hollow 4, 176 pip leaves 4, ")
+  expect codec.hex(sha256.sha256(outcomes.join("\n")))
+    == "e85fa8f6dc4a2980b48546b8b2c4c3b19836364b97c16a2a8c7539df7df6aa87"
+}
