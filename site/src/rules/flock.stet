@@ -2,14 +2,14 @@
 import random { Rng }
 import ./errand { Event }
 import ./harvest { Harvest, Mushroom }
-import ./jay { Jay, Name }
+import ./jay { Jay, Name, Temper }
 import ./laws
 import ./weather { last_step, since_dawn, steps_a_day }
 import ./wood { Cache, Perch }
 
-pub fn gather(edit rng: Rng) -> List<Jay> {
+pub fn gather(temper: Temper, edit rng: Rng) -> List<Jay> {
   perches = rng.sample(Perch.all, Name.all.size)
-  Name.all.map(name => Jay(name, perches[Int(name)]))
+  Name.all.map(name => Jay(name, perches[Int(name)], temper: temper))
 }
 
 // Each jay whose stay is up moves to a perch that's free.

@@ -4,7 +4,7 @@ import random { Rng }
 import ./errand { Deed, Entry, Errand, Event }
 import ./flock
 import ./harvest { Harvest, Mushroom }
-import ./jay { Jay, Name, Use }
+import ./jay { Jay, Name, Temper, Use }
 import ./laws
 import ./patches { Patches }
 import ./weather { Weather, last_step, since_dawn }
@@ -17,6 +17,7 @@ pub const pretended_count = 3
 
 pub type Game {
   pub readonly seed: Int,
+  pub readonly temper: Temper,
   pub readonly step: Int = 0,
   pub readonly weather: Weather,
   pub readonly patches: Patches,
@@ -27,6 +28,7 @@ pub type Game {
   pub readonly diary: List<Entry> = [],
 }
   claim @jays.size == Name.all.size and every i, jay in @jays { Int(jay.name) == i }
+  claim every jay in @jays { jay.temper == @temper }
   // A jay knows of a place only if it was watching when the squirrel used it.
   claim every jay in @jays {
     every cache: Cache {
@@ -41,7 +43,7 @@ pub type Game {
   }
   claim @harvest.is_within_limits()
   claim every method { @harvest.follows(old @harvest) }
-  claim every method { identical(@weather, old @weather) }
+  claim every method { identical(@weather, old @weather) and @temper == old @temper }
   // The parts of a step leave the clock alone, and only the squirrel's part changes what it
   // carries.
   claim every method except [advance] { @step == old @step }
@@ -69,7 +71,8 @@ pub type Game {
     if laws.jays_watch_unless_it_rains(old self) { laws.jays_watch_unless_it_rains(self) }
   }
 
-pub fn Game.new(seed: Int) -> Game {
+pub fn Game.new(seed: Int, temper: Temper = :plain) -> Game {
+  claim result.temper == temper
   claim laws.jays_watch_unless_it_rains(result)
   claim result.step == 0 and result.harvest.mushrooms.is_empty() and laws.tricks_noted(result) == 0
   claim every jay in result.jays {
@@ -77,8 +80,8 @@ pub fn Game.new(seed: Int) -> Game {
   }
 
   var rng = random.stream(seed, 0)
-  jays = flock.gather(edit rng)
-  var game = Game { seed, weather: Weather(seed), patches: Patches(edit rng), jays }
+  jays = flock.gather(temper, edit rng)
+  var game = Game { seed, temper, weather: Weather(seed), patches: Patches(edit rng), jays }
   game.keep_schedules()
   game
 }

@@ -157,7 +157,9 @@ test "the jays arrive a day apart, and never share a perch" {
 
 test "each jay changes perch on time, and in the same way whatever the player does" (seed: Seed) {
   set_time_limit(120s)
-  var game = Game(seed), idle = Game(seed), rng = random.new(seed)
+  var game = Game(seed, temper: each(:plain, Temper.wily))
+  var idle = Game(seed)
+  var rng = random.new(seed)
   for step in 1..=300 {
     if not game.is_busy() { game.send(players.whim(game, edit rng)) }
     perches = game.jays.map(jay => jay.perch)

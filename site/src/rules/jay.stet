@@ -1,5 +1,6 @@
 // What a jay sees, remembers and raids. This file knows nothing of the real mushrooms, so a jay
 // has only its own memory to go on.
+import ./laws
 import ./wood { Cache, Perch, overlooks }
 
 pub const flight_steps = 8
@@ -12,6 +13,9 @@ pub table Name | label: Str | first_day: Int | stay: Int | raid_time: Int | trie
   gall         | "Old Gall" | 2              | 17        | 32             | 2
 }
 
+// The two kinds of autumn. In a wily one, the jays tail the squirrel and learn to doubt.
+pub type Temper = plain | wily
+
 // What the squirrel appears to do at a hiding place, which may be a pretense.
 pub type Use = put_in(count: Size) | took_out(count: Size)
 
@@ -22,6 +26,8 @@ pub type Activity = away | watching | sheltering | raiding(Raid)
 
 pub type Jay {
   pub readonly name: Name,
+  pub readonly temper: Temper,
+  // This goes on changing while the jay is off raiding or tailing.
   pub readonly perch: Perch,
   pub readonly activity: Activity,
   // Each hiding place that it has seen used, and how many mushrooms it believes are there.
@@ -29,10 +35,10 @@ pub type Jay {
 }
   claim if @activity is :raiding(raid) { @saw_used(raid.target) and @is_richest(raid.target) }
 
-pub fn Jay.new(name: Name, perch: Perch) -> Jay {
+pub fn Jay.new(name: Name, perch: Perch, temper: Temper = :plain) -> Jay {
   claim every cache: Cache { not result.saw_used(cache) }
 
-  Jay { name, perch, activity: :away, memory: Map() }
+  Jay { name, temper, perch, activity: :away, memory: Map() }
 }
 
 pub fn Jay.saw_used(self, cache: Cache) -> Bool { @memory.has(cache) }
@@ -54,7 +60,16 @@ pub spec fn Jay.is_landing_at(self, cache: Cache) -> Bool {
   @activity is :raiding(raid) and raid.target == cache and raid.steps_left <= 1
 }
 
-pub fn Jay.sees(self, cache: Cache) -> Bool { @activity == :watching and overlooks(@perch, cache) }
+// A wily jay that expects no food anywhere keeps its watch from just behind the squirrel.
+pub fn Jay.is_tailing(self) -> Bool {
+  @temper == :wily and @activity == :watching and Cache.all.all(cache => @belief(cache) == 0)
+}
+
+pub fn Jay.sees(self, cache: Cache) -> Bool {
+  claim result == laws.is_in_view(self, cache)
+
+  @is_tailing() or (@activity == :watching and overlooks(@perch, cache))
+}
 
 pub fn Jay.target(self) -> Cache? {
   if @activity is :raiding(raid) { raid.target } else { none }
@@ -88,7 +103,7 @@ pub fn Jay.favorite(self) -> Cache? {
 
 // This is the only way that a jay learns of a place.
 pub fn Jay.witness(edit self, cache: Cache, use: Use) {
-  spec is_seen = old @activity == :watching and overlooks(old @perch, cache)
+  spec is_seen = laws.is_in_view(old self, cache)
   claim if is_seen { @saw_used(cache) } else { identical(self, old self) }
   claim if is_seen and use is :put_in(count) { @belief(cache) == old @belief(cache) + count }
   claim if is_seen and use is :took_out(count) {

@@ -79,10 +79,17 @@ pub spec fn have_witnessed(chore: Errand?, before: Game, after: Game) -> Bool {
   }
 }
 
+// A jay that's watching sees what its perch overlooks. A wily one whose counts are all zero is
+// tailing the squirrel, and sees every place.
+pub spec fn is_in_view(jay: Jay, cache: Cache) -> Bool {
+  is_tailing = jay.temper == :wily and every place: Cache { jay.belief(place) == 0 }
+  jay.activity == :watching and (is_tailing or overlooks(jay.perch, cache))
+}
+
 // How many mushrooms a jay sees go into a place, which is negative if they come out. Unless it's a
 // pretense, that's the number that really left the squirrel's paws.
 spec fn seen_going_in(jay: Jay, cache: Cache, chore: Errand?, left_paws: Int) -> Int {
-  if jay.activity != :watching or not overlooks(jay.perch, cache) { return 0 }
+  if not is_in_view(jay, cache) { return 0 }
   match chore {
     some(:visit(used, :pretend)) if used == cache => pretended_count
     some(:visit(used, _)) if used == cache => left_paws

@@ -6,7 +6,7 @@ import random
 import ./errand { Deed, Entry, Errand, Event }
 import ./game { Game }
 import ./harvest { Kind, Mushroom, Place }
-import ./jay { Name }
+import ./jay { Name, Temper }
 import ./players
 import ./recording { Recording, Seed }
 import ./winter
@@ -68,6 +68,7 @@ fn Bird.take_off(edit self, step: Int) {
 }
 
 data Model {
+  is_wily: Bool,
   step: Int = 0,
   mushrooms: List<Mushroom> = [],
   birds: List<Bird> = [
@@ -156,7 +157,8 @@ fn Model.visit(edit self, game: Game, cache: Cache, deed: Deed) {
   var seen_by = List<Name>()
   for i, edit bird in @birds {
     is_watching = game.step >= bird.arrives and bird.flight is none and not is_wet(game, game.step)
-    if is_watching and is_in_view(cache, game.jays[i].perch) {
+    is_tailing = @is_wily and not bird.beliefs.any(it => it.count > 0)
+    if is_watching and (is_tailing or is_in_view(cache, game.jays[i].perch)) {
       bird.count_in(cache, change)
       seen_by.push(bird.name)
       if deed == :pretend { bird.tricked_at.push(cache) }
@@ -220,8 +222,9 @@ fn compare(game: Game, model: Model) {
 }
 
 // Plays a whole autumn on both, and returns all that happened.
-fn play_both(seed: Seed) -> List<Entry> {
-  var game = Game(seed), model = Model {}, rng = random.new(seed)
+fn play_both(seed: Seed, temper: Temper) -> List<Entry> {
+  var game = Game(seed, temper: temper), model = Model { is_wily: temper == :wily }
+  var rng = random.new(seed)
   for _ in 0..300 {
     if not game.is_busy() { game.send(players.whim(game, edit rng)) }
     model.advance(game)
@@ -235,7 +238,7 @@ fn play_both(seed: Seed) -> List<Entry> {
 
 // The model's answer for a saved game.
 pub fn times_fooled(recording: Recording, name: Name) -> Int {
-  var game = Game(recording.seed), model = Model {}
+  var game = Game(recording.seed), model = Model { is_wily: false }
   for errand in recording.steps {
     game.send(errand)
     model.advance(game)
@@ -248,12 +251,12 @@ pub fn times_fooled(recording: Recording, name: Name) -> Int {
 
 test "the game agrees with a plain model at every step" (seed: Seed) {
   set_time_limit(120s)
-  _ = play_both(seed)
+  for temper in Temper.all { _ = play_both(seed, temper) }
 }
 
 test "the games that are compared reach the rare cases" {
   set_time_limit(120s)
-  entries = List.filled_by(300, i => i + 1).flat_map(seed => play_both(seed))
+  entries = List.filled_by(300, i => i + 1).flat_map(seed => play_both(seed, :plain))
   expect entries.any(it => it.event is :searched(_, _, 6))
   expect entries.any(it => it.event is :searched(:madge, _, 0))
   expect entries.any(it => it.event is :searched(:gall, _, 1) and it.step % 60 == 40)
