@@ -50,7 +50,7 @@ expect sunshine(:birch, 28) == "Shaded until tomorrow."
 
 // A choice in a hiding place's menu.
 pub fn deed(deed: Deed, plan: Plan) -> Text {
-  amount = if plan.outcome is :done(:visited(_, _, count, _)) { " {count}" } else { "" }
+  amount = if plan.outcome is :done(:visited(_, _, count, _, _)) { " {count}" } else { "" }
   match deed {
     :hide(:dry) => "Hide{amount} dry"
     :hide(:damp) => "Hide{amount} damp, to rot tonight"
@@ -63,10 +63,16 @@ pub fn warning(witnesses: [Name]) -> Text {
   if witnesses.is_empty() { "No jay will see." } else { "{names(witnesses)} will see." }
 }
 
-fn names(jays: [Name]) -> Text {
-  labels = jays.map(name => name.label)
-  last = labels.size - 1
-  if last < 1 { labels.join("") } else { "{labels[..last].join(", ")} and {labels[last]}" }
+fn names(jays: [Name]) -> Text { listed(jays.map(name => "{name.label}")) }
+
+fn doubts_of(jays: [Name]) -> Text {
+  owners = listed(jays.map(name => "{name.label}'s"))
+  if jays.size == 1 { "{owners} doubt" } else { "{owners} doubts" }
+}
+
+fn listed(items: [Text]) -> Text {
+  last = items.size - 1
+  if last < 1 { items.join("") } else { "{items[..last].join(", ")} and {items[last]}" }
 }
 
 expect warning(Name.all) == "Pip, Madge and Old Gall will see."
@@ -84,18 +90,39 @@ pub fn report(event: Event) -> Text {
     :tended(twig, hung, 0) => "You hung {hung} on the {twig.label}."
     :tended(twig, 0, taken) => "You took {taken} from the {twig.label}."
     :tended(twig, hung, taken) => "You hung {hung} on the {twig.label}, and took {taken}."
-    :visited(cache, done, count, seen_by) => {
-      witnesses = if seen_by.is_empty() { "No jay" } else { names(seen_by) }
-      "You {did(done, count)} at the {cache.label}. {witnesses} saw."
-    }
+    :visited(cache, done, count, seen_by, doubters) =>
+      "You {did(done, count)} at the {cache.label}. {who_saw(done, seen_by, doubters)}"
     :soaked(count) => "The shower caught {count} on the twigs."
     :rotted(cache, count) => "{count} rotted at the {cache.label}."
     :arrived(jay) => "{jay.label} flew into the wood."
     :set_off(jay, cache) => "{jay.label} set off for the {cache.label}."
     :searched(jay, cache, 0) => "{jay.label} found nothing to eat at the {cache.label}."
     :searched(jay, cache, stolen) => "{jay.label} stole {stolen} from the {cache.label}."
+    :began_doubting(jay, cache) => "{jay.label} was fooled, and now doubts the {cache.label}."
   }
 }
+
+fn who_saw(done: Deed, seen_by: [Name], doubters: [Name]) -> Text {
+  if seen_by.is_empty() { return "No jay saw." }
+  if doubters.is_empty() { return "{names(seen_by)} saw." }
+  if done == :dig_up {
+    return "{names(seen_by)} saw. That ended {doubts_of(doubters)}."
+  }
+
+  believers = seen_by.filter(name => not doubters.has(name))
+  disbelief = "{names(doubters)} saw, but didn't believe it."
+  if believers.is_empty() { disbelief } else { "{names(believers)} saw. {disbelief}" }
+}
+
+expect who_saw(:pretend, [:pip], [:pip]) == "Pip saw, but didn't believe it."
+
+expect who_saw(:hide(:dry), Name.all, [:madge])
+  == "Pip and Old Gall saw. Madge saw, but didn't believe it."
+
+expect who_saw(:dig_up, [:pip, :madge], [:pip]) == "Pip and Madge saw. That ended Pip's doubt."
+
+expect who_saw(:dig_up, [:pip, :gall], [:pip, :gall])
+  == "Pip and Old Gall saw. That ended Pip's and Old Gall's doubts."
 
 fn did(done: Deed, count: Int) -> Text {
   match done {

@@ -1,7 +1,7 @@
 // One autumn. Time passes only while the squirrel has an errand, a step at a time, and the seed
 // settles all that's random, so the same errands always have the same outcome.
 import random { Rng }
-import ./errand { Deed, Entry, Errand, Event }
+import ./errand { Deed, Entry, Errand, Event, is_misled }
 import ./flock
 import ./harvest { Harvest, Mushroom }
 import ./jay { Jay, Name, Temper, Use }
@@ -180,7 +180,8 @@ fn Game.visit(edit self, cache: Cache, deed: Deed) {
   if count == 0 { return }
 
   seen_by = @jays.filter(jay => jay.sees(cache)).map(jay => jay.name)
-  @note(:visited(cache, deed, count, seen_by))
+  doubters = @jays.filter(jay => jay.sees(cache) and jay.doubts(cache)).map(jay => jay.name)
+  @note(:visited(cache, deed, count, seen_by, doubters))
   use: Use = if deed == :dig_up { :took_out(count) } else { :put_in(count) }
   for edit jay in @jays { jay.witness(cache, use) }
 }
@@ -192,7 +193,14 @@ fn Game.continue_raids(edit self) {
   for i in 0..@jays.size {
     invariant flock.have_robbed((old @jays)[..i], old @harvest, @harvest)
 
-    if flock.raid(edit @jays[i], edit @harvest) is some(event) { @note(event) }
+    event = flock.raid(edit @jays[i], edit @harvest) else continue
+    @note(event)
+    if @temper == :wily
+        and event is :searched(name, cache, 0)
+        and is_misled(name, cache, @diary[..@diary.size - 1]) {
+      @jays[i].begin_doubting(cache)
+      @note(:began_doubting(name, cache))
+    }
   }
 }
 

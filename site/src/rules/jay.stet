@@ -32,24 +32,35 @@ pub type Jay {
   pub readonly activity: Activity,
   // Each hiding place that it has seen used, and how many mushrooms it believes are there.
   memory: Map<Cache, Size>,
+  // The places where it no longer believes what it sees buried.
+  doubted: Set<Cache>,
 }
+  claim every cache: Cache {
+    if @doubts(cache) { @temper == :wily and @belief(cache) == 0 }
+  }
+  // It never raids a place while it doubts it.
+  claim if @activity is :raiding(raid) { not @doubts(raid.target) }
   claim if @activity is :raiding(raid) { @saw_used(raid.target) and @is_richest(raid.target) }
 
 pub fn Jay.new(name: Name, perch: Perch, temper: Temper = :plain) -> Jay {
-  claim every cache: Cache { not result.saw_used(cache) }
+  claim every cache: Cache { not result.saw_used(cache) and not result.doubts(cache) }
 
-  Jay { name, temper, perch, activity: :away, memory: Map() }
+  Jay { name, temper, perch, activity: :away, memory: Map(), doubted: Set() }
 }
 
 pub fn Jay.saw_used(self, cache: Cache) -> Bool { @memory.has(cache) }
 
 pub fn Jay.belief(self, cache: Cache) -> Size { @memory.get(cache) else 0 }
 
+pub fn Jay.doubts(self, cache: Cache) -> Bool { @doubted.has(cache) }
+
 pub spec fn Jay.is_richest(self, cache: Cache) -> Bool {
   @belief(cache) > 0 and every other: Cache { @belief(other) <= @belief(cache) }
 }
 
-pub spec fn Jay.remembers_as(self, other: Jay) -> Bool { identical(@memory, other.memory) }
+pub spec fn Jay.remembers_as(self, other: Jay) -> Bool {
+  identical(@memory, other.memory) and identical(@doubted, other.doubted)
+}
 
 pub spec fn Jay.is_taking_off(self, tries: Int) -> Bool {
   @activity is :raiding(raid) and raid.steps_left == flight_steps and raid.tries_left == tries
@@ -105,7 +116,10 @@ pub fn Jay.favorite(self) -> Cache? {
 pub fn Jay.witness(edit self, cache: Cache, use: Use) {
   spec is_seen = laws.is_in_view(old self, cache)
   claim if is_seen { @saw_used(cache) } else { identical(self, old self) }
-  claim if is_seen and use is :put_in(count) { @belief(cache) == old @belief(cache) + count }
+  claim if is_seen and use is :put_in(count) {
+    @belief(cache) == if (old self).doubts(cache) { 0 } else { old @belief(cache) + count }
+  }
+
   claim if is_seen and use is :took_out(count) {
     @belief(cache) == max(old @belief(cache) - count, 0)
   }
@@ -114,12 +128,19 @@ pub fn Jay.witness(edit self, cache: Cache, use: Use) {
     other == cache or @memory.get(other) == (old @memory).get(other)
   }
 
+  spec sees_dig = is_seen and use is :took_out(count) and count > 0
+  claim every place: Cache {
+    @doubts(place) == ((old self).doubts(place) and not (sees_dig and place == cache))
+  }
+
   // Its memory stays in the order in which it first saw each place used, which settles ties.
   spec is_news = is_seen and not (old self).saw_used(cache)
   claim @memory.keys() == if is_news { old @memory.keys() + [cache] } else { old @memory.keys() }
 
   if not @sees(cache) { return }
+  if use is :took_out(1..) { _ = @doubted.swap_remove(cache) }
   @memory[cache] = match use {
+    :put_in(_) if @doubts(cache) => 0
     :put_in(count) => @belief(cache) + count
     :took_out(count) => max(@belief(cache) - count, 0)
   }
@@ -127,14 +148,14 @@ pub fn Jay.witness(edit self, cache: Cache, use: Use) {
 
 // A jay that's out raiding will come back to the new perch.
 pub fn Jay.move_to(edit self, perch: Perch) {
-  claim identical(@memory, old @memory)
+  claim @remembers_as(old self)
 
   @perch = perch
 }
 
 // A perched jay keeps watch, except that it tucks its head in during a shower.
 pub fn Jay.settle(edit self, is_raining: Bool) {
-  claim identical(@memory, old @memory)
+  claim @remembers_as(old self)
 
   if @activity is :raiding(_) { return }
   @activity = if is_raining { :sheltering } else { :watching }
@@ -142,7 +163,7 @@ pub fn Jay.settle(edit self, is_raining: Bool) {
 
 // A jay that knows of nothing to steal stays where it is.
 pub fn Jay.begin_raid(edit self) {
-  claim identical(@memory, old @memory)
+  claim @remembers_as(old self)
   claim every cache: Cache {
     if @belief(cache) > 0 { @target() is not none }
   }
@@ -157,7 +178,7 @@ fn Jay.set_off(edit self, takeoff: (Int, Int), tries_left: Size) {
 
 // Flies for a step, and returns the hiding place if it has landed there.
 pub fn Jay.fly(edit self) -> Cache? {
-  claim identical(@memory, old @memory)
+  claim @remembers_as(old self)
   claim if result is some(cache) { @saw_used(cache) and @is_richest(cache) }
 
   :raiding(raid) = @activity else return none
@@ -169,7 +190,7 @@ pub fn Jay.fly(edit self) -> Cache? {
 // Having searched its target, the jay knows that nothing is left there. If it found nothing and
 // has tries left, it goes on to the next richest place.
 pub fn Jay.finish_search(edit self, found_any: Bool) {
-  claim @memory.keys() == old @memory.keys()
+  claim @memory.keys() == old @memory.keys() and identical(@doubted, old @doubted)
   claim every cache: Cache { @saw_used(cache) == (old self).saw_used(cache) }
   claim every cache: Cache {
     @belief(cache) == if old @target() == cache { 0 } else { (old self).belief(cache) }
@@ -180,6 +201,17 @@ pub fn Jay.finish_search(edit self, found_any: Bool) {
   @memory[raid.target] = 0
   here = raid.target.spot
   if not found_any and raid.tries_left > 1 { @set_off((here.x, here.y), raid.tries_left - 1) }
+}
+
+// What a wily jay learns from being fooled, once it has searched the place.
+pub fn Jay.begin_doubting(edit self, cache: Cache) {
+  require @temper == :wily, @belief(cache) == 0
+  claim identical(self, Jay { ..old self, doubted: @doubted })
+  claim every place: Cache {
+    @doubts(place) == (place == cache or (old self).doubts(place))
+  }
+
+  _ = @doubted.add(cache)
 }
 
 // The places that its present or next raid will search, for as long as it finds nothing.

@@ -50,6 +50,7 @@ data Bird {
   // Where it has been tricked since its count there was last zero.
   tricked_at: List<Cache> = [],
   times_fooled: Int = 0,
+  doubts: List<Cache> = [],
 }
 
 fn Bird.count_in(edit self, cache: Cache, change: Int) {
@@ -154,20 +155,26 @@ fn Model.visit(edit self, game: Game, cache: Cache, deed: Deed) {
   }
 
   if change == 0 { return }
-  var seen_by = List<Name>()
+  var seen_by = List<Name>(), doubters = List<Name>()
   for i, edit bird in @birds {
     is_watching = game.step >= bird.arrives and bird.flight is none and not is_wet(game, game.step)
     is_tailing = @is_wily and not bird.beliefs.any(it => it.count > 0)
     if is_watching and (is_tailing or is_in_view(cache, game.jays[i].perch)) {
-      bird.count_in(cache, change)
       seen_by.push(bird.name)
+      if bird.doubts.has(cache) {
+        doubters.push(bird.name)
+        if deed == :dig_up { bird.doubts.retain(it => it != cache) }
+        continue
+      }
+
+      bird.count_in(cache, change)
       if deed == :pretend { bird.tricked_at.push(cache) }
     } else if deed == :dig_up {
       bird.tricked_at.push(cache)
     }
   }
 
-  @note(:visited(cache, deed, change.abs(), seen_by))
+  @note(:visited(cache, deed, change.abs(), seen_by, doubters))
 }
 
 fn Model.apply_weather(edit self, game: Game) {
@@ -191,8 +198,14 @@ fn Model.land(edit self, i: Int) {
   name = @birds[i].name
   count = @fill(:stolen(name, target), :hidden(target), true)
   @note(:searched(name, target, count))
+  is_fooled = count == 0 and @birds[i].tricked_at.has(target)
+  if is_fooled and @is_wily {
+    @birds[i].doubts.push(target)
+    @note(:began_doubting(name, target))
+  }
+
   edit bird = @birds[i]
-  if count == 0 and bird.tricked_at.has(target) { bird.times_fooled += 1 }
+  if is_fooled { bird.times_fooled += 1 }
   bird.count_in(target, -(bird.expects(target) else 0))
   bird.flight = none
   is_first_try = @step % 60 == bird.raids_at + 8
@@ -217,6 +230,7 @@ fn compare(game: Game, model: Model) {
     for cache in Cache.all {
       expect jay.saw_used(cache) == (bird.expects(cache) is not none)
       expect jay.belief(cache) == (bird.expects(cache) else 0)
+      expect jay.doubts(cache) == bird.doubts.has(cache)
     }
   }
 }
@@ -261,9 +275,24 @@ test "the games that are compared reach the rare cases" {
   expect entries.any(it => it.event is :searched(:madge, _, 0))
   expect entries.any(it => it.event is :searched(:gall, _, 1) and it.step % 60 == 40)
   expect entries.any(it => it.event is :searched(:gall, _, 1..=6) and it.step % 60 == 48)
-  expect entries.any(it => it.event is :visited(_, :dig_up, 4, [_, ..]))
+  expect entries.any(it => it.event is :visited(_, :dig_up, 4, [_, ..], _))
   for cache in Cache.all {
     expect entries.any(it => it.event is :searched(_, robbed, 1..=6) and robbed == cache)
     expect entries.any(it => it.event is :rotted(rotten, _) and rotten == cache)
+  }
+}
+
+test "the wily games that are compared reach the rare cases" {
+  set_time_limit(120s)
+  events =
+    List.filled_by(300, i => i + 1).flat_map(seed => play_both(seed, :wily)).map(it => it.event)
+  for deed in [Deed.hide(:dry), :hide(:damp), :pretend, :dig_up] {
+    expect events.any(it => it is :visited(_, done, _, _, [_, ..]) and done == deed)
+  }
+
+  expect events.any(it => it is :visited(_, _, _, [_, _, ..], [_]))
+  expect events.any(it => it is :visited(_, _, _, _, [_, _, ..]))
+  for name in Name.all {
+    expect events.any(it => it is :began_doubting(jay, _) and jay == name)
   }
 }

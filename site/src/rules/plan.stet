@@ -27,7 +27,7 @@ pub data Plan { start: Spot, route: List<Spot>, outcome: Outcome }
 pub fn Plan.steps(self) -> Int { @route.size + 1 }
 
 pub fn Plan.witnesses(self) -> List<Name> {
-  if @outcome is :done(:visited(_, _, _, seen_by)) { seen_by } else { [] }
+  if @outcome is :done(:visited(_, _, _, seen_by, _)) { seen_by } else { [] }
 }
 
 // The game once the squirrel has run all of its errands.

@@ -16,7 +16,7 @@ fn snag_after(errands: [Errand], errand: Errand) -> Snag? {
 test "a plan starts where the squirrel's errands end" {
   plan = rehearse(after([:pick(:moss)]), :visit(:hollow, :hide(:damp)))
   expect plan.start == :moss and plan.route == [:oak_foot, :hollow] and plan.steps() == 3
-  expect plan.outcome is :done(:visited(:hollow, :hide(:damp), 2, _))
+  expect plan.outcome is :done(:visited(:hollow, :hide(:damp), 2, _, _))
 }
 
 test "each errand that's in vain has its own reason" {

@@ -1,5 +1,5 @@
 // The reckoning: how long the pantry lasts, and where each jay has it wrong.
-import ./errand { Entry }
+import ./errand { is_misled }
 import ./game { Game }
 import ./harvest { Harvest, Mushroom }
 import ./jay { Jay, Name }
@@ -88,29 +88,4 @@ pub fn times_fooled(game: Game, name: Name) -> Int {
   }
 
   times
-}
-
-// Whether, since this jay's count for the place was last zero, it has seen a pretense there or
-// missed a dig. If so, it's fooled by a search that finds nothing.
-pub fn is_misled(name: Name, cache: Cache, diary: [Entry]) -> Bool {
-  claim if result {
-    any entry in diary { entry.event.is_trick() }
-  }
-
-  var believed = 0, is_tricked = false
-  for entry in diary {
-    match entry.event {
-      :visited(place, deed, count, seen_by) if place == cache and seen_by.has(name) => {
-        believed += if deed == :dig_up { -count } else { count }
-        if deed == :pretend { is_tricked = true }
-      }
-      :visited(place, :dig_up, _, _) if place == cache => is_tricked = true
-      :searched(jay, place, _) if place == cache and jay == name => believed = 0
-      else => {}
-    }
-
-    if believed <= 0 { (believed, is_tricked) = (0, false) }
-  }
-
-  is_tricked
 }

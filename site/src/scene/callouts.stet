@@ -1,7 +1,6 @@
 // Speech bubbles, which say what has just happened at a hiding place.
 import ../play
-import ../rules/errand { Entry, Event }
-import ../rules/winter { is_misled }
+import ../rules/errand { Entry, Event, is_misled }
 import ../rules/wood { Cache }
 import ./frame { percent_across, percent_down }
 
@@ -14,10 +13,10 @@ data Callout { cache: Cache, text: Text, mood: Mood }
 
 fn callout(event: Event, earlier: [Entry]) -> Callout? {
   (cache, text, mood) = match event {
-    :visited(cache, :pretend, _, []) => (cache, "Nobody saw", Mood.bad)
-    :visited(cache, :pretend, _, _) => (cache, "They fell for it", Mood.good)
-    :visited(cache, _, _, []) => (cache, "Unseen", Mood.good)
-    :visited(cache, _, _, _) => (cache, "Seen!", Mood.bad)
+    :visited(cache, :pretend, _, [], _) => (cache, "Nobody saw", Mood.bad)
+    :visited(cache, :pretend, _, _, _) => (cache, "They fell for it", Mood.good)
+    :visited(cache, _, _, [], _) => (cache, "Unseen", Mood.good)
+    :visited(cache, _, _, _, _) => (cache, "Seen!", Mood.bad)
     :searched(jay, cache, 0) if is_misled(jay, cache, earlier) =>
       (cache, "{jay.label} is fooled!", Mood.good)
     :searched(jay, cache, 0) => (cache, "{jay.label} found nothing", Mood.good)
