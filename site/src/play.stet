@@ -5,6 +5,7 @@ import ./art/animals { Gait }
 import ./rules/advice { advise }
 import ./rules/errand { Errand }
 import ./rules/game { Game }
+import ./rules/jay { Temper }
 import ./rules/plan { Plan, finished, rehearse }
 import ./rules/recording { Recording, Seed }
 import ./rules/winter { days_of_food }
@@ -32,20 +33,23 @@ pub live advice = advise(@game)
 
 // The address names the autumn, so that a friend can be sent the same one.
 task show_seed {
-  restart on @game.seed
+  restart on @game.seed, @game.temper
 
-  router.replace("?autumn={@game.seed}")
+  match @game.temper {
+    :plain => router.replace("?autumn={@game.seed}")
+    :wily => router.replace("?autumn={@game.seed}&jays=wily")
+  }
 }
 
-pub fn start_new() { start(saves.random_seed()) }
+pub fn start_new() { start(saves.random_seed(), :plain) }
 
-pub fn start_over() { start(@recording.seed) }
+pub fn start_over() { start(@recording.seed, @recording.temper) }
 
-fn start(seed: Seed) {
+fn start(seed: Seed, temper: Temper) {
   saves.forget(@recording)
-  @recording = Recording { seed }
+  @recording = Recording { seed, temper }
   saves.keep(@recording)
-  @game = Game(seed)
+  @game = Game(seed, temper: temper)
   @considered = none
 }
 
@@ -88,7 +92,7 @@ fn take_step() {
   saves.keep(@recording)
   if @game.is_over() {
     saves.forget(@recording)
-    saves.note_score(days_of_food(@game.harvest))
+    saves.note_score(@game.temper, days_of_food(@game.harvest))
   }
 }
 

@@ -1,16 +1,29 @@
 // What's saved: each tab's own game, and for the whole browser, the unfinished games and the best
-// score.
+// score of each kind.
 import router
 import storage
+import ./rules/jay { Temper }
 import ./rules/recording { Recording, Seed, autumn_count }
 import ./rules/shelf { Shelf }
 
 live this_tab = storage.slot<Recording?>("game", none, area: :tab)
 live unfinished = storage.slot("unfinished", Shelf())
-live best = storage.slot("best", 0)
-pub live best_days = @best.value
+live best_plain = storage.slot("best", 0)
+live best_wily = storage.slot("best_wily", 0)
 
-pub fn note_score(days: Int) { @best.change(it => it = max(it, days)) }
+pub fn best_days(temper: Temper) -> Int {
+  match temper {
+    :plain => @best_plain.value
+    :wily => @best_wily.value
+  }
+}
+
+pub fn note_score(temper: Temper, days: Int) {
+  match temper {
+    :plain => @best_plain.change(it => it = max(it, days))
+    :wily => @best_wily.change(it => it = max(it, days))
+  }
+}
 
 pub fn keep(recording: Recording) {
   @this_tab.set(copy recording)
@@ -21,12 +34,22 @@ pub fn keep(recording: Recording) {
 pub fn forget(recording: Recording) { @unfinished.change(it => it.forget(recording)) }
 
 // The autumn that the address names, from where this tab left off, or else from where any tab did.
-// If it names none, that's the latest unfinished game, or a new one.
+// If it has no number, that's the latest unfinished game, of its kind if it names one, or a new
+// one.
 pub fn opening() -> Recording {
   games = @unfinished.value.games
-  seed = linked_seed() else return games.last() else Recording { seed: random_seed() }
-  if @this_tab.value is some(recording) and recording.seed == seed { return recording }
-  games.last_where(game => game.seed == seed) else Recording { seed }
+  jays = router.query("jays")
+  temper: Temper = if jays == "wily" { :wily } else { :plain }
+  seed = linked_seed() else {
+    if games.last_where(game => jays is none or game.temper == temper) is some(latest) {
+      return latest
+    }
+
+    return Recording { seed: random_seed(), temper }
+  }
+
+  if @this_tab.value is some(recording) and recording.is_of(seed, temper) { return recording }
+  games.last_where(game => game.is_of(seed, temper)) else Recording { seed, temper }
 }
 
 fn linked_seed() -> Seed? {

@@ -2,7 +2,9 @@ import random
 import test_tabs { BrowserTab, css, open_tab, wait }
 import ./rules/errand { Errand }
 import ./rules/weather { Weather }
-import ./steps { open_game, open_saved, paws, run }
+import ./steps {
+  at_step, hidden_under_pips_beak, open_game, open_saved, open_wily, pass_steps, paws, run, start,
+}
 
 with test_tabs
 
@@ -48,7 +50,9 @@ test "the best score rises, is shared between tabs, and never falls" {
   for (recording, days) in [(idle, 0), (nearly_ten_days(), 10), (idle, 10)] {
     tab = open_saved(recording)
     run(tab, ["Wait 1"])
-    expect tab.is_visible("That was autumn no. 1. Your best in any autumn is {days} days.")
+    expect tab.is_visible(
+      "That was plain autumn no. 1. Your best in any plain autumn is {days} days."
+    )
   }
 }
 
@@ -149,4 +153,68 @@ test "a game that an earlier version saved is resumed" {
   tab.store(:tab, "game", `{"seed":1,"steps":["wait",{"pick":"moss"},{"pick":"moss"}]}`)
   tab.reload()
   expect steps_played(tab, 1) == 3 and paws(tab) == ["damp", "damp"]
+}
+
+test "the two kinds of a number are saved and resumed apart" {
+  set_time_limit(120s)
+  tab = open_game()
+  pass_steps(tab, 10)
+  tab.visit("/?autumn=1&jays=wily")
+  pass_steps(tab, 20)
+  for (link, address, steps) in [
+    ("/?autumn=1&jays=wily", "/?autumn=1&jays=wily", 20),
+    ("/?autumn=1", "/?autumn=1", 10),
+    ("/?autumn=1&jays=owl", "/?autumn=1", 10),
+    ("/", "/?autumn=1&jays=wily", 20),
+    ("/?jays=owl", "/?autumn=1", 10),
+    ("/?jays=wily", "/?autumn=1&jays=wily", 20),
+  ] {
+    tab.visit(link)
+    expect tab.address() == address and steps_played(tab, 1) == steps
+    expect steps_played(open_tab(link), 1) == steps
+  }
+}
+
+test "two tabs that play the two kinds at once, in the same way, each keep their game" {
+  (plain, wily) = (open_game(), open_wily())
+  plain.click("Wait 1")
+  run(wily, ["Wait 5"])
+  plain.close()
+  wily.close()
+  expect steps_played(open_game(), 1) == 1 and steps_played(open_wily(), 1) == 5
+}
+
+test "a first visit is plain, unless its address says otherwise" {
+  expect not open_tab("/").address().contains("jays")
+  expect open_tab("/?jays=wily").address().ends_with("&jays=wily")
+}
+
+// Plays the last step, and returns what's said of the best score.
+fn finish(recording: Recording) -> Text {
+  tab = open_saved(at_step(recording, 299))
+  run(tab, ["Wait 1"])
+  tab.texts(css("#best")).join("")
+}
+
+test "each kind has its own best score" {
+  wily_best = "That was wily autumn no. 1. Your best in any wily autumn is 10 days."
+  expect finish(hidden_under_pips_beak()) == wily_best
+  expect finish(start(:plain)).ends_with("Your best in any plain autumn is 0 days.")
+  expect finish(start(:wily)) == wily_best
+}
+
+test "the games and the best score from before there were two kinds are plain" {
+  tab = open_tab("/?autumn=2")
+  tab.store(:local, "unfinished", `{"games":[{"seed":1,"steps":["wait","wait"]}]}`)
+  tab.store(:local, "best", "42")
+  expect steps_played(open_wily(), 1) == 0 and steps_played(open_game(), 1) == 2
+  expect finish(start(:wily)).ends_with("wily autumn is 0 days.")
+  expect finish(start(:plain)).ends_with("plain autumn is 42 days.")
+}
+
+test "a wily autumn that's tried again is still wily" {
+  tab = open_saved(at_step(start(:wily), 300))
+  run(tab, ["Try this one again", "Wait 1"])
+  tab.reload()
+  expect tab.address() == "/?autumn=1&jays=wily" and steps_played(tab, 1) == 1
 }

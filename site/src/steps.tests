@@ -1,14 +1,18 @@
 // What the page tests share.
 import json
 import test_tabs { BrowserTab, css, open_tab, wait }
+import ./rules/errand { Errand }
+import ./rules/jay { Temper }
 import ./rules/recording { Recording }
 
 // In this autumn, the moss starts with two boletes, and the clover with a chanterelle and an
 // agaric.
 pub fn open_game() -> BrowserTab { open_tab("/?autumn=1") }
 
+pub fn open_wily() -> BrowserTab { open_tab("/?autumn=1&jays=wily") }
+
 pub fn open_saved(recording: Recording) -> BrowserTab {
-  tab = open_tab("/?autumn={recording.seed}")
+  tab = open_tab("/?autumn={recording.seed}&jays={recording.temper.name}")
   tab.store(:tab, "game", json.encode(recording))
   tab.reload()
   tab
@@ -45,4 +49,37 @@ pub fn choose(tab: BrowserTab, cache: Str, deed: Str) {
   tab.click(cache)
   tab.click(css(".deed", text: deed))
   finish_errands(tab)
+}
+
+// Autumn 1, as it's saved, for tests that start from the middle of one.
+pub fn start(temper: Temper) -> Recording { Recording { seed: 1, temper } }
+
+// The same game, once these errands have been run.
+pub fn after(take recording: Recording, errands: [Errand]) -> Recording {
+  var game = recording.replay()
+  for errand in errands { game.send(errand) }
+  while game.is_busy() {
+    recording.steps.push(game.errands[0])
+    game.advance()
+  }
+
+  recording
+}
+
+pub fn at_step(take recording: Recording, step: Int) -> Recording {
+  recording.steps.grow_by(step - recording.steps.size, :wait)
+  recording
+}
+
+// At step 41, the squirrel is on the Treetop with two dry boletes.
+pub fn with_two_dry(recording: Recording) -> Recording {
+  after(at_step(after(recording, [:pick(:moss), :tend(:treetop)]), 40), [:tend(:treetop)])
+}
+
+// The same, after a pretense at the Hollow that will fool Pip at step 56.
+pub fn crying_wolf() -> Recording { with_two_dry(after(start(:wily), [:visit(:hollow, :pretend)])) }
+
+// At step 60, Pip has just seen them hidden there.
+pub fn hidden_under_pips_beak() -> Recording {
+  after(at_step(crying_wolf(), 55), [:visit(:hollow, :hide(:dry))])
 }

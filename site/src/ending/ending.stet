@@ -25,9 +25,10 @@ pub view Ending() {
 
 view Verdict() {
   days = winter.days_of_food(play.game.harvest)
+  temper = play.game.temper
 
   // The saved best leaves this game out if the browser refused to store it.
-  best = max(saves.best_days, days)
+  best = max(saves.best_days(temper), days)
 
   <div class="verdict">
     <Den has_food={days > 0}/>
@@ -35,7 +36,8 @@ view Verdict() {
       <h2 tabindex="-1" autofocus>{headline(winter.fate(days))}</h2>
       <p id="verdict">{explanation(days)}</p>
       <p id="best">
-        "That was autumn no. {play.game.seed}. Your best in any autumn is {best} days."
+        "That was {temper.name} autumn no. {play.game.seed}. "
+        "Your best in any {temper.name} autumn is {best} days."
       </p>
       <div class="row">
         <button class="primary" on.click={play.start_new()}>"Play a new autumn"</button>

@@ -240,7 +240,10 @@ test "finishing the errands is just taking their steps" (seed: Seed) {
 
 test "a save replays to the same game, however errands were queued or called off" (seed: Seed) {
   set_time_limit(120s)
-  var game = Game(seed), recording = Recording { seed }, rng = random.new(seed)
+  temper = each(:plain, Temper.wily)
+  var game = Game(seed, temper: temper)
+  var recording = Recording { seed, temper }
+  var rng = random.new(seed)
   for _ in 0..rng.between(0, last_step) {
     if rng.below(20) == 0 { game.stop() }
     if not game.is_busy() or rng.below(20) == 0 { game.send(players.whim(game, edit rng)) }

@@ -1,5 +1,6 @@
 // What a jay sees, remembers and raids. This file knows nothing of the real mushrooms, so a jay
 // has only its own memory to go on.
+import json { Json }
 import ./laws
 import ./wood { Cache, Perch, overlooks }
 
@@ -15,6 +16,7 @@ pub table Name | label: Str | first_day: Int | stay: Int | raid_time: Int | trie
 
 // The two kinds of autumn. In a wily one, the jays tail the squirrel and learn to doubt.
 pub type Temper = plain | wily
+Temper is Json
 
 // What the squirrel appears to do at a hiding place, which may be a pretense.
 pub type Use = put_in(count: Size) | took_out(count: Size)

@@ -252,7 +252,8 @@ fn play_both(seed: Seed, temper: Temper) -> List<Entry> {
 
 // The model's answer for a saved game.
 pub fn times_fooled(recording: Recording, name: Name) -> Int {
-  var game = Game(recording.seed), model = Model { is_wily: false }
+  var game = Game(recording.seed, temper: recording.temper)
+  var model = Model { is_wily: recording.temper == :wily }
   for errand in recording.steps {
     game.send(errand)
     model.advance(game)

@@ -2,6 +2,7 @@
 import json { Json }
 import ./errand { Errand }
 import ./game { Game }
+import ./jay { Temper }
 
 pub const autumn_count = 9999
 
@@ -9,16 +10,23 @@ pub const autumn_count = 9999
 pub type Seed = Int where 1 <= it <= autumn_count
 
 // The errand that the squirrel was on at each step.
-pub data Recording is Json { seed: Seed, steps: List<Errand> = [] }
+pub data Recording is Json { seed: Seed, temper: Temper = :plain, steps: List<Errand> = [] }
+
+pub fn Recording.is_of(self, seed: Seed, temper: Temper) -> Bool {
+  @seed == seed and @temper == temper
+}
 
 // Whether this is the same game, at the same step or a later one.
 pub fn Recording.continues(self, earlier: Recording) -> Bool {
+  // The two kinds of a number are never taken for each other.
+  claim if result { @temper == earlier.temper }
+
   count = earlier.steps.size
-  @seed == earlier.seed and count <= @steps.size and @steps[..count] == earlier.steps
+  @is_of(earlier.seed, earlier.temper) and count <= @steps.size and @steps[..count] == earlier.steps
 }
 
 pub fn Recording.replay(self) -> Game {
-  var game = Game(@seed)
+  var game = Game(@seed, temper: @temper)
   for errand in @steps {
     game.send(errand)
     game.advance()
