@@ -39,3 +39,15 @@ h1, h2, h3 { font-family: var(--font-heading); }
 .panel :is(ul, ol) { padding: 0; list-style: none; }
 
 .specimen { flex: none; width: 1.75rem; height: 1.75rem; }
+
+/* Says that an autumn is wily. */
+.wily {
+  width: fit-content;
+  margin: 0;
+  padding: 0.1em 0.7em;
+  border-radius: 1em;
+  background: #53308c;
+  color: white;
+  font-weight: 700;
+  line-height: 1.5;
+}

@@ -1,6 +1,8 @@
 // A game in which a squirrel dries and hides mushrooms, while jays remember what they see.
 import icons { Icon }
 import widgets/dialog
+import widgets/floating
+import widgets/menus
 import widgets/shortcuts { Command }
 import widgets/toasts
 import widgets/tooltips
@@ -15,7 +17,9 @@ import ./panels/watchers { Watchers }
 import ./play
 import ./rules/game { Game }
 import ./rules/harvest { Harvest }
+import ./rules/jay { Temper }
 import ./scene/scene { Scene }
+import ./words
 
 // Every theft is part of a step, whose laws allow it only as its thief's raid lands.
 claim never uses Harvest.steal except [Game.advance]
@@ -43,7 +47,7 @@ fn press(event: KeyEvent) {
   }
 }
 
-action offer_new_autumn() {
+action offer_new_autumn(temper: Temper) {
   skip if running
 
   if play.game.step > 0 and not play.game.is_over() {
@@ -55,7 +59,7 @@ action offer_new_autumn() {
     if not is_sure { return }
   }
 
-  play.start_new()
+  play.start_new(temper)
 }
 
 view Page() {
@@ -79,10 +83,28 @@ view Header() {
     <button class="ghost" aria-label="How to play" on.click={@shows_help = true}>
       <Icon name={icons.book_open}/><span class="wide-only">"How to play"</span>
     </button>
-    <button class="ghost" aria-label="New autumn" on.click={offer_new_autumn()}>
-      <Icon name={icons.leaf}/><span class="wide-only">"New autumn"</span>
-    </button>
+    <NewAutumn/>
   </header>
+}
+
+view NewAutumn() {
+  <menus.Menu class="ghost" aria-label="New autumn" placement={floating.Placement { align: :end }}>
+    view label() {
+      <Icon name={icons.leaf}/><span class="wide-only">"New autumn"</span>
+    }
+    for temper in Temper.all {
+      <menus.MenuItem
+        aria-label={words.title(temper)}
+        aria-describedby="how-{temper.name}"
+        on.click={offer_new_autumn(temper)}
+      >
+        <span class="kind">
+          <strong>{words.title(temper)}</strong>
+          <small id="how-{temper.name}">{words.difference(temper)}</small>
+        </span>
+      </menus.MenuItem>
+    }
+  </menus.Menu>
 }
 
 view Autumn() {

@@ -1,5 +1,5 @@
 import test_tabs { BrowserTab, css, role, wait }
-import ./steps { finish_errands, open_game, pass_steps, paws, run }
+import ./steps { finish_errands, open_game, open_wily, pass_steps, paws, run }
 
 with test_tabs
 
@@ -106,13 +106,35 @@ test "leaving a game asks first, and the old errands don't follow into the new o
   tab = open_game()
   run(tab, ["Pick in the moss"])
   tab.click("New autumn")
+  tab.click("Plain autumn")
   tab.click("Cancel")
   expect paws(tab).size == 2
   tab.click("Treetop")
   tab.click("New autumn")
+  tab.click("Plain autumn")
   tab.click("Leave it")
   wait(3s)
   expect paws(tab).is_empty() and tab.count(css(".beckoning")) == 4
+}
+
+test "a new autumn can be of either kind, and the page says when it's wily" {
+  tab = open_game()
+  expect tab.count(css(".wily")) == 0
+  tab.click("New autumn")
+  expect tab.texts(css(".kind small")) == [
+    "The jays keep to their perches, and believe all that they see.",
+    "The jays tail you, and doubt a place once they're fooled there.",
+  ]
+  tab.click("Wily autumn")
+  expect tab.address().ends_with("&jays=wily") and tab.texts(css(".wily")) == ["Wily autumn"]
+  run(tab, ["New autumn", "Plain autumn"])
+  expect not tab.address().contains("jays") and tab.count(css(".wily")) == 0
+}
+
+test "a game keeps its kind if the player decides not to leave it" {
+  tab = open_wily()
+  run(tab, ["Wait 1", "New autumn", "Plain autumn", "Cancel"])
+  expect tab.address() == "/?autumn=1&jays=wily" and tab.is_visible("Shower in 46 steps")
 }
 
 test "the page fits a phone, with targets that a finger can hit" {
@@ -124,5 +146,6 @@ test "the page fits a phone, with targets that a finger can hit" {
 
 test "random clicking never breaks the page" {
   set_time_limit(120s)
-  open_game().run_random_steps(80)
+  tab = if each(false, true) { open_wily() } else { open_game() }
+  tab.run_random_steps(80)
 }

@@ -41,7 +41,7 @@ task show_seed {
   }
 }
 
-pub fn start_new() { start(saves.random_seed(), :plain) }
+pub fn start_new(temper: Temper) { start(saves.random_seed(), temper) }
 
 pub fn start_over() { start(@recording.seed, @recording.temper) }
 

@@ -114,6 +114,7 @@ test "each autumn keeps its steps until the player agrees to leave it" {
       }
       :give_up => {
         tab.click("New autumn")
+        tab.click("Plain autumn")
         if played.swap_remove(seed) is not none { tab.click("Leave it") }
         tab.visit("/?autumn={seed}")
       }
@@ -136,7 +137,7 @@ test "two tabs that play one autumn at once each keep their own game" {
   // The later game comes back first, and the other once that's been given up.
   tab = open_game()
   expect steps_played(tab, 1) == 5
-  run(tab, ["New autumn", "Leave it"])
+  run(tab, ["New autumn", "Plain autumn", "Leave it"])
   expect steps_played(open_game(), 1) == 4
 }
 

@@ -1,7 +1,7 @@
 // Puts plans and events into words.
 import ./rules/errand { Deed, Event }
 import ./rules/game { pretended_count }
-import ./rules/jay { Name }
+import ./rules/jay { Name, Temper }
 import ./rules/plan { Plan, Snag }
 import ./rules/weather { since_dawn }
 import ./rules/wood { Twig }
@@ -76,6 +76,16 @@ fn listed(items: [Text]) -> Text {
 }
 
 expect warning(Name.all) == "Pip, Madge and Old Gall will see."
+
+pub table title(temper: Temper) -> Str {
+  :plain => "Plain autumn"
+  :wily  => "Wily autumn"
+}
+
+pub table difference(temper: Temper) -> Str {
+  :plain => "The jays keep to their perches, and believe all that they see."
+  :wily  => "The jays tail you, and doubt a place once they're fooled there."
+}
 
 pub table character(name: Name) -> Str {
   :pip   => "Can't sit still. Raids at dusk."

@@ -26,9 +26,9 @@
 .den { width: 9.5rem; }
 h2 { margin: 0; outline: none; color: inherit; font-size: clamp(1.6rem, 4vw, 2.4rem); }
 .verdict p { margin: 0.3rem 0; font-size: 1.1rem; }
-.verdict #best { color: #d5e3f0; font-size: 0.9rem; }
-.row { margin-top: 0.8rem; }
-.again { background: var(--leaf); color: var(--ink); }
+.verdict :is(#best, #difference) { color: #d5e3f0; font-size: 0.9rem; }
+.row { margin: 0.8rem 0 0.5rem; }
+.other { background: var(--leaf); color: var(--ink); }
 
 .maps { display: grid; grid-template-columns: repeat(4, minmax(0, 1fr)); gap: 0.7rem; }
 

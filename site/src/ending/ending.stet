@@ -3,9 +3,10 @@ import ../art/animals { Portrait, Squirrel }
 import ../art/fungi { Fungus }
 import ../panels/pantry { FoodMeter, Ledger }
 import ../play
-import ../rules/jay { Jay }
+import ../rules/jay { Jay, Temper }
 import ../rules/winter { Fate, winter_days }
 import ../saves
+import ../words
 import ./maps { JayMap, TrueMap }
 
 pub view Ending() {
@@ -33,6 +34,7 @@ view Verdict() {
   <div class="verdict">
     <Den has_food={days > 0}/>
     <div>
+      if temper == :wily { <div class="wily">{words.title(:wily)}</div> }
       <h2 tabindex="-1" autofocus>{headline(winter.fate(days))}</h2>
       <p id="verdict">{explanation(days)}</p>
       <p id="best">
@@ -40,9 +42,19 @@ view Verdict() {
         "Your best in any {temper.name} autumn is {best} days."
       </p>
       <div class="row">
-        <button class="primary" on.click={play.start_new()}>"Play a new autumn"</button>
-        <button class="again" on.click={play.start_over()}>"Try this one again"</button>
+        for kind in Temper.all {
+          <button
+            class={if kind == temper { "primary" } else { "other" }}
+            on.click={play.start_new(kind)}
+          >
+            "Play a new {kind.name} autumn"
+          </button>
+        }
+        <button class="other" on.click={play.start_over()}>"Try this one again"</button>
       </div>
+      <p id="difference">
+        "In a wily autumn, unlike a plain one, the jays tail you and doubt a place once they're fooled there."
+      </p>
     </div>
   </div>
 }

@@ -1,8 +1,10 @@
 import test_tabs { css }
-import ../rules/jay { Name }
+import ../rules/jay { Name, Temper }
 import ../rules/model
 import ../rules/players
-import ../steps { choose, open_game, open_saved, open_with_two_dry, pass_steps, run }
+import ../steps {
+  at_step, choose, open_game, open_saved, open_with_two_dry, pass_steps, run, start,
+}
 
 with test_tabs
 
@@ -73,7 +75,16 @@ test "a new autumn has its own address" {
   set_time_limit(120s)
   tab = open_game()
   pass_steps(tab, 300)
-  tab.click("Play a new autumn")
+  tab.click("Play a new plain autumn")
   expect tab.is_visible("Day 1 of 5")
   expect tab.address().starts_with("/?autumn=") and tab.address() != "/?autumn=1"
+}
+
+test "winter says if the autumn was wily, and offers either kind" {
+  (past, next) = (each(:plain, Temper.wily), each(:plain, Temper.wily))
+  tab = open_saved(at_step(start(past), 300))
+  expect tab.count(css(".wily")) == Int(past == :wily)
+  expect tab.has_text(css("#difference"), "tail you and doubt")
+  tab.click("Play a new {next.name} autumn")
+  expect tab.is_visible("Day 1 of 5") and tab.address().ends_with("&jays=wily") == (next == :wily)
 }

@@ -15,6 +15,8 @@ svg { display: block; width: 100%; height: 70cqw; }
   svg { height: calc(72cqw + 36px); }
 }
 
+.wily { position: absolute; top: 1.2cqw; left: 1.2cqw; font-size: max(1.6cqw, 11px); }
+
 .route polyline {
   fill: none;
   stroke: #fff;

@@ -4,6 +4,7 @@ import ../art/land { Hideout, Land }
 import ../art/trees { Trees }
 import ../play
 import ../rules/wood { Cache, Patch, Twig }
+import ../words
 import ./callouts { Callouts }
 import ./crop { Armful, Growing, Hanging }
 import ./frame { At, Mover }
@@ -38,6 +39,7 @@ pub view Scene() {
       for jay in play.game.jays key jay.name { <JayInWood jay={jay}/> }
       <Air/>
     </svg>
+    if play.game.temper == :wily { <p class="wily">{words.title(:wily)}</p> }
     <Targets/>
     <Callouts/>
   </div>
