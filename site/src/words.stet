@@ -4,7 +4,7 @@ import ./rules/game { pretended_count }
 import ./rules/jay { Name, Temper }
 import ./rules/plan { Plan, Snag }
 import ./rules/weather { since_dawn }
-import ./rules/wood { Twig }
+import ./rules/wood { Cache, Twig }
 
 pub table snag(snag: Snag) -> Str {
   :too_late            => "Winter will be here before you could do that."
@@ -76,6 +76,10 @@ fn listed(items: [Text]) -> Text {
 }
 
 expect warning(Name.all) == "Pip, Madge and Old Gall will see."
+
+pub fn doubts(places: [Cache]) -> Text {
+  "Doubts {listed(places.map(cache => "the {cache.label}"))}."
+}
 
 pub table title(temper: Temper) -> Str {
   :plain => "Plain autumn"

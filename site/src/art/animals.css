@@ -14,12 +14,13 @@
 .head { transform-origin: 8px -36px; transition: transform 0.3s; }
 .dozing .head { transform: translate(-3px, 6px) rotate(28deg); }
 .flying { transform: rotate(24deg); transform-origin: 0 -24px; }
+.hovering { transform: scale(0.8); }
 
 @media (prefers-reduced-motion: no-preference) {
   .tail { animation: swish 1.8s ease-in-out infinite alternate; }
   .running { animation: bound 0.13s ease-out infinite alternate; }
   .working { animation: rummage 0.08s 4 alternate; }
-  .flying .wing { animation: flap 0.16s ease-in-out infinite alternate; }
+  :is(.flying, .hovering) .wing { animation: flap 0.16s ease-in-out infinite alternate; }
   .alert .head { animation: peer 3.4s ease-in-out infinite; }
   .portrait .head { animation: none; }
 }

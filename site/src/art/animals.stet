@@ -40,7 +40,7 @@ pub view Squirrel(gait: Gait, children: view()) {
   </g>
 }
 
-pub type Pose = alert | dozing | flying
+pub type Pose = alert | dozing | hovering | flying
 
 pub view Bird(name: Name, pose: Pose) {
   <g
@@ -49,7 +49,7 @@ pub view Bird(name: Name, pose: Pose) {
     stroke-width="1.4"
     stroke-linejoin="round"
   >
-    if pose != :flying {
+    if pose is :alert | :dozing {
       <path d="M-3 -10 V0 h5 M5 -10 V0 h5" fill="none" stroke-width="2"/>
     }
     <path d="M-10 -20 L-40 -2 L-34 4 L-6 -10Z" fill="#2b2430"/>

@@ -12,6 +12,7 @@ pub view Watchers() {
     <ul>
       for jay in play.game.jays key jay.name {
         threatened = threatened_by(jay, play.game)
+        doubted = jay.doubted_places()
         <li
           id="about-{jay.name.name}"
           class="jay-{jay.name.name}"
@@ -26,6 +27,7 @@ pub view Watchers() {
                 " The {cache.label} is next."
               }
             </p>
+            if not doubted.is_empty() { <p class="doubts">{words.doubts(doubted)}</p> }
           </div>
         </li>
       }
@@ -36,6 +38,7 @@ pub view Watchers() {
 fn doing(jay: Jay) -> Text {
   match jay.activity {
     :away => "arrives on day {jay.name.first_day + 1}"
+    :watching if jay.is_tailing() => "is tailing you"
     :watching => "is watching"
     :sheltering => "is sheltering"
     :raiding(_) => "is raiding!"

@@ -56,6 +56,8 @@ pub fn Jay.belief(self, cache: Cache) -> Size { @memory.get(cache) else 0 }
 
 pub fn Jay.doubts(self, cache: Cache) -> Bool { @doubted.has(cache) }
 
+pub fn Jay.doubted_places(self) -> List<Cache> { Cache.all.filter(cache => @doubts(cache)) }
+
 pub spec fn Jay.is_richest(self, cache: Cache) -> Bool {
   @belief(cache) > 0 and every other: Cache { @belief(other) <= @belief(cache) }
 }

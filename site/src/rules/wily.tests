@@ -105,9 +105,7 @@ test "both kinds of a number have the same showers, sprouting and perches" (seed
 }
 
 // The places that Pip, Madge and Old Gall doubt.
-fn doubts(game: Game) -> List<List<Cache>> {
-  game.jays.map(jay => Cache.all.filter(cache => jay.doubts(cache)))
-}
+fn doubts(game: Game) -> List<List<Cache>> { game.jays.map(jay => jay.doubted_places()) }
 
 fn fooled_by_winter(edit game: Game) -> List<Int> {
   wait_until(edit game, 300)

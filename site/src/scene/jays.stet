@@ -1,20 +1,28 @@
 // The jays in the picture, and their lines of sight.
 import ../art/animals { Bird, Pose }
-import ../rules/jay { Jay, flight_steps }
-import ../rules/wood { Cache, Perch }
+import ../rules/jay { Jay, Name, flight_steps }
+import ../rules/wood { Cache, Perch, Spot }
 import ./frame { Mover }
 
-pub view JayInWood(jay: Jay) {
+pub view JayInWood(jay: Jay, squirrel: Spot, squirrel_faces_left: Bool) {
   pose: Pose = match jay.activity {
     :away => return
+    :watching if jay.is_tailing() => :hovering
     :watching => :alert
     :sheltering => :dozing
     :raiding(_) => :flying
   }
 
-  (x, y) = position(jay)
+  (x, y) = if jay.is_tailing() {
+    behind(squirrel, squirrel_faces_left, jay.name)
+  } else {
+    position(jay)
+  }
+
   faces_left = if jay.target() is some(cache) {
     cache.spot.x < takeoff(jay).0
+  } else if jay.is_tailing() {
+    squirrel.x < x
   } else {
     jay.perch.faces_left
   }
@@ -25,9 +33,30 @@ pub view JayInWood(jay: Jay) {
       <circle cx={cache.spot.x} cy={cache.spot.y - 8} r="44"/>
     </g>
   }
-  <Mover x={x} y={y} faces_left={faces_left} class.perching={pose != :flying}>
+  <Mover
+    id="jay-{jay.name.name}"
+    x={x}
+    y={y}
+    faces_left={faces_left}
+    class.perching={pose != :flying}
+  >
     <Bird name={jay.name} pose={pose}/>
   </Mover>
+}
+
+// How far behind the squirrel each jay hovers, and how far above it.
+table tailing_gap(name: Name) -> (Int, Int) {
+  :pip   => (72, 34)
+  :madge => (34, 78)
+  :gall  => (102, 84)
+}
+
+// Near an edge of the picture, the jays keep to the squirrel's other side.
+fn behind(squirrel: Spot, faces_left: Bool, name: Name) -> (Int, Int) {
+  room = 145
+  (back, up) = tailing_gap(name)
+  is_on_right = squirrel.x < room or (faces_left and squirrel.x <= frame.width - room)
+  (squirrel.x + (if is_on_right { back } else { -back }), squirrel.y - up)
 }
 
 fn takeoff(jay: Jay) -> (Int, Int) {
@@ -44,8 +73,10 @@ fn position(jay: Jay) -> (Int, Int) {
   (x + (goal.x - x) * flown / flight_steps, y + (goal.y - y) * flown / flight_steps)
 }
 
-// A beam from the jay's eye to each hiding place that it can see.
+// A beam from the jay's eye to each hiding place that it can see from its perch.
 pub view Gaze(jay: Jay) {
+  if jay.is_tailing() { return }
+
   <g class="gaze jay-{jay.name.name}" key={jay.perch}>
     for cache in Cache.all {
       if jay.sees(cache) {

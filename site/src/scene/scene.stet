@@ -36,7 +36,7 @@ pub view Scene() {
       >
         <Squirrel gait={play.gait}><Armful/></Squirrel>
       </Mover>
-      for jay in play.game.jays key jay.name { <JayInWood jay={jay}/> }
+      for jay in play.game.jays key jay.name { <JayInWood jay={jay} squirrel={play.game.squirrel} squirrel_faces_left={play.faces_left}/> }
       <Air/>
     </svg>
     if play.game.temper == :wily { <p class="wily">{words.title(:wily)}</p> }
