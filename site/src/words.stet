@@ -59,8 +59,13 @@ pub fn deed(deed: Deed, plan: Plan) -> Text {
   }
 }
 
-pub fn warning(witnesses: [Name]) -> Text {
-  if witnesses.is_empty() { "No jay will see." } else { "{names(witnesses)} will see." }
+pub fn warning(planned: Deed, witnesses: [Name], doubters: [Name]) -> Text {
+  if witnesses.is_empty() { return "No jay will see." }
+  if doubters.is_empty() { return "{names(witnesses)} will see." }
+  if planned == :dig_up { return "{names(witnesses)} will see. That will end {doubts_of(doubters)}!" }
+  believers = witnesses.filter(name => not doubters.has(name))
+  disbelief = "{names(doubters)} will see, but won't believe it."
+  if believers.is_empty() { disbelief } else { "{names(believers)} will see and believe it. {disbelief}" }
 }
 
 fn names(jays: [Name]) -> Text { listed(jays.map(name => "{name.label}")) }
@@ -75,7 +80,7 @@ fn listed(items: [Text]) -> Text {
   if last < 1 { items.join("") } else { "{items[..last].join(", ")} and {items[last]}" }
 }
 
-expect warning(Name.all) == "Pip, Madge and Old Gall will see."
+expect warning(:pretend, Name.all, []) == "Pip, Madge and Old Gall will see."
 
 pub fn doubts(places: [Cache]) -> Text {
   "Doubts {listed(places.map(cache => "the {cache.label}"))}."

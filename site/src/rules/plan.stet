@@ -30,6 +30,17 @@ pub fn Plan.witnesses(self) -> List<Name> {
   if @outcome is :done(:visited(_, _, _, seen_by, _)) { seen_by } else { [] }
 }
 
+// The witnesses that will be doubting the place when the squirrel gets there.
+pub fn Plan.doubters(self) -> List<Name> {
+  if @outcome is :done(:visited(_, _, _, _, doubters)) { doubters } else { [] }
+}
+
+// Whether it can be done with no jay the wiser. A doubter believes a dig, though not a burial.
+pub fn Plan.is_secret(self) -> Bool {
+  :done(:visited(_, deed, _, seen_by, doubters)) = @outcome else return false
+  seen_by.all(name => deed != :dig_up and doubters.has(name))
+}
+
 // The game once the squirrel has run all of its errands.
 pub fn finished(take game: Game) -> Game {
   while game.is_busy() { game.advance() }

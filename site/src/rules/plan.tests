@@ -1,4 +1,5 @@
 import random
+import ./jay { Temper }
 import ./players
 import ./recording { Seed }
 import ./wood { Cache, Patch }
@@ -60,7 +61,7 @@ fn carry_out(edit game: Game, errand: Errand) -> Event? {
 
 test "every plan comes true, even if it's made behind another errand" (seed: Seed) {
   set_time_limit(120s)
-  var game = Game(seed), rng = random.new(seed)
+  var game = Game(seed, temper: each(:plain, Temper.wily)), rng = random.new(seed)
   while not game.is_over() {
     first = players.whim(game, edit rng)
     var queued = copy game
@@ -75,6 +76,29 @@ test "every plan comes true, even if it's made behind another errand" (seed: See
     done = carry_out(edit game, second)
     expect done == if plan.outcome is :done(event) { some(event) } else { none }
     expect game.step == min(due, 300) and (plan.outcome == :in_vain(:too_late)) == (due > 300)
+  }
+}
+
+test "a burial is called secret just when it raises no jay's count" (seed: Seed) {
+  set_time_limit(120s)
+  var game = Game(seed, temper: :wily), rng = random.new(seed)
+  while not game.is_over() {
+    cache = Cache.all[rng.below(Cache.all.size)]
+    errand = players.whim(game, edit rng)
+    var tried = copy game
+    tried.send(errand)
+    plan = rehearse(tried, :visit(cache, :pretend))
+    _ = carry_out(edit game, errand)
+
+    tried.send(:visit(cache, :pretend))
+    var counts = List<Size>()
+    while tried.is_busy() {
+      counts = tried.jays.map(jay => jay.belief(cache))
+      tried.advance()
+    }
+
+    is_believed = tried.jays.any(jay => jay.belief(cache) > counts[Int(jay.name)])
+    expect plan.is_secret() == (tried.errands.is_empty() and not is_believed)
   }
 }
 

@@ -14,8 +14,13 @@ data Callout { cache: Cache, text: Text, mood: Mood }
 fn callout(event: Event, earlier: [Entry]) -> Callout? {
   (cache, text, mood) = match event {
     :visited(cache, :pretend, _, [], _) => (cache, "Nobody saw", Mood.bad)
-    :visited(cache, :pretend, _, _, _) => (cache, "They fell for it", Mood.good)
+    :visited(cache, :pretend, _, _, []) => (cache, "They fell for it", Mood.good)
+    :visited(cache, :pretend, _, seen_by, doubters) if seen_by == doubters =>
+      (cache, "Not believed", Mood.bad)
+    :visited(cache, :pretend, _, _, _) => (cache, "Not all fell for it", Mood.good)
     :visited(cache, _, _, [], _) => (cache, "Unseen", Mood.good)
+    :visited(cache, :hide(_), _, seen_by, doubters) if seen_by == doubters =>
+      (cache, "Not believed", Mood.good)
     :visited(cache, _, _, _, _) => (cache, "Seen!", Mood.bad)
     :searched(jay, cache, 0) if is_misled(jay, cache, earlier) =>
       (cache, "{jay.label} is fooled!", Mood.good)

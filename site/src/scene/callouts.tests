@@ -1,4 +1,6 @@
 import test_tabs { css }
+import ../rules/errand { Deed }
+import ../rules/jay { Name }
 import ../steps { choose, open_game, pass_steps, run }
 
 with test_tabs
@@ -19,4 +21,17 @@ test "a jay that falls for a pretense is called fooled" {
   choose(tab, "Hollow", "Pretend to bury 3")
   pass_steps(tab, 54)
   expect tab.texts(css(".callout")) == ["Pip is fooled!"]
+}
+
+fn bubble(deed: Deed, seen_by: List<Name>, doubters: List<Name>) -> (Text, Mood)? {
+  callout(:visited(:log, deed, 3, seen_by, doubters), []).map(it => (it.text, it.mood))
+}
+
+test "a doubter isn't said to have fallen for a pretense, or to have seen through a burial" {
+  expect bubble(:pretend, [:pip], []) == ("They fell for it", :good)
+  expect bubble(:pretend, [:pip], [:pip]) == ("Not believed", :bad)
+  expect bubble(:pretend, [:pip, :madge], [:pip]) == ("Not all fell for it", :good)
+  expect bubble(:hide(:dry), [:pip], [:pip]) == ("Not believed", :good)
+  expect bubble(:hide(:dry), [:pip, :madge], [:pip]) == ("Seen!", :bad)
+  expect bubble(:dig_up, [:pip], [:pip]) == ("Seen!", :bad)
 }

@@ -14,6 +14,21 @@ b { min-width: 1.4em; padding: 0 0.35em; border-radius: 1em; background: var(--i
   gap: 3px;
 }
 
+.doubter {
+  display: flex;
+  align-items: center;
+  gap: 0.2em;
+  height: var(--portrait);
+  padding-right: 0.2em;
+  border-radius: var(--portrait);
+  background: var(--jay);
+  box-shadow: 0 0 0 1.5px var(--jay);
+  color: white;
+  font-size: max(1.6cqw, 10px);
+  font-weight: 700;
+  line-height: 1;
+}
+
 .contents { display: flex; flex-wrap: wrap; padding: 0.4rem 0.5rem; border-bottom: 1px solid var(--edge); margin-bottom: 0.25rem; }
 .contents p { width: 100%; margin: 0; color: var(--faded); }
 .contents .belief { color: var(--jay); font-size: 0.8rem; font-weight: 600; }

@@ -19,7 +19,7 @@ pub view HidingPlace(cache: Cache) {
     <menus.Menu
       class="plain"
       aria-label={cache.label}
-      aria-describedby="stock-{cache.name}"
+      aria-describedby="stock-{cache.name} doubters-{cache.name}"
       placement={underneath}
       popup_class="deeds"
     >
@@ -33,21 +33,29 @@ pub view HidingPlace(cache: Cache) {
 view Label(cache: Cache) {
   good = play.game.harvest.count_dry(:hidden(cache))
   rotting = play.game.harvest.count(:hidden(cache)) - good
-  plan = play.plan_for(:visit(cache, :pretend))
-  is_unseen = plan.outcome is :done(_) and plan.witnesses().is_empty()
+  is_secret = play.plan_for(:visit(cache, :pretend)).is_secret()
 
-  <Tag class.unseen={is_unseen} data-cache={cache.name}>
+  <Tag class.green={is_secret} data-cache={cache.name}>
     <span class="place">
-      <Icon name={if is_unseen { icons.eye_off } else { icons.eye }}/>
+      <Icon name={if is_secret { icons.eye_off } else { icons.eye }}/>
       {cache.label}
     </span>
     <span id="stock-{cache.name}" class="stock">
       if good > 0 { <b>"{good}"</b> }
       if rotting > 0 { <b class="rotting">"{rotting} damp"</b> }
     </span>
-    <span class="suspects">
+    <span id="doubters-{cache.name}" class="suspects">
       for jay in play.game.jays key jay.name {
         if jay.belief(cache) > 0 { <Portrait name={jay.name}/> }
+        if jay.doubts(cache) {
+          <span
+            class="doubter jay-{jay.name.name}"
+            role="img"
+            aria-label="{jay.name.label} doubts this place."
+          >
+            <Portrait name={jay.name}/>"?"
+          </span>
+        }
       }
     </span>
   </Tag>
@@ -60,6 +68,9 @@ view Contents(cache: Cache) {
   <div class="contents" role="presentation">
     <p><strong>{cache.label}</strong>" · {hidden.size} of {cache_holds} · {words.steps(steps)}"</p>
     for jay in play.game.jays key jay.name {
+      if jay.doubts(cache) {
+        <p class="belief jay-{jay.name.name}">"{jay.name.label} doubts this place."</p>
+      }
       if jay.belief(cache) == 0 { continue }
       <p class="belief jay-{jay.name.name}">"{jay.name.label} expects {jay.belief(cache)} here."</p>
     }
@@ -78,8 +89,8 @@ view Choice(cache: Cache, deed: Deed) {
       <span class="deed">{words.deed(deed, plan)}</span>
       match plan.outcome {
         :in_vain(snag) => <small>{words.snag(snag)}</small>
-        :done(_) => <small class={if plan.witnesses().is_empty() { "safe" } else { "seen" }}>
-          {words.warning(plan.witnesses())}
+        :done(_) => <small class={if plan.is_secret() { "safe" } else { "seen" }}>
+          {words.warning(deed, plan.witnesses(), plan.doubters())}
         </small>
       }
     </span>

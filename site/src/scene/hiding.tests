@@ -1,7 +1,10 @@
 import test_tabs { BrowserTab, css, wait }
 import ../rules/errand { Errand }
 import ../rules/recording { Recording }
-import ../steps { choose, open_game, open_saved, open_with_two_dry, pass_steps, paws, run }
+import ../steps {
+  at_step, choose, crying_wolf, finish_errands, hidden_under_pips_beak, open_game, open_saved,
+  open_wily, open_with_two_dry, pass_steps, paws, run,
+}
 
 with test_tabs
 
@@ -21,7 +24,7 @@ test "the beams show what's watched now, and the labels what will be on arrival"
   expect watched(tab) == [:stump, :stone, :knothole]
 
   // The Stump and the Log are so far off that Pip will have moved by then.
-  expect tab.texts(css(".unseen")) == ["Stump", "Leaf Pile", "Hollow", "Old Nest"]
+  expect tab.texts(css(".green")) == ["Stump", "Leaf Pile", "Hollow", "Old Nest"]
   pass_steps(tab, 8)
   expect watched(tab) == [:leaves, :log, :hollow, :nest]
 }
@@ -120,4 +123,51 @@ test "a store that a jay saw hidden stays until its raid lands" {
   }
 
   expect stock(tab, :nest).is_empty() and tab.is_visible("Old Gall stole 2 from the Old Nest.")
+}
+
+fn is_green(tab: BrowserTab, cache: Cache) -> Bool {
+  tab.count(css(".green[data-cache={cache.name}]")) == 1
+}
+
+// What the menu says of hiding, pretending and digging.
+fn warnings(tab: BrowserTab, cache: Cache) -> List<Text> {
+  tab.click(cache.label)
+  said = tab.texts(css(".choice small"))
+  tab.press("escape")
+  said
+}
+
+test "no label is green while a jay with no doubts is tailing" {
+  expect open_wily().count(css(".green")) == 0 and open_game().count(css(".green")) > 0
+}
+
+test "a label is green if its only witness will have come to doubt the place" {
+  tab = open_saved(at_step(crying_wolf(), 55))
+  expect tab.texts(css(".green")) == ["Hollow"] and tab.count(css(".doubter")) == 0
+  expect warnings(tab, :hollow)[0] == "Pip will see, but won't believe it."
+  choose(tab, "Hollow", "Hide 2 dry")
+  expect tab.is_visible("You hid 2 dry at the Hollow. Pip saw, but didn't believe it.")
+  expect tab.count(css(".doubter")) == 1
+  expect tab.attribute(css("#doubters-hollow .doubter"), "aria-label") == "Pip doubts this place."
+  tab.click("Hollow")
+  expect tab.texts(css(".belief")) == ["Pip doubts this place."]
+}
+
+test "a label isn't green if another witness will believe it, and the menu says which" {
+  tab = open_saved(at_step(crying_wolf(), 72))
+  expect not is_green(tab, :hollow)
+  expect warnings(tab, :hollow)[0]
+    == "Madge will see and believe it. Pip will see, but won't believe it."
+}
+
+test "the menu warns that a dig will end a doubt, and allows for one that's lined up" {
+  tab = open_saved(hidden_under_pips_beak())
+  expect warnings(tab, :hollow)[2] == "Pip and Madge will see. That will end Pip's doubt!"
+  tab.click("Wait 5")
+  tab.click("Hollow")
+  tab.click(css(".deed", text: "Dig up 2"))
+  expect tab.count(css(".doubter")) == 1 and warnings(tab, :hollow)[0] == "Pip and Madge will see."
+  finish_errands(tab)
+  expect tab.is_visible("You dug up 2 at the Hollow. Pip and Madge saw. That ended Pip's doubt.")
+  expect tab.count(css(".doubter")) == 0
 }

@@ -52,7 +52,7 @@
 
 .sunny { background: #ffe27a; }
 .cache .tag { flex-direction: column-reverse; gap: 0; border-radius: 0.8em; background: var(--leaf); }
-.cache .unseen { background: var(--good); color: white; }
+.cache .green { background: var(--good); color: white; }
 
 .turn {
   position: absolute;
