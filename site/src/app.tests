@@ -97,6 +97,12 @@ test "the help gives each mushroom's figures, and the keys rest while it's open"
   expect not tab.is_visible(role(:dialog)) and tab.is_visible("Shower in 47 steps")
 }
 
+test "the help explains both of the wily rules" {
+  tab = open_game()
+  tab.click("How to play")
+  expect tab.texts(css("#wily-rules strong")) == ["Tailing.", "Doubt."]
+}
+
 test "Old Gall is said to fly on from any empty place, tricked or not" {
   expect open_game().texts(css("#about-gall .intent"))
     == ["Raids at noon. If he finds nothing, he tries a second place."]

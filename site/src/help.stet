@@ -30,6 +30,10 @@ pub view Help(on.close, children: view()) {
     </p>
     <Tricks/>
 
+    <h3>"Wily autumns"</h3>
+    <p>"Under New autumn, you can choose a wily one, which has two more rules."</p>
+    <WilyRules/>
+
     children()
     <button class="primary" on.click={on.close()}>"Back to the wood"</button>
   </dialog.Dialog>
@@ -62,6 +66,22 @@ view Tricks() {
     <li>
       <strong>"Pretend. "</strong>
       "A jay that's watching counts {pretended_count} more there, even if your paws are empty."
+    </li>
+  </ul>
+}
+
+view WilyRules() {
+  <ul id="wily-rules">
+    <li>
+      <strong>"Tailing. "</strong>
+      "A jay that expects no food anywhere follows you, and sees all that you do at any hiding place, except in the rain. "
+      "Once it believes in a store, real or pretended, it goes back to its perch."
+    </li>
+    <li>
+      <strong>"Doubt. "</strong>
+      "A jay that raids a place in vain, because it fell for a pretense or missed a dig there, doubts that place. "
+      "It believes no burial there, so you can hide real food under its beak, and the label is green if only doubters will see. "
+      "Its doubt ends if it sees you dig something up there."
     </li>
   </ul>
 }

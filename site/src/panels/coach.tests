@@ -1,7 +1,10 @@
 import test_tabs { BrowserTab, css, open_tab }
 import ../rules/errand { Errand }
 import ../rules/recording { Recording }
-import ../steps { choose, open_game, open_saved, open_with_two_dry, pass_steps, run }
+import ../steps {
+  after, at_step, choose, open_game, open_saved, open_with_two_dry, pass_steps, paws, run, start,
+  with_two_dry,
+}
 
 with test_tabs
 
@@ -81,4 +84,28 @@ test "of two jays that are after a store, the coach names the one that will get 
     "Expects 2 at the Hollow, and sets off in 15 steps.",
   ]
   expect says(tab, "Madge is after your store at the Hollow")
+}
+
+test "the coach teaches shaking off a tail, and its advice works" {
+  tab = open_saved(at_step(with_two_dry(start(:wily)), 53))
+  expect says(tab, "Pip is tailing you. To shake off a tail, pretend")
+  choose(tab, "Old Nest", "Pretend to bury 3")
+  expect says(tab, "Hide your dry mushrooms. A green label means that no jay would believe")
+}
+
+test "a tail isn't mentioned with nothing dry to hide, or if something is more urgent" {
+  dry = with_two_dry(start(:wily))
+  expect says(open_saved(after(start(:wily), [:pick(:moss)])), "Hang them")
+  expect says(open_saved(at_step(dry, 47)), "shut their eyes")
+  expect says(open_saved(at_step(dry, 280)), "nearly here")
+}
+
+test "a threatened store comes before a tail" {
+  // Pip sees two hidden. Two more are dried, and Madge arrives to tail the squirrel.
+  hidden = after(at_step(with_two_dry(start(:wily)), 53), [:visit(:nest, :hide(:dry))])
+  drying = after(hidden, [:pick(:clover), :tend(:treetop)])
+  tab = open_saved(after(at_step(drying, 90), [:tend(:treetop)]))
+  expect paws(tab).has("dry") and tab.is_visible("Madge is tailing you")
+  expect says(tab, "Pip is after your store at the Old Nest")
+    and says(tab, "at a place that Pip doesn't doubt")
 }

@@ -17,6 +17,7 @@ pub type Advice =
   | use_rain
   | beat_shower
   | expect_shower
+  | shake_off(jay: Name)
   | hide
   | fetch(Twig)
   | hang
@@ -53,7 +54,7 @@ spec fn fits(advice: Advice, harvest: Harvest) -> Bool {
     :expect_shower => any it in harvest.mushrooms { it.place is :hanging(_) }
       and every twig: Twig { harvest.how_many(:dry, :hanging(twig)) == 0 }
     :fetch(twig) => harvest.how_many(:dry, :hanging(twig)) > 0
-    :hide => harvest.how_many(:dry, :carried) > 0
+    :shake_off(_) | :hide => harvest.how_many(:dry, :carried) > 0
     :hang => harvest.how_many(:damp, :carried) > 0
     :begin | :beat_winter | :use_rain | :pick => true
   }
@@ -61,6 +62,10 @@ spec fn fits(advice: Advice, harvest: Harvest) -> Bool {
 
 pub fn advise(game: Game) -> Advice {
   claim fits(result, game.harvest)
+  claim if result is :shake_off(name) { game.jays[Int(name)].is_tailing() }
+  claim if result == :hide {
+    every jay in game.jays { not jay.is_tailing() }
+  }
 
   harvest = game.harvest
   if harvest.mushrooms.is_empty() { return :begin }
@@ -71,7 +76,11 @@ pub fn advise(game: Game) -> Advice {
   ready = Twig.all.first_where(twig => harvest.count_dry(:hanging(twig)) > 0)
   if is_overcast and ready is not none { return :beat_shower }
   if is_overcast and harvest.tally().hanging > 0 { return :expect_shower }
-  if harvest.count_dry(:carried) > 0 { return :hide }
+  if harvest.count_dry(:carried) > 0 {
+    tail = game.jays.first_where(jay => jay.is_tailing()) else return :hide
+    return :shake_off(tail.name)
+  }
+
   if ready is some(twig) { return :fetch(twig) }
   if harvest.count(:carried) > 0 { :hang } else { :pick }
 }

@@ -1,4 +1,5 @@
 import random
+import ./jay { Temper }
 import ./players
 import ./recording { Seed }
 
@@ -31,7 +32,7 @@ fn warning(advice: Advice) -> (Name, Cache)? {
 
 test "the warnings foretell the next theft, and there are none if it won't come" (seed: Seed) {
   set_time_limit(120s)
-  var game = Game(seed), rng = random.new(seed)
+  var game = Game(seed, temper: each(:plain, Temper.wily)), rng = random.new(seed)
   while not game.is_over() {
     game.send(players.whim(game, edit rng))
     while game.is_busy() { game.advance() }
