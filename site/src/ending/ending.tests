@@ -3,7 +3,8 @@ import ../rules/jay { Name, Temper }
 import ../rules/model
 import ../rules/players
 import ../steps {
-  at_step, choose, open_game, open_saved, open_with_two_dry, pass_steps, run, start,
+  after, at_step, choose, hidden_under_pips_beak, open_game, open_saved, open_with_two_dry,
+  pass_steps, run, start,
 }
 
 with test_tabs
@@ -87,4 +88,21 @@ test "winter says if the autumn was wily, and offers either kind" {
   expect tab.has_text(css("#difference"), "tail you and doubt")
   tab.click("Play a new {next.name} autumn")
   expect tab.is_visible("Day 1 of 5") and tab.address().ends_with("&jays=wily") == (next == :wily)
+}
+
+test "a jay's map marks the place that it doubts, and what it missed there" {
+  tab = open_saved(at_step(hidden_under_pips_beak(), 300))
+  expect tab.texts(css("#verdict")) == ["Your pantry lasts 10 days, which is 70 short of spring."]
+  expect tab.texts(css("#map-pip [data-cache=hollow] text"))
+    == ["?", "doubted", "missed 2", "Hollow"]
+  expect tab.attribute(css("#map-pip [data-cache=hollow]"), "aria-label")
+    == "Hollow: doubted, really 2"
+  expect tab.count(css(".doubted")) == 1 and tab.has_text(css("#map-pip"), "was fooled 1 time.")
+}
+
+test "each map has its own jay's doubts" {
+  tricks = after(at_step(start(:wily), 120), [:visit(:nest, :pretend), :visit(:hollow, :pretend)])
+  tab = open_saved(at_step(tricks, 300))
+  doubted = Name.all.map(name => tab.texts(css("#map-{name.name} .doubted ~ .caption")))
+  expect doubted == [["Old Nest"], ["Old Nest"], ["Hollow", "Old Nest"]]
 }

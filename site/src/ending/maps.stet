@@ -44,14 +44,19 @@ pub view JayMap(owner: Str, marks: List<Mark>) {
   <svg class="believed" viewBox="0 0 300 340" role="group" aria-label="{owner}'s map">
     <BareTrees/>
     for mark in marks {
+      opinion = if mark.is_doubted { "doubted" } else { "expects {mark.believed}" }
       <Site
         cache={mark.cache}
-        aria-label="{mark.cache.label}: expects {mark.believed}, really {mark.actual}"
+        aria-label="{mark.cache.label}: {opinion}, really {mark.actual}"
       >
         if mark.believed > 0 {
           <circle r="27" class="hoard"/>
           if mark.actual == 0 { <path class="strike" d="M-28 22 Q0 4 29 -23"/> }
           <text class="guess" y="10">"{mark.believed}"</text>
+        } else if mark.is_doubted {
+          <circle r="27" class="doubted"/>
+          <text class="query" y="2">"?"</text>
+          <text class="doubt" y="14">"doubted"</text>
         } else {
           <circle r="27" class="unused" class.missed={mark.is_wrong()}/>
         }
@@ -66,7 +71,7 @@ fn correction(mark: Mark) -> Text {
   if mark.actual == 0 { "empty!" } else { "really {mark.actual}" }
 }
 
-expect correction(Mark { cache: :log, believed: 5, actual: 2 }) == "really 2"
+expect correction(Mark { cache: :log, believed: 5, actual: 2, is_doubted: false }) == "really 2"
 
 view Site(cache: Cache, children: view(), ...g) {
   (x, y) = position(cache)

@@ -50,7 +50,7 @@ pub fn fate(days: Int) -> Fate {
 }
 
 // One hiding place on a jay's map, beside the number of good mushrooms that are really there.
-pub data Mark { key cache: Cache, believed: Int, actual: Int }
+pub data Mark { key cache: Cache, believed: Int, actual: Int, is_doubted: Bool }
 
 pub fn Mark.is_wrong(self) -> Bool { @believed != @actual }
 
@@ -58,6 +58,7 @@ pub fn map_of(jay: Jay, harvest: Harvest) -> List<Mark> {
   claim result.map(mark => mark.cache) == Cache.all
   claim every mark in result {
     mark.believed == jay.belief(mark.cache)
+      and mark.is_doubted == jay.doubts(mark.cache)
       and mark.actual
         == harvest.mushrooms.count(it => it.place == :hidden(mark.cache) and it.sun_needed == 0)
   }
@@ -66,6 +67,7 @@ pub fn map_of(jay: Jay, harvest: Harvest) -> List<Mark> {
     cache,
     believed: jay.belief(cache),
     actual: harvest.count_dry(:hidden(cache)),
+    is_doubted: jay.doubts(cache),
   })
 }
 

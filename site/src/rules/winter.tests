@@ -32,8 +32,8 @@ test "a map is wrong where the jay was fooled, and where it never looked" {
   jay.settle(false)
   jay.witness(:stump, :put_in(3))
   expect map_of(jay, pantry()).filter(mark => mark.is_wrong()) == [
-    Mark { cache: :stump, believed: 3, actual: 0 },
-    Mark { cache: :log, believed: 0, actual: 2 },
+    Mark { cache: :stump, believed: 3, actual: 0, is_doubted: false },
+    Mark { cache: :log, believed: 0, actual: 2, is_doubted: false },
   ]
 }
 
