@@ -3,7 +3,7 @@ main {
   --side: 19rem;
   display: grid;
   gap: 0.6rem;
-  max-width: max(62rem, (100dvh - 11.4rem) * 10 / 7 + var(--side) + 3rem);
+  max-width: max(62rem, (100dvh - 11.4rem) * 100 / 73 + var(--side) + 3rem);
   margin: 0 auto;
   padding: 0.6rem 1rem;
   background: none;

@@ -5,7 +5,7 @@ pub const width = 1000
 pub const height = 700
 pub const top = -40
 
-// More ground is drawn below that, which a small picture shows to make room for its labels.
+// More ground is drawn below that, and the picture shows as much of it as its labels need.
 pub const verge = 150
 
 // Where a spot is, as a percentage of the picture's width, for the HTML that lies over it.

@@ -29,7 +29,7 @@ b { min-width: 1.4em; padding: 0 0.35em; border-radius: 1em; background: var(--i
   line-height: 1;
 }
 
-.contents { display: flex; flex-wrap: wrap; padding: 0.4rem 0.5rem; border-bottom: 1px solid var(--edge); margin-bottom: 0.25rem; }
+.contents { display: flex; flex-wrap: wrap; width: 14.5rem; padding: 0.4rem 0.5rem; border-bottom: 1px solid var(--edge); margin-bottom: 0.25rem; }
 .contents p { width: 100%; margin: 0; color: var(--faded); }
 .contents .belief { color: var(--jay); font-size: 0.8rem; font-weight: 600; }
 .contents strong { color: var(--ink); }

@@ -3,9 +3,10 @@ import json
 import test_tabs { BoundingBox, BrowserTab, css, role }
 import ../rules/advice { advise }
 import ../rules/errand { Errand }
+import ../rules/jay { Temper }
 import ../rules/recording { Recording }
 import ../rules/wood { Cache, Twig }
-import ../steps { choose, open_game, pass_steps, run }
+import ../steps { after, at_step, choose, open_game, open_saved, pass_steps, run, start }
 
 with test_tabs
 
@@ -47,57 +48,76 @@ test "on a phone, a twig shows its name while the coach is naming it" {
   expect not tab.is_visible(name)
 }
 
-// Autumn 1, once these errands have been run.
-fn record(errands: [Errand]) -> Recording {
-  var recording = Recording { seed: 1 }, game = recording.replay()
-  for errand in errands { game.send(errand) }
-  while game.is_busy() {
-    recording.steps.push(game.errands[0])
-    game.advance()
-  }
-
-  recording
-}
-
-fn with_both_counts(cache: Cache) -> Recording {
+// The jays that saw it have their portraits under the label. In a wily autumn, all three doubt it.
+fn with_both_counts(cache: Cache, temper: Temper) -> Recording {
   var errands: List<Errand> = [:pick(:moss), :tend(:treetop)]
   errands.grow_by(18, :wait)
   errands.extend([:tend(:treetop), :pick(:clover)])
-  errands.extend([:visit(cache, :hide(:dry)), :visit(cache, :hide(:damp))])
-  record(errands)
+  var recording = after(start(temper), errands)
+  if temper == :wily {
+    recording = at_step(after(at_step(recording, 120), [:visit(cache, :pretend)]), 176)
+  }
+
+  after(recording, [:visit(cache, :hide(:dry)), :visit(cache, :hide(:damp))])
 }
 
-fn with_coach_naming(twig: Twig) -> Recording {
-  var recording = record([:pick(:clover), :tend(twig)])
+fn with_coach_naming(twig: Twig, temper: Temper) -> Recording {
+  var recording = after(start(temper), [:pick(:clover), :tend(twig)])
   while advise(recording.replay()) != :fetch(twig) { recording.steps.push(:wait) }
   recording
+}
+
+// How much of a drawing is under these boxes, from 0 to 1.
+fn share_covered(drawing: BoundingBox, covers: [BoundingBox]) -> F64 {
+  area = covers.sum(it => {
+    across = min(it.x + it.width, drawing.x + drawing.width) - max(it.x, drawing.x)
+    down = min(it.y + it.height, drawing.y + drawing.height) - max(it.y, drawing.y)
+    max(across, 0.0) * max(down, 0.0)
+  })
+
+  area / (drawing.width * drawing.height)
 }
 
 // From a small phone to a large screen, and on each side of where the layout changes.
 const window_widths = [360, 390, 575, 576, 652, 653, 895, 896, 1280, 1920]
 
 // Each label is measured in a game in which it's at its largest, so any two are clear at once.
-test "every label is named, inside the picture, and clear of the others and of the patches" {
-  set_time_limit(240s)
-  tab = open_game()
+test "every label is named, inside the picture, and clear of the others and of the places" {
+  set_time_limit(480s)
+  temper = each(:plain, Temper.wily)
+  tab = open_saved(start(temper))
   var measured = Map<Int, List<BoundingBox>>()
-  cases = Cache.all.map(cache => (cache.label, with_both_counts(cache), 2))
-    + Twig.all.map(twig => (twig.label, with_coach_naming(twig), 0))
+  cases = Cache.all.map(cache => (cache.label, with_both_counts(cache, temper), 2))
+    + Twig.all.map(twig => (twig.label, with_coach_naming(twig, temper), 0))
   for (name, recording, counts) in cases {
     tab.store(:tab, "game", json.encode(recording))
     tab.reload()
     tag = "[aria-label='{name}'] .tag"
     expect tab.count(css("{tag} b")) == counts
+    expect tab.count(css("{tag} .doubter")) == if temper == :wily and counts > 0 { 3 } else { 0 }
     for width in window_widths {
       tab.resize(width, 1000)
       (label, frame) = (tab.bounding_box(css(tag)), picture(tab))
+      covers = tab.bounding_boxes(css(".tag, .suspects > *, .wily"))
       expect tab.bounding_boxes(css(".tag, .suspects > *, .callout"))
         .all(it => is_inside(it, frame))
+      for drawing in tab.bounding_boxes(css("[data-hideout]")) {
+        expect share_covered(drawing, covers) < 0.35
+      }
+
       expect is_inside(tab.bounding_box(css("{tag} span", text: name)), label)
       expect tab.bounding_boxes(css(".patch")).all(patch => not patch.overlaps(label))
       edit others = measured.get_or_insert(width, [])
-      expect others.all(other => not other.overlaps(label))
-      others.push(label)
+      parts = tab.bounding_boxes(css("{tag}, {tag} .suspects > *"))
+      expect others.all(other => parts.all(part => not other.overlaps(part)))
+      others.extend(parts)
     }
   }
+}
+
+test "a menu is no wider for listing three jays" {
+  tab = open_saved(with_both_counts(:stone, :wily))
+  tab.resize(1280, 800)
+  tab.click("Stone")
+  expect tab.count(css(".belief")) == 3 and tab.bounding_box(role(:menu)).width < 300.0
 }

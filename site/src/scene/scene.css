@@ -8,11 +8,11 @@
   user-select: none;
 }
 
-svg { display: block; width: 100%; height: 70cqw; }
+svg { display: block; width: 100%; height: 73cqw; }
 
 /* The lowest labels go under the patches when there's no room between them. */
 @container (width < 40rem) {
-  svg { height: calc(72cqw + 36px); }
+  svg { height: calc(72cqw + 40px); }
 }
 
 .wily { position: absolute; top: 1.2cqw; left: 1.2cqw; font-size: max(1.6cqw, 11px); }

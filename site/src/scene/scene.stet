@@ -23,7 +23,7 @@ pub view Scene() {
       <Sky/>
       <Land/>
       <Trees><Sunlight/></Trees>
-      for cache in Cache.all { <At spot={cache.spot}><Hideout cache={cache}/></At> }
+      for cache in Cache.all { <At spot={cache.spot} data-hideout={cache.name}><Hideout cache={cache}/></At> }
       for jay in play.game.jays key jay.name { <Gaze jay={jay}/> }
       <Route/>
       for patch in Patch.all { <Growing patch={patch}/> }

@@ -51,7 +51,9 @@
 }
 
 .sunny { background: #ffe27a; }
-.cache .tag { flex-direction: column-reverse; gap: 0; border-radius: 0.8em; background: var(--leaf); }
+
+/* A hiding place's label starts at its foot and grows downward, so that the place stays in view. */
+.cache .tag { top: 6.5cqw; bottom: auto; flex-direction: column; gap: 0; border-radius: 0.8em; background: var(--leaf); }
 .cache .green { background: var(--good); color: white; }
 
 .turn {
@@ -70,9 +72,10 @@
 }
 
 /* Labels stop shrinking before the picture does, so in a small one they move out of the way: the
-   lowest go under the patches, and the Knothole's over its hole, clear of the Morning Bough's. */
+   lowest go under the patches, and the Knothole's over its hole, clear of the Morning Bough's. The
+   Hollow's rises just enough to clear the patches. */
 @container (width < 40rem) {
-  .cache .tag { top: calc(100% - 1.6em); bottom: auto; flex-direction: column; }
+  .cache .tag[data-cache="hollow"] { top: min(6.5cqw, 14.4cqw - 3.2em); }
   .cache .tag:is([data-cache="stump"], [data-cache="stone"], [data-cache="leaves"], [data-cache="log"]) { top: 11.1cqw; }
   .cache .tag[data-cache="knothole"] { top: auto; bottom: 10.5cqw; }
 }
