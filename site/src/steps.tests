@@ -77,7 +77,9 @@ pub fn with_two_dry(recording: Recording) -> Recording {
 }
 
 // The same, after a pretense at the Hollow that will fool Pip at step 56.
-pub fn crying_wolf() -> Recording { with_two_dry(after(start(:wily), [:visit(:hollow, :pretend)])) }
+pub fn crying_wolf() -> Recording {
+  with_two_dry(after(start(:wily), [:visit(:hollow, :pretend)]))
+}
 
 // At step 60, Pip has just seen them hidden there.
 pub fn hidden_under_pips_beak() -> Recording {

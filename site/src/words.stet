@@ -62,10 +62,17 @@ pub fn deed(deed: Deed, plan: Plan) -> Text {
 pub fn warning(planned: Deed, witnesses: [Name], doubters: [Name]) -> Text {
   if witnesses.is_empty() { return "No jay will see." }
   if doubters.is_empty() { return "{names(witnesses)} will see." }
-  if planned == :dig_up { return "{names(witnesses)} will see. That will end {doubts_of(doubters)}!" }
+  if planned == :dig_up {
+    return "{names(witnesses)} will see. That will end {doubts_of(doubters)}!"
+  }
+
   believers = witnesses.filter(name => not doubters.has(name))
   disbelief = "{names(doubters)} will see, but won't believe it."
-  if believers.is_empty() { disbelief } else { "{names(believers)} will see and believe it. {disbelief}" }
+  if believers.is_empty() {
+    disbelief
+  } else {
+    "{names(believers)} will see and believe it. {disbelief}"
+  }
 }
 
 fn names(jays: [Name]) -> Text { listed(jays.map(name => "{name.label}")) }

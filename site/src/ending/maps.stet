@@ -45,10 +45,7 @@ pub view JayMap(owner: Str, marks: List<Mark>) {
     <BareTrees/>
     for mark in marks {
       opinion = if mark.is_doubted { "doubted" } else { "expects {mark.believed}" }
-      <Site
-        cache={mark.cache}
-        aria-label="{mark.cache.label}: {opinion}, really {mark.actual}"
-      >
+      <Site cache={mark.cache} aria-label="{mark.cache.label}: {opinion}, really {mark.actual}">
         if mark.believed > 0 {
           <circle r="27" class="hoard"/>
           if mark.actual == 0 { <path class="strike" d="M-28 22 Q0 4 29 -23"/> }

@@ -92,6 +92,7 @@ pub spec fn has_flown(before: Jay, after: Jay) -> Bool {
   if before.activity is not :raiding(_) { return identical(after, before) }
   laws.flies_on(before, after) and every cache: Cache {
     after.saw_used(cache) == before.saw_used(cache)
+      and (before.is_landing_at(cache) or after.doubts(cache) == before.doubts(cache))
       and after.belief(cache) == if before.is_landing_at(cache) { 0 } else { before.belief(cache) }
   }
 }

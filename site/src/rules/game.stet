@@ -37,6 +37,12 @@ pub type Game {
       }
     }
   }
+  // A jay doubts only places where it was fooled.
+  claim every jay in @jays {
+    every cache: Cache {
+      if jay.doubts(cache) { laws.was_fooled(jay.name, cache, @diary) }
+    }
+  }
   // Whatever has been stolen was taken by a jay that saw its hiding place used.
   claim every mushroom in @harvest.mushrooms {
     if mushroom.place is :stolen(thief, cache) { @jays[Int(thief)].saw_used(cache) }
@@ -64,6 +70,7 @@ pub type Game {
       and laws.only_a_landing_steals(old self, self)
       and laws.a_landing_leaves_nothing_dry(old self, self)
       and laws.jays_believe_what_they_see(old self, self)
+      and laws.doubts_last_until_a_dig(old self, self)
       and laws.raids_keep_time(old self, self)
       and laws.no_trick_is_made_up(old self, self)
   }
@@ -76,7 +83,9 @@ pub fn Game.new(seed: Int, temper: Temper = :plain) -> Game {
   claim laws.jays_watch_unless_it_rains(result)
   claim result.step == 0 and result.harvest.mushrooms.is_empty() and laws.tricks_noted(result) == 0
   claim every jay in result.jays {
-    every cache: Cache { not jay.saw_used(cache) and jay.belief(cache) == 0 }
+    every cache: Cache {
+      not jay.saw_used(cache) and jay.belief(cache) == 0 and not jay.doubts(cache)
+    }
   }
 
   var rng = random.stream(seed, 0)

@@ -3,10 +3,10 @@
 //
 // They don't call the likes of `is_dry` or `is_sunny`, so that a slip in one of those can't change
 // a law along with the code.
-import ./errand { Errand }
+import ./errand { Entry, Errand, is_misled }
 import ./game { Game, pretended_count }
 import ./harvest { Dryness, Kind, Mushroom, Place, cache_holds, paws_hold, soaking }
-import ./jay { Jay, Raid, flight_steps }
+import ./jay { Jay, Name, Raid, flight_steps }
 import ./weather { Weather, shower_steps, steps_a_day }
 import ./wood { Cache, Twig, overlooks }
 
@@ -54,14 +54,14 @@ pub spec fn a_landing_leaves_nothing_dry(before: Game, after: Game) -> Bool {
 }
 
 // A jay's count changes by just what it sees go in or out, and its own search sets that to zero.
+// Where it has a doubt, its count stays at zero.
 pub spec fn jays_believe_what_they_see(before: Game, after: Game) -> Bool {
   left_paws = before.harvest.count(:carried) - after.harvest.count(:carried)
   every i, was in before.jays {
     every cache: Cache {
       seen = seen_going_in(was, cache, chore_done(before, after), left_paws)
       has_searched = after.step != before.step and was.is_landing_at(cache)
-      after.jays[i].belief(cache)
-          == (if has_searched { 0 } else { max(was.belief(cache) + seen, 0) })
+      after.jays[i].belief(cache) == (if has_searched { 0 } else { count_after(was, cache, seen) })
         and after.jays[i].saw_used(cache) == (was.saw_used(cache) or seen != 0)
     }
   }
@@ -73,10 +73,15 @@ pub spec fn have_witnessed(chore: Errand?, before: Game, after: Game) -> Bool {
   every i, was in before.jays {
     every cache: Cache {
       seen = seen_going_in(was, cache, chore, left_paws)
-      after.jays[i].belief(cache) == max(was.belief(cache) + seen, 0)
+      after.jays[i].belief(cache) == count_after(was, cache, seen)
+        and after.jays[i].doubts(cache) == (was.doubts(cache) and seen >= 0)
         and after.jays[i].saw_used(cache) == (was.saw_used(cache) or seen != 0)
     }
   }
+}
+
+spec fn count_after(jay: Jay, cache: Cache, seen: Int) -> Int {
+  if jay.doubts(cache) { 0 } else { max(jay.belief(cache) + seen, 0) }
 }
 
 // A jay that's watching sees what its perch overlooks. A wily one whose counts are all zero is
@@ -263,3 +268,32 @@ pub spec fn notes_no_other_trick(chore: Errand?, before: Game, after: Game) -> B
 }
 
 pub spec fn tricks_noted(game: Game) -> Int { game.diary.count(it => it.event.is_trick()) }
+
+// A jay doubts only places where it was fooled.
+
+// A doubt can begin only as its jay lands on the place, and ends just when it sees a dig there.
+pub spec fn doubts_last_until_a_dig(before: Game, after: Game) -> Bool {
+  left_paws = before.harvest.count(:carried) - after.harvest.count(:carried)
+  every i, was in before.jays {
+    every cache: Cache {
+      seen = seen_going_in(was, cache, chore_done(before, after), left_paws)
+      has_searched = after.step != before.step and was.is_landing_at(cache)
+      has_searched or after.jays[i].doubts(cache) == (was.doubts(cache) and seen >= 0)
+    }
+  }
+}
+
+// Whether the diary has a search of this place by which the jay was fooled.
+pub spec fn was_fooled(name: Name, cache: Cache, diary: [Entry]) -> Bool {
+  any line, entry in diary {
+    entry.event == :searched(name, cache, 0) and is_misled(name, cache, diary[..line])
+  }
+}
+
+pub proof fn no_doubt_without_a_trick(game: Game) {
+  claim every jay in game.jays {
+    every cache: Cache {
+      if jay.doubts(cache) { game.temper == :wily and tricks_noted(game) > 0 }
+    }
+  }
+}

@@ -23,7 +23,9 @@ pub view Scene() {
       <Sky/>
       <Land/>
       <Trees><Sunlight/></Trees>
-      for cache in Cache.all { <At spot={cache.spot} data-hideout={cache.name}><Hideout cache={cache}/></At> }
+      for cache in Cache.all {
+        <At spot={cache.spot} data-hideout={cache.name}><Hideout cache={cache}/></At>
+      }
       for jay in play.game.jays key jay.name { <Gaze jay={jay}/> }
       <Route/>
       for patch in Patch.all { <Growing patch={patch}/> }
@@ -36,7 +38,9 @@ pub view Scene() {
       >
         <Squirrel gait={play.gait}><Armful/></Squirrel>
       </Mover>
-      for jay in play.game.jays key jay.name { <JayInWood jay={jay} squirrel={play.game.squirrel} squirrel_faces_left={play.faces_left}/> }
+      for jay in play.game.jays key jay.name {
+        <JayInWood jay={jay} squirrel={play.game.squirrel} squirrel_faces_left={play.faces_left}/>
+      }
       <Air/>
     </svg>
     if play.game.temper == :wily { <p class="wily">{words.title(:wily)}</p> }
