@@ -202,14 +202,31 @@ fn Game.continue_raids(edit self) {
   for i in 0..@jays.size {
     invariant flock.have_robbed((old @jays)[..i], old @harvest, @harvest)
 
-    event = flock.raid(edit @jays[i], edit @harvest) else continue
-    @note(event)
-    if @temper == :wily
-        and event is :searched(name, cache, 0)
-        and is_misled(name, cache, @diary[..@diary.size - 1]) {
-      @jays[i].begin_doubting(cache)
-      @note(:began_doubting(name, cache))
-    }
+    prove identical(@jays[i], (old @jays)[..i + 1][i])
+    @continue_raid(i)
+  }
+}
+
+fn Game.continue_raid(edit self, i: Int) {
+  claim flock.have_robbed([old @jays[i]], old @harvest, @harvest)
+  claim every other, jay in old @jays {
+    if other == i { flock.has_flown(jay, @jays[i]) } else { identical(@jays[other], jay) }
+  }
+
+  // A jay leaves a place doubting it just when it's wily, and this very search has fooled it.
+  claim every cache: Cache {
+    was = old @jays[i]
+    is_fooled =
+      (old @harvest).how_many(:dry, :hidden(cache)) == 0 and is_misled(was.name, cache, old @diary)
+    if was.is_landing_at(cache) { @jays[i].doubts(cache) == (@temper == :wily and is_fooled) }
+  }
+
+  event = flock.raid(edit @jays[i], edit @harvest) else return
+  @note(event)
+  :searched(name, cache, 0) = event else return
+  if @temper == :wily and is_misled(name, cache, @diary[..@diary.size - 1]) {
+    @jays[i].begin_doubting(cache)
+    @note(:began_doubting(name, cache))
   }
 }
 
