@@ -69,7 +69,8 @@ still lined up aren't kept.
 
 ## The rules, and what's proved
 
-The main claims are about a whole step of the game, and are in site/src/rules/laws.stet.
+The main claims are about a whole step of either kind of autumn, and are in
+site/src/rules/laws.stet.
 
 **A jay raids only places that it saw used, and goes first to the one it believes is richest.**
 Proved:
@@ -82,10 +83,24 @@ Proved:
 - A jay's favorite, in a tie, is the place that it saw used first. It flies on from a landing just
   when it found nothing, has a try left and expects food elsewhere.
 - A jay starts out knowing nothing, and learns of a place only by watching it used, from a perch
-  that overlooks it. It stays away until its first day, and then watches whenever it isn't raiding
-  and there's no rain.
+  that overlooks it or while tailing. It stays away until its first day, and then watches whenever
+  it isn't raiding and there's no rain.
+- A watching jay sees beyond its perch just when it's wily and all of its counts are zero. A game
+  never changes kind.
 - In a step, its count changes by just the number that it saw leave or enter the squirrel's paws, or
-  by a pretense that it saw, to no less than zero. Its own search sets the count to zero.
+  by a pretense that it saw, to no less than zero. Its own search sets the count to zero, and a
+  doubt keeps it there.
+
+**A jay doubts only places where it was fooled, and never raids a place while it doubts it.**
+Proved:
+
+- For each doubt, the diary has a search of that place by that jay which counts as fooling it. A
+  search leaves a doubt just when it counts so and the autumn is wily. Telling which searches count
+  is only tested, as it is for the winter's totals.
+- No jay doubts anything in a plain autumn, or until the player has pretended or dug.
+- A doubt can begin only as its jay lands on the place. It ends just when that jay sees at least one
+  mushroom dug up there.
+- A jay's count for a place that it doubts is zero, and that place is never its target.
 
 **A mushroom stored before it is dry will rot.** Proved:
 
@@ -118,29 +133,35 @@ only tested.
   wouldn't bind a plain function in game.stet, so package.stet lets other modules call only the
   methods that it lists there, and app.stet claims that every theft is made inside a step. The
   compiler checks both. Replacing the whole game, as a new autumn does, is outside the laws.
-- Ties, second tries, how many are hung or taken down, and what a patch loses are proved of the
-  functions that do those jobs. That a whole step uses them rightly is only tested.
+- Ties, second tries, which search leaves a doubt, how many are hung or taken down, and what a patch
+  loses are proved of the functions that do those jobs. That a whole step uses them rightly is only
+  tested.
 - The diary is proved to name a jay as a witness at each place that it knows of, and to gain a
   pretense or a dig only in a step in which the squirrel pretends or digs. The rest of it is only
   tested, as are the squirrel's routes, the showers, the sprouting and the changes of perch.
-- The figures for each jay's winter map and the countdown to a raid are proved. The pantry's own
-  map, each jay's totals, the warnings and all drawing are only tested.
-- When the coach points to a threatened store, to dry mushrooms to take down or hide, or to damp
-  ones to hang, it's proved that they're there. Which advice comes first, and its wording, are only
+- The figures and doubts for each jay's winter map, and the countdown to a raid, are proved. The
+  pantry's own map, each jay's totals, the green labels, the warnings and all drawing are only
   tested.
-- Saving a game is proved to replace only the saves that it continues. Telling which those are, and
-  the rest of saving and resuming, is only tested.
+- When the coach points to a threatened store, to dry mushrooms to take down or hide, or to damp
+  ones to hang, it's proved that they're there. So is that a jay which it names as a tail is one, and
+  that it never just says to hide them while you're tailed. Which advice comes first, and its
+  wording, are only tested.
+- Saving a game is proved to replace only the saves that it continues, which are never of the other
+  kind. Telling which those are, and the rest of saving and resuming, is only tested.
+- That plain autumns play as they did before there were wily ones is only tested, against the raids,
+  pantries and maps of 200 games from that version.
 - The claims say nothing of a step that panics. Indexes and arithmetic are checked at run time,
   wherever the compiler can't show that they're safe.
 
 **Tests.** rules/model.tests has a plain model of the game, with its own copy of those tables. An
-erratic player plays hundreds of autumns on both, and the mushrooms, the jays, the diary and the
-times fooled have to agree after every step. Such games also check that each plan and warning comes
-true, that the coach names the next theft, and that a save replays to the same game. Page tests play
-through what's drawn, read the figures back, and come and go between autumns and tabs. In windows
-from 360 to 1920 pixels wide, they check that each label is inside the picture, and clear of the
-others and of the patches. Three simple players check the balance: one that ignores the jays goes
-hungry, and those that sneak or bluff do more than twice as well.
+erratic player plays hundreds of autumns of each kind on both, and the mushrooms, the jays, their
+doubts, the diary and the times fooled have to agree after every step. Such games also check that
+each plan and warning comes true, that the coach names the next theft, and that a save replays to
+the same game. Page tests play through what's drawn, read the figures back, and come and go between
+autumns and tabs. In windows from 360 to 1920 pixels wide, they check that each label is inside the
+picture, is clear of the others and of the patches, and leaves about two thirds or more of each
+hiding place in view. Three simple players check the balance of a plain autumn: one that ignores the
+jays goes hungry, and those that sneak or bluff do more than twice as well.
 
 ## The code
 
