@@ -143,9 +143,9 @@ only tested.
   pantry's own map, each jay's totals, the green labels, the warnings and all drawing are only
   tested.
 - When the coach points to a threatened store, to dry mushrooms to take down or hide, or to damp
-  ones to hang, it's proved that they're there. So is that a jay which it names as a tail is one, and
-  that it never just says to hide them while you're tailed. Which advice comes first, and its
-  wording, are only tested.
+  ones to hang, it's proved that they're there. It's also proved that the jay it says is tailing
+  you really is, and that it never just says to hide them while you're tailed. Which advice comes
+  first, and its wording, are only tested.
 - Saving a game is proved to replace only the saves that it continues, which are never of the other
   kind. Telling which those are, and the rest of saving and resuming, is only tested.
 - That plain autumns play as they did before there were wily ones is only tested, against the raids,
