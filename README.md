@@ -35,7 +35,23 @@ turn, not counting waits. Tab and Enter work too, 1 and 5 wait, and S stops.
   zero, it saw a pretense there or missed you digging something up there. That holds even if a rival
   or rot also had a part. Each of Old Gall's tries is a search.
 - A damp mushroom spoils only in a hiding place, and never in your paws or on a twig.
-- Only what's dry and hidden counts when winter comes.
+- Only what's dry and hidden counts in winter, and that includes what you put away as it comes.
+
+### When winter comes
+
+Once the last step is over, in either kind of autumn, the squirrel puts the dry mushrooms in its
+paws into the nearest hiding place that has room. That takes no step and no click, and the winter
+says what went where.
+
+- Nearest means the fewest steps from where the squirrel stands, even partway along an errand. Ties
+  go in this order: Stump, Stone, Leaf Pile, Log, Hollow, Knothole, Old Nest.
+- Those worth the most days go in first. When a place is full, the rest go to the next nearest,
+  measured from the same spot. Any that fit nowhere stay carried.
+- The last nightfall is part of the last step, so what rots then leaves room.
+- Damp mushrooms stay in the paws. Stored, they'd have to rot, so they could never be food.
+- Whatever is hanging stays on its twig.
+- No jay sees it, not even one that's tailing. Their maps are compared with the pantry as it ends up.
+- It applies to games that were saved before this rule. A best score stays until it's beaten.
 
 ### Wily autumns
 
