@@ -1,15 +1,17 @@
-// Plain autumns have to go on playing as they did before there were wily ones, since a save is only
-// a list of moves. The figures here came from that version of the game.
+// Autumns have to go on playing as they did, since a save is only a list of moves. The plain
+// figures here came from before there were wily autumns, and the wily ones from before putting
+// away.
 import codec
 import random
 import sha256
 import ./game { Game }
+import ./jay { Temper }
 import ./players
 import ./winter
 
 // The raids, the pantry and the maps of an erratic player's autumn.
-fn outcome(seed: Int) -> Text {
-  var game = Game(seed), rng = random.new(seed), text = ""
+fn outcome(seed: Int, temper: Temper) -> Text {
+  var game = Game(seed, temper: temper), rng = random.new(seed), text = ""
   while not game.is_over() {
     if not game.is_busy() { game.send(players.whim(game, edit rng)) }
     game.advance()
@@ -31,8 +33,15 @@ fn outcome(seed: Int) -> Text {
 
 test "the same moves give the same raids, pantry and maps as before" {
   set_time_limit(120s)
-  outcomes = List.filled_by(200, i => outcome(i + 1))
+  outcomes = List.filled_by(200, i => outcome(i + 1, :plain))
   expect outcomes[0].starts_with("56 pip stone 2, 116 pip hollow 4, 176 pip leaves 4, ")
   expect codec.hex(sha256.sha256(outcomes.join("\n")))
     == "e85fa8f6dc4a2980b48546b8b2c4c3b19836364b97c16a2a8c7539df7df6aa87"
+}
+
+test "the same moves give the same wily autumns as before" {
+  set_time_limit(120s)
+  outcomes = List.filled_by(200, i => outcome(i + 1, :wily))
+  expect codec.hex(sha256.sha256(outcomes.join("\n")))
+    == "a338b271913d9fa46c96736a45de8d3277d05aa4d6ccd65d5c9b4592cacc9adf"
 }
