@@ -15,6 +15,9 @@ const steps_between_sprouts = 5
 // How many mushrooms a pretended burial looks like.
 pub const pretended_count = 3
 
+// How many mushrooms were put away in one hiding place as winter came.
+pub data Batch { cache: Cache, count: Int }
+
 pub type Game {
   pub readonly seed: Int,
   pub readonly temper: Temper,
@@ -26,6 +29,8 @@ pub type Game {
   pub readonly squirrel: Spot = :oak_foot,
   pub readonly errands: List<Errand> = [],
   pub readonly diary: List<Entry> = [],
+  // These are in the order in which their places were filled.
+  pub readonly last_batches: List<Batch> = [],
 }
   claim @jays.size == Name.all.size and every i, jay in @jays { Int(jay.name) == i }
   claim every jay in @jays { jay.temper == @temper }
@@ -105,7 +110,7 @@ pub fn Game.send(edit self, errand: Errand) { @errands.push(errand) }
 
 pub fn Game.stop(edit self) { @errands.clear() }
 
-// Plays one step. The squirrel goes first, so it acts on the wood as the player last saw it.
+// Plays one step, and if it's the last, puts away what's in the squirrel's paws.
 pub fn Game.advance(edit self) {
   claim @step == old @step + Int(old @errands.size > 0 and old @step < last_step)
 
@@ -117,6 +122,12 @@ pub fn Game.advance(edit self) {
   }
 
   if not @is_busy() { return }
+  @take_step()
+  if @is_over() { @put_away() }
+}
+
+// The squirrel goes first, so it acts on the wood as the player last saw it.
+fn Game.take_step(edit self) {
   @step += 1
   @run_errand()
 
@@ -127,6 +138,20 @@ pub fn Game.advance(edit self) {
   flock.change_perches(edit @jays, @step, edit rng)
   @keep_schedules()
   if since_dawn(@step) == 0 { @rot_overnight() }
+}
+
+// No jay sees this. Damp mushrooms stay carried, since the last nightfall is past, and no damp
+// store may escape rotting.
+fn Game.put_away(edit self) {
+  caches = wood.nearest_first(@squirrel)
+  before = copy @harvest
+  @harvest.put_away(caches)
+  @last_batches = caches
+    .map(cache => Batch {
+      cache,
+      count: @harvest.count(:hidden(cache)) - before.count(:hidden(cache)),
+    })
+    .filter(batch => batch.count > 0)
 }
 
 fn Game.note(edit self, event: Event) { @diary.push(Entry { step: @step, event }) }

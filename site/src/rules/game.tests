@@ -4,7 +4,7 @@ import ./harvest { Tally }
 import ./plan { finished }
 import ./players { Style }
 import ./recording { Recording, Seed }
-import ./wood { Patch, Perch }
+import ./wood { Patch, Perch, Spot }
 
 fn run(edit game: Game, errands: [Errand]) {
   for errand in errands { game.send(errand) }
@@ -13,6 +13,10 @@ fn run(edit game: Game, errands: [Errand]) {
 
 fn wait_until(edit game: Game, step: Int) {
   while game.step < step { run(edit game, [:wait]) }
+}
+
+pub fn advance_without_putting_away(edit game: Game) {
+  if game.step == 299 { game.take_step() } else { game.advance() }
 }
 
 fn with_showers(showers: List<Int>) -> Game {
@@ -253,4 +257,70 @@ test "a save replays to the same game, however errands were queued or called off
 
   game.stop()
   expect json.decode<Recording>(json.encode(recording)).replay() == game
+}
+
+// The squirrel is at this spot with two dry boletes, and one step is left.
+fn on_the_brink(spot: Spot, temper: Temper = :plain) -> Game {
+  var game = Game(1, temper: temper)
+  run(edit game, [:pick(:moss), :tend(:treetop)])
+  wait_until(edit game, 40)
+  run(edit game, [:tend(:treetop)])
+  wait_until(edit game, 299)
+  game.squirrel = spot
+  game
+}
+
+test "what's carried is put away from where the last step leaves the squirrel, and only once" {
+  var game = on_the_brink(:moss)
+  run(edit game, [:pick(:needles)])
+  expect game.step == 300 and game.squirrel == :oak_foot
+  expect game.last_batches == [Batch { cache: :hollow, count: 2 }]
+  ended = copy game
+  game.advance()
+  expect game == ended
+}
+
+test "damp mushrooms stay in the paws, while the dry ones beside them are put away" {
+  var game = on_the_brink(:moss)
+  run(edit game, [:pick(:moss)])
+  expect game.last_batches == [Batch { cache: :stone, count: 2 }]
+  expect game.harvest.tally() == Tally { carried: 2, hanging: 0, hidden: 2, stolen: 0, spoiled: 0 }
+  expect game.harvest.count_dry(:carried) == 0
+}
+
+test "what rots on the last night leaves room for what's put away" {
+  var game = on_the_brink(:stone)
+  for _ in 0..6 {
+    _ = game.harvest.pick(:agaric) and game.harvest.hide(:damp, :stone) == 1
+  }
+
+  expect game.harvest.count(:hidden(:stone)) == 6
+  run(edit game, [:wait])
+  expect game.last_batches == [Batch { cache: :stone, count: 2 }]
+}
+
+test "a jay sees a dig in the last step, but not the same mushrooms put back" {
+  var game = on_the_brink(:stone, temper: each(:plain, Temper.wily))
+  _ = game.harvest.hide(:dry, :stone)
+  game.jays[0].witness(:stone, :put_in(2))
+  game.jays[0].move_to(:oak_east)
+  run(edit game, [:visit(:stone, :dig_up)])
+  expect game.jays.map(jay => jay.belief(:stone)) == [0, 0, 0]
+  expect game.harvest.count(:hidden(:stone)) == 2
+}
+
+test "putting away changes nothing but where the carried mushrooms are" (seed: Seed) {
+  set_time_limit(120s)
+  var game = Game(seed, temper: each(:plain, Temper.wily)), rng = random.new(seed)
+  while game.step < 299 {
+    if not game.is_busy() { game.send(players.whim(game, edit rng)) }
+    game.advance()
+  }
+
+  game.send(players.whim(game, edit rng))
+  var dusk = copy game
+  dusk.take_step()
+  game.advance()
+  expect game == Game { ..dusk, harvest: game.harvest, last_batches: game.last_batches }
+  expect game.last_batches.sum(batch => batch.count) == dusk.harvest.count_dry(:carried)
 }

@@ -158,6 +158,27 @@ pub fn Harvest.hide(edit self, dryness: Dryness, cache: Cache) -> Size {
   @move(dryness, :carried, :hidden(cache), cache_holds - @count(:hidden(cache)))
 }
 
+// Hides the dry mushrooms that are carried, the most filling first, each in the first of these
+// places that has room.
+pub fn Harvest.put_away(edit self, caches: [Cache]) {
+  while @best_dry_carried() is some(best) {
+    cache = caches.first_where(it => @count(:hidden(it)) < cache_holds) else return
+    @mushrooms[best].place = :hidden(cache)
+  }
+}
+
+// The position in the record of the one that's worth the most days.
+fn Harvest.best_dry_carried(self) -> Size? {
+  var best: Size? = none, most = 0
+  for i, mushroom in @mushrooms {
+    if mushroom.place == :carried and mushroom.is_dry() and mushroom.kind.days_of_food > most {
+      (best, most) = (i, mushroom.kind.days_of_food)
+    }
+  }
+
+  best
+}
+
 // Neither the squirrel nor a jay will touch a mushroom that has begun to rot.
 pub fn Harvest.dig_up(edit self, cache: Cache) -> Size {
   @move(:dry, :hidden(cache), :carried, paws_hold - @count(:carried))

@@ -101,3 +101,31 @@ test "nothing overflows, and every pick stays in the tally" (chores: [Chore]) {
     expect tally.carried + tally.hanging + tally.hidden + tally.stolen + tally.spoiled == picks
   }
 }
+
+// Every hiding place is full, but for the room that's given, and four dry mushrooms are carried.
+fn nearly_full(room: [Cache]) -> Harvest {
+  var harvest = picked([:chanterelle, :bolete, :agaric, :bolete])
+  for cache in Cache.all {
+    stored = Mushroom { kind: :agaric, place: :hidden(cache), sun_needed: 0 }
+    harvest.mushrooms.grow_by(6 - room.count(it => it == cache), stored)
+  }
+
+  for edit mushroom in harvest.mushrooms { mushroom.sun_needed = 0 }
+  harvest
+}
+
+test "the most filling are put away first, and any that fit nowhere stay carried" {
+  (room, places): (List<Cache>, List<Place>) = each(
+    ([], [:carried, :carried, :carried, :carried]),
+    ([:stump], [:carried, :hidden(:stump), :carried, :carried]),
+    ([:nest, :log, :log], [:carried, :hidden(:log), :hidden(:nest), :hidden(:log)]),
+    (
+      [:nest, :nest, :log, :stone],
+      [:hidden(:nest), :hidden(:stone), :hidden(:nest), :hidden(:log)],
+    ),
+  )
+  var harvest = nearly_full(room)
+  harvest.put_away(Cache.all)
+  expect harvest.mushrooms[..4].map(it => it.place) == places
+  expect Cache.all.all(cache => harvest.count(:hidden(cache)) == 6)
+}

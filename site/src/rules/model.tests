@@ -4,13 +4,13 @@
 // showers, the perches and what's growing.
 import random
 import ./errand { Deed, Entry, Errand, Event }
-import ./game { Game }
+import ./game { Batch, Game }
 import ./harvest { Kind, Mushroom, Place }
 import ./jay { Name, Temper }
 import ./players
 import ./recording { Recording, Seed }
 import ./winter
-import ./wood { Cache, Perch, Twig }
+import ./wood { Cache, Perch, Spot, Twig }
 
 table sun_to_dry(kind: Kind) -> Size {
   :chanterelle => 9
@@ -78,6 +78,7 @@ data Model {
     Bird { name: :gall, arrives: 120, raids_at: 32 },
   ],
   diary: List<Entry> = [Entry { step: 0, event: :arrived(:pip) }],
+  last_batches: List<Batch> = [],
 }
 
 fn is_wet(game: Game, step: Int) -> Bool {
@@ -120,6 +121,29 @@ fn Model.advance(edit self, game: Game) {
   for cache in Cache.all {
     count = @fill(:spoiled, :hidden(cache), false)
     if count > 0 { @note(:rotted(cache, count)) }
+  }
+
+  if @step == 300 {
+    @put_away(game.squirrel.toward(game.errands[0].spot() else game.squirrel))
+  }
+}
+
+// Looks ever farther from where the squirrel stands, and fills each place that it comes to.
+fn Model.put_away(edit self, spot: Spot) {
+  for steps in 0..Spot.all.size {
+    for cache in [Cache.stump, :stone, :leaves, :log, :hollow, :knothole, :nest] {
+      if wood.route(spot, cache.spot).size != steps { continue }
+      had = @count(:hidden(cache))
+      for kind in [Kind.bolete, :agaric, :chanterelle] {
+        while @count(:hidden(cache)) < 6 {
+          i = @mushrooms.find(Mushroom { kind, place: :carried, sun_needed: 0 }) else break
+          @mushrooms[i].place = :hidden(cache)
+        }
+      }
+
+      count = @count(:hidden(cache)) - had
+      if count > 0 { @last_batches.push(Batch { cache, count }) }
+    }
   }
 }
 
@@ -223,6 +247,7 @@ fn Model.keep_schedule(edit self, i: Int) {
 fn compare(game: Game, model: Model) {
   expect game.harvest.mushrooms == model.mushrooms
   expect game.diary == model.diary
+  expect game.last_batches == model.last_batches
   for i, bird in model.birds {
     jay = game.jays[i]
     expect jay.target() == bird.flight?.target
@@ -235,8 +260,8 @@ fn compare(game: Game, model: Model) {
   }
 }
 
-// Plays a whole autumn on both, and returns all that happened.
-fn play_both(seed: Seed, temper: Temper) -> List<Entry> {
+// Plays a whole autumn on both, and returns the game as it ends.
+fn play_both(seed: Seed, temper: Temper) -> Game {
   var game = Game(seed, temper: temper), model = Model { is_wily: temper == :wily }
   var rng = random.new(seed)
   for _ in 0..300 {
@@ -247,7 +272,7 @@ fn play_both(seed: Seed, temper: Temper) -> List<Entry> {
   }
 
   expect game.is_over()
-  game.diary
+  game
 }
 
 // The model's answer for a saved game.
@@ -271,7 +296,10 @@ test "the game agrees with a plain model at every step" (seed: Seed) {
 
 test "the games that are compared reach the rare cases" {
   set_time_limit(120s)
-  entries = List.filled_by(300, i => i + 1).flat_map(seed => play_both(seed, :plain))
+  games = List.filled_by(300, i => play_both(i + 1, :plain))
+  expect games.any(game => game.last_batches.size > 1)
+  expect games.any(game => game.last_batches.size > 0 and game.harvest.count(:carried) > 0)
+  entries = games.flat_map(game => game.diary)
   expect entries.any(it => it.event is :searched(_, _, 6))
   expect entries.any(it => it.event is :searched(:madge, _, 0))
   expect entries.any(it => it.event is :searched(:gall, _, 1) and it.step % 60 == 40)
@@ -285,8 +313,10 @@ test "the games that are compared reach the rare cases" {
 
 test "the wily games that are compared reach the rare cases" {
   set_time_limit(120s)
-  events =
-    List.filled_by(300, i => i + 1).flat_map(seed => play_both(seed, :wily)).map(it => it.event)
+  events = List
+    .filled_by(300, i => i + 1)
+    .flat_map(seed => play_both(seed, :wily).diary)
+    .map(it => it.event)
   for deed in [Deed.hide(:dry), :hide(:damp), :pretend, :dig_up] {
     expect events.any(it => it is :visited(_, done, _, _, [_, ..]) and done == deed)
   }

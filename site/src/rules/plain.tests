@@ -4,17 +4,17 @@
 import codec
 import random
 import sha256
-import ./game { Game }
+import ./game { Game, advance_without_putting_away }
 import ./jay { Temper }
 import ./players
 import ./winter
 
-// The raids, the pantry and the maps of an erratic player's autumn.
+// The raids, the pantry and the maps of an erratic player's autumn, as its last step ends.
 fn outcome(seed: Int, temper: Temper) -> Text {
   var game = Game(seed, temper: temper), rng = random.new(seed), text = ""
   while not game.is_over() {
     if not game.is_busy() { game.send(players.whim(game, edit rng)) }
-    game.advance()
+    advance_without_putting_away(edit game)
   }
 
   for entry in game.diary {

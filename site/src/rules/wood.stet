@@ -62,7 +62,7 @@ pub table Twig | spot: Spot  | label: Str      | sun_from: Int | sun_until: Int 
   pine         | :pine_twig  | "Pine Twig"     | 32            | 60
 }
 
-// A hiding place.
+// A hiding place. Of two that are equally near, the earlier is filled first when winter comes.
 pub table Cache | spot: Spot | label: Str {
   stump         | :stump     | "Stump"
   stone         | :stone     | "Stone"
@@ -140,4 +140,9 @@ pub fn route(start: Spot, goal: Spot) -> List<Spot> {
   }
 
   spots
+}
+
+// Every hiding place, by how many steps it is from this spot. A tie keeps the order of their table.
+pub fn nearest_first(spot: Spot) -> List<Cache> {
+  Cache.all.sorted_by(cache => route(spot, cache.spot).size)
 }

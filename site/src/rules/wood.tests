@@ -29,3 +29,8 @@ test "a jay sees nothing behind its back" {
     }
   }
 }
+
+test "hiding places are ordered by steps, and not as the jay flies, with ties in a fixed order" {
+  expect nearest_first(:ferns) == [:stump, :stone, :knothole, :hollow, :leaves, :log, :nest]
+  expect nearest_first(:hollow) == [:hollow, :stone, :leaves, :nest, :knothole, :stump, :log]
+}
