@@ -1,6 +1,6 @@
 // Puts plans and events into words.
 import ./rules/errand { Deed, Event }
-import ./rules/game { pretended_count }
+import ./rules/game { Batch, pretended_count }
 import ./rules/jay { Name, Temper }
 import ./rules/plan { Plan, Snag }
 import ./rules/weather { since_dawn }
@@ -92,6 +92,14 @@ expect warning(:pretend, Name.all, []) == "Pip, Madge and Old Gall will see."
 pub fn doubts(places: [Cache]) -> Text {
   "Doubts {listed(places.map(cache => "the {cache.label}"))}."
 }
+
+pub fn put_away(batches: [Batch]) -> Text {
+  amounts = batches.map(batch => "{batch.count} at the {batch.cache.label}")
+  "As the snow began, you put away {listed(amounts)}."
+}
+
+expect put_away([Cache.log, :leaves, :stone].map(cache => Batch { cache, count: 1 }))
+  == "As the snow began, you put away 1 at the Log, 1 at the Leaf Pile and 1 at the Stone."
 
 pub table title(temper: Temper) -> Str {
   :plain => "Plain autumn"

@@ -27,6 +27,7 @@ pub view Ending() {
 view Verdict() {
   days = winter.days_of_food(play.game.harvest)
   temper = play.game.temper
+  batches = play.game.last_batches
 
   // The saved best leaves this game out if the browser refused to store it.
   best = max(saves.best_days(temper), days)
@@ -36,6 +37,7 @@ view Verdict() {
     <div>
       if temper == :wily { <div class="wily">{words.title(:wily)}</div> }
       <h2 tabindex="-1" autofocus>{headline(winter.fate(days))}</h2>
+      if not batches.is_empty() { <p id="put-away">{words.put_away(batches)}</p> }
       <p id="verdict">{explanation(days)}</p>
       <p id="best">
         "That was {temper.name} autumn no. {play.game.seed}. "

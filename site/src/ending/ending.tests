@@ -1,10 +1,12 @@
-import test_tabs { css }
+import test_tabs { BrowserTab, css }
+import ../rules/errand { Errand }
 import ../rules/jay { Name, Temper }
 import ../rules/model
 import ../rules/players
+import ../rules/recording { Recording }
 import ../steps {
   after, at_step, choose, hidden_under_pips_beak, open_game, open_saved, open_with_two_dry,
-  pass_steps, run, start,
+  pass_steps, run, start, with_two_dry,
 }
 
 with test_tabs
@@ -105,4 +107,95 @@ test "each map has its own jay's doubts" {
   tab = open_saved(at_step(tricks, 300))
   doubted = Name.all.map(name => tab.texts(css("#map-{name.name} .doubted ~ .caption")))
   expect doubted == [["Old Nest"], ["Old Nest"], ["Hollow", "Old Nest"]]
+}
+
+// Waits for winter, and plays its last step on the page.
+fn into_winter(recording: Recording) -> BrowserTab {
+  tab = open_saved(at_step(recording, 299))
+  run(tab, ["Wait 1"])
+  tab
+}
+
+// How many are carried, hanging and hidden.
+fn holdings(tab: BrowserTab) -> List<Text> { tab.texts(css("#ledger dd"))[1..4] }
+
+fn marks_at(tab: BrowserTab, cache: Str) -> List<Text> {
+  Name.all.map(
+    name => tab.attribute(css("#map-{name.name} [data-cache={cache}]"), "aria-label") else ""
+  )
+}
+
+test "what's in the paws is put away as winter comes, and counts" {
+  tab = open_saved(at_step(with_two_dry(start(:plain)), 299))
+  expect tab.texts(css("#food")) == ["0 of 80 days"] and holdings(tab) == ["2", "0", "0"]
+  run(tab, ["Wait 1"])
+  expect tab.texts(css("#food")) == ["10 of 80 days"] and holdings(tab) == ["0", "0", "2"]
+  expect tab.count(css(".kept")) == 2 and tab.count(css("[data-cache=nest] .kept")) == 2
+  expect tab.texts(css("#put-away, #verdict, #best")) == [
+    "As the snow began, you put away 2 at the Old Nest.",
+    "Your pantry lasts 10 days, which is 70 short of spring.",
+    "That was plain autumn no. 1. Your best in any plain autumn is 10 days.",
+  ]
+}
+
+test "not even a tail sees what's put away" {
+  recording = at_step(with_two_dry(start(:wily)), 299)
+  expect recording.replay().jays.all(jay => jay.is_tailing())
+  tab = into_winter(recording)
+  expect tab.texts(css("#food")) == ["10 of 80 days"]
+  expect tab.texts(css("[data-cache=nest] .correction")) == ["missed 2", "missed 2", "missed 2"]
+}
+
+test "of two places that are as near to a squirrel that was stopped, the Stump comes first" {
+  var recording = with_two_dry(start(:plain))
+  while recording.replay().squirrel != :ferns { recording.steps.push(:visit(:stump, :hide(:dry))) }
+  tab = into_winter(recording)
+  expect tab.texts(css("#put-away")) == ["As the snow began, you put away 2 at the Stump."]
+  expect tab.count(css("[data-cache=stump] .kept")) == 2
+}
+
+test "the boletes fill the nearest place, and the chanterelles go to the next" {
+  drying = after(start(:plain), [:pick(:moss), :pick(:clover), :tend(:treetop)])
+  stocked = after(at_step(drying, 42), [:tend(:treetop), :visit(:hollow, :hide(:dry))])
+  refilled = after(stocked, [:pick(:moss), :pick(:needles), :tend(:treetop)])
+  carrying = after(at_step(refilled, 90), [:tend(:treetop)])
+  recording = after(at_step(carrying, 292), [:visit(:hollow, :pretend)])
+  tab = into_winter(recording)
+  expect tab.texts(css("#put-away"))
+    == ["As the snow began, you put away 2 at the Hollow and 2 at the Stone."]
+  expect tab.texts(css("#food")) == ["29 of 80 days"]
+  expect marks_at(tab, "hollow") == List.filled(3, "Hollow: expects 3, really 6")
+  expect tab.texts(css("[data-cache=stone] .correction")) == ["missed 2", "missed 2", "missed 2"]
+  harvest = at_step(recording, 300).replay().harvest
+  expect harvest.at(:hidden(:stone)).map(it => it.kind) == [:chanterelle, :chanterelle]
+}
+
+test "putting away at a doubted place leaves the doubt, and fools no jay" {
+  tab = into_winter(with_two_dry(after(start(:wily), [:visit(:nest, :pretend)])))
+  expect tab.texts(css("#food")) == ["10 of 80 days"]
+  expect marks_at(tab, "nest") == [
+    "Old Nest: doubted, really 2",
+    "Old Nest: expects 0, really 2",
+    "Old Nest: expects 0, really 2",
+  ]
+  for name in Name.all {
+    expect tab.has_text(css("#map-{name.name}"), "was fooled {Int(name == :pip)} time")
+  }
+}
+
+test "the jays' maps are compared with the pantry as it ends up" {
+  tab = into_winter(after(at_step(with_two_dry(start(:plain)), 293), [:visit(:nest, :pretend)]))
+  expect tab.texts(css("[data-cache=nest] .guess")) == ["3", "3"]
+  expect tab.texts(css("[data-cache=nest] .correction")) == ["really 2", "really 2", "missed 2"]
+}
+
+test "what's hanging or damp isn't put away, and the winter says nothing of it" {
+  (errands, held): (List<Errand>, List<Text>) =
+    each(([:pick(:clover), :tend(:treetop)], ["0", "2", "0"]), ([:pick(:clover)], ["2", "0", "0"]))
+  recording = after(start(:plain), errands)
+  harvest = at_step(recording, 300).replay().harvest
+  expect harvest.mushrooms.all(it => it.is_dry() == (it.place == :hanging(:treetop)))
+  tab = into_winter(recording)
+  expect holdings(tab) == held and not tab.screen().contains("put away")
+  expect tab.texts(css("#verdict")) == ["Winter lasts 80 days, and your pantry is empty."]
 }
