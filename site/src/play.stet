@@ -41,6 +41,13 @@ task show_seed {
   }
 }
 
+// A finished game is played again when it's opened, and may score more than it did under older rules.
+task score_finished_save {
+  if @game.is_over() { note_score() }
+}
+
+fn note_score() { saves.note_score(@game.temper, days_of_food(@game.harvest)) }
+
 pub fn start_new(temper: Temper) { start(saves.random_seed(), temper) }
 
 pub fn start_over() { start(@recording.seed, @recording.temper) }
@@ -92,7 +99,7 @@ fn take_step() {
   saves.keep(@recording)
   if @game.is_over() {
     saves.forget(@recording)
-    saves.note_score(@game.temper, days_of_food(@game.harvest))
+    note_score()
   }
 }
 

@@ -4,6 +4,7 @@ import ./rules/errand { Errand }
 import ./rules/weather { Weather }
 import ./steps {
   at_step, hidden_under_pips_beak, open_game, open_saved, open_wily, pass_steps, paws, run, start,
+  with_two_dry,
 }
 
 with test_tabs
@@ -218,4 +219,15 @@ test "a wily autumn that's tried again is still wily" {
   run(tab, ["Try this one again", "Wait 1"])
   tab.reload()
   expect tab.address() == "/?autumn=1&jays=wily" and steps_played(tab, 1) == 1
+}
+
+test "a game that ended before there was putting away gains by it, and can beat the best score" {
+  (kept, best) = each((4, 10), (42, 42))
+  tab = open_game()
+  tab.store(:local, "best", "{kept}")
+  reopened = open_saved(at_step(with_two_dry(start(:plain)), 300))
+  expect reopened.texts(css("#food")) == ["10 of 80 days"]
+  expect reopened.has_text(css("#best"), "plain autumn is {best} days.")
+  expect finish(start(:plain)).ends_with("plain autumn is {best} days.")
+  expect finish(start(:wily)).ends_with("wily autumn is 0 days.")
 }
