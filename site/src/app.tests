@@ -103,6 +103,12 @@ test "the help explains both of the wily rules" {
   expect tab.texts(css("#wily-rules strong")) == ["Tailing.", "Doubt."]
 }
 
+test "the help says what's put away when winter comes" {
+  tab = open_game()
+  tab.click("How to play")
+  expect tab.has_text(css("#last-step"), "you put away what's dry in your paws at the nearest")
+}
+
 test "Old Gall is said to fly on from any empty place, tricked or not" {
   expect open_game().texts(css("#about-gall .intent"))
     == ["Raids at noon. If he finds nothing, he tries a second place."]

@@ -22,6 +22,11 @@ pub view Help(on.close, children: view()) {
       "A hiding place holds {cache_holds}, and anything that goes in damp rots at nightfall."
     </p>
     <Kinds/>
+    <p id="last-step">
+      "After the last step, you put away what's dry in your paws at the nearest hiding place with room, and no jay sees. "
+      "The most filling go in first, and the rest go to the next nearest. "
+      "Whatever is damp or still hanging won't count."
+    </p>
 
     <h3>"Mind the jays"</h3>
     <p>

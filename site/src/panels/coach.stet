@@ -21,7 +21,7 @@ fn explain(advice: Advice, temper: Temper) -> Text {
       "{jay.label} will try the {cache.label} next! Dig up your store, if you can get there first."
     :protect(jay, cache) if temper == :wily => "{jay.label} is after your store at the {cache.label}. Move it, or be seen pretending to bury more at a place that {jay.label} doesn't doubt."
     :protect(jay, cache) => "{jay.label} is after your store at the {cache.label}. Move it, or be seen pretending to bury more somewhere else."
-    :beat_winter => "Winter is nearly here. Only what's dry and hidden will count."
+    :beat_winter => "Winter is nearly here. You'll put away what's dry in your paws as it comes. Nothing damp or hanging will count."
     :use_rain =>
       "Jays shut their eyes in the rain. This is the time to hide things, or to move them."
     :beat_shower =>

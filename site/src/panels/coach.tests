@@ -44,6 +44,12 @@ test "the coach warns of showers and of winter" {
   expect says(open_saved(Recording { seed: 1, steps: errands }), warning)
 }
 
+test "the warning of winter says what will be put away, and what won't" {
+  tab = open_saved(at_step(with_two_dry(start(:plain)), 280))
+  expect says(tab, "You'll put away what's dry in your paws")
+    and says(tab, "Nothing damp or hanging")
+}
+
 test "before a shower, the coach says to take mushrooms down only if some are dry" {
   late = open_game()
   pass_steps(late, 30)
