@@ -41,7 +41,8 @@ task show_seed {
   }
 }
 
-// A finished game is played again when it's opened, and may score more than it did under older rules.
+// A finished game is played again when it's opened, and may score more than it did under older
+// rules.
 task score_finished_save {
   if @game.is_over() { note_score() }
 }

@@ -55,29 +55,25 @@ pub type Game {
   claim @harvest.is_within_limits()
   claim every method { @harvest.follows(old @harvest) }
   claim every method { identical(@weather, old @weather) and @temper == old @temper }
-  // The parts of a step leave the clock alone, and only the squirrel's part changes what it
+  // The parts of a step leave the clock alone, and only the squirrel's own work changes what it
   // carries.
-  claim every method except [advance] { @step == old @step }
-  claim every method except [advance, run_errand, visit] {
+  claim every method except [advance, take_step] { @step == old @step }
+  claim every method except [advance, take_step, run_errand, visit, put_away] {
     @harvest.count(:carried) == (old @harvest).count(:carried)
   }
-  claim every method except [advance, run_errand, visit, note] {
+  claim every method except [advance, take_step, run_errand, visit, note] {
     laws.tricks_noted(self) == laws.tricks_noted(old self)
   }
-  // These laws are about one step, so no method may take more.
+  // These laws are about one step, so no method may take more. The last step keeps them like any
+  // other, and leaves the game at dusk, when there's only the putting away to do.
   claim every pub method {
-    laws.only_weather_dries_or_soaks(old self, self)
-      and laws.dries_only_in_sun(old self, self)
-      and laws.no_damp_store_lasts_the_night(old self, self)
-      and laws.every_pick_is_recorded(old self, self)
-      and laws.every_move_has_a_cause(old self, self)
-      and laws.chores_move_all_they_can(old self, self)
-      and laws.only_a_landing_steals(old self, self)
-      and laws.a_landing_leaves_nothing_dry(old self, self)
-      and laws.jays_believe_what_they_see(old self, self)
-      and laws.doubts_last_until_a_dig(old self, self)
-      and laws.raids_keep_time(old self, self)
-      and laws.no_trick_is_made_up(old self, self)
+    if old @step < last_step <= @step {
+      any dusk: Game {
+        laws.are_kept(old self, dusk) and laws.has_put_away(dusk, self)
+      }
+    } else {
+      laws.are_kept(old self, self)
+    }
   }
   claim every pub method {
     if laws.jays_watch_unless_it_rains(old self) { laws.jays_watch_unless_it_rains(self) }
@@ -123,11 +119,19 @@ pub fn Game.advance(edit self) {
 
   if not @is_busy() { return }
   @take_step()
-  if @is_over() { @put_away() }
+  if not @is_over() { return }
+  spec dusk = self
+  @put_away()
+  prove laws.are_kept(old self, dusk) and laws.has_put_away(dusk, self)
 }
 
 // The squirrel goes first, so it acts on the wood as the player last saw it.
 fn Game.take_step(edit self) {
+  proved require @is_busy()
+  claim @step == old @step + 1
+  claim laws.are_kept(old self, self)
+  claim if laws.jays_watch_unless_it_rains(old self) { laws.jays_watch_unless_it_rains(self) }
+
   @step += 1
   @run_errand()
 
@@ -143,10 +147,11 @@ fn Game.take_step(edit self) {
 // No jay sees this. Damp mushrooms stay carried, since the last nightfall is past, and no damp
 // store may escape rotting.
 fn Game.put_away(edit self) {
-  caches = wood.nearest_first(@squirrel)
+  claim laws.has_put_away(old self, self)
+
   before = copy @harvest
-  @harvest.put_away(caches)
-  @last_batches = caches
+  @harvest.put_away(@squirrel)
+  @last_batches = wood.nearest_first(@squirrel)
     .map(cache => Batch {
       cache,
       count: @harvest.count(:hidden(cache)) - before.count(:hidden(cache)),

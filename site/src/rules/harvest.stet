@@ -2,7 +2,7 @@
 // removed.
 import json { Json }
 import ./jay { Name }
-import ./wood { Cache, Twig }
+import ./wood { Cache, Spot, Twig, is_nearer }
 
 pub const paws_hold = 4
 pub const twig_holds = 4
@@ -158,17 +158,72 @@ pub fn Harvest.hide(edit self, dryness: Dryness, cache: Cache) -> Size {
   @move(dryness, :carried, :hidden(cache), cache_holds - @count(:hidden(cache)))
 }
 
-// Hides the dry mushrooms that are carried, the most filling first, each in the first of these
-// places that has room.
-pub fn Harvest.put_away(edit self, caches: [Cache]) {
+// Only dry mushrooms have moved, and only from the paws into hiding places. None has passed over a
+// nearer place with room, or gone in ahead of one that's worth more days.
+pub spec fn Harvest.is_put_away_in_order(self, spot: Spot, earlier: Harvest) -> Bool {
+  @mushrooms.size == earlier.mushrooms.size and every i, was in earlier.mushrooms {
+    now = @mushrooms[i]
+    now == was
+      or (is_dry_and_carried(was)
+        and now.place is :hidden(cache)
+        and now == Mushroom { ..was, place: :hidden(cache) }
+        and (every other: Cache {
+          if is_nearer(spot, other, cache) { @is_full(other) }
+        })
+        and every j, rival in earlier.mushrooms {
+          if is_dry_and_carried(rival) and rival.kind.days_of_food > was.kind.days_of_food {
+            @mushrooms[j].place is :hidden(other) and not is_nearer(spot, cache, other)
+          }
+        })
+  }
+}
+
+// A dry mushroom is still carried only if every hiding place is full.
+pub spec fn Harvest.has_no_more_to_put_away(self) -> Bool {
+  (every cache: Cache { @is_full(cache) }) or every it in @mushrooms { not is_dry_and_carried(it) }
+}
+
+spec fn is_dry_and_carried(mushroom: Mushroom) -> Bool {
+  mushroom.place == :carried and mushroom.sun_needed == 0
+}
+
+spec fn Harvest.is_full(self, cache: Cache) -> Bool { @count(:hidden(cache)) >= cache_holds }
+
+// Hides the dry mushrooms that are carried, the most filling first, each as near to the spot as
+// there's room.
+pub fn Harvest.put_away(edit self, spot: Spot) {
+  claim @is_put_away_in_order(spot, old self) and @has_no_more_to_put_away()
+
   while @best_dry_carried() is some(best) {
-    cache = caches.first_where(it => @count(:hidden(it)) < cache_holds) else return
+    invariant @is_put_away_in_order(spot, old self)
+    invariant if (old self).is_within_limits() { @is_within_limits() }
+
+    cache = @nearest_with_room(spot) else return
     @mushrooms[best].place = :hidden(cache)
   }
 }
 
+fn Harvest.nearest_with_room(self, spot: Spot) -> Cache? {
+  claim if result is some(cache) { not @is_full(cache) }
+  claim every other: Cache {
+    @is_full(other) or (result is some(cache) and not is_nearer(spot, other, cache))
+  }
+
+  wood.nearest_first(spot).first_where(cache => @count(:hidden(cache)) < cache_holds)
+}
+
 // The position in the record of the one that's worth the most days.
 fn Harvest.best_dry_carried(self) -> Size? {
+  claim if result is some(best) {
+    best < @mushrooms.size and is_dry_and_carried(@mushrooms[best])
+  }
+
+  claim every it in @mushrooms {
+    if is_dry_and_carried(it) {
+      result is some(best) and it.kind.days_of_food <= @mushrooms[best].kind.days_of_food
+    }
+  }
+
   var best: Size? = none, most = 0
   for i, mushroom in @mushrooms {
     if mushroom.place == :carried and mushroom.is_dry() and mushroom.kind.days_of_food > most {

@@ -125,7 +125,7 @@ test "the most filling are put away first, and any that fit nowhere stay carried
     ),
   )
   var harvest = nearly_full(room)
-  harvest.put_away(Cache.all)
+  harvest.put_away(:stump)
   expect harvest.mushrooms[..4].map(it => it.place) == places
   expect Cache.all.all(cache => harvest.count(:hidden(cache)) == 6)
 }

@@ -10,6 +10,21 @@ import ./jay { Jay, Name, Raid, flight_steps }
 import ./weather { Weather, shower_steps, steps_a_day }
 import ./wood { Cache, Twig, overlooks }
 
+pub spec fn are_kept(before: Game, after: Game) -> Bool {
+  only_weather_dries_or_soaks(before, after)
+    and dries_only_in_sun(before, after)
+    and no_damp_store_lasts_the_night(before, after)
+    and every_pick_is_recorded(before, after)
+    and every_move_has_a_cause(before, after)
+    and chores_move_all_they_can(before, after)
+    and only_a_landing_steals(before, after)
+    and a_landing_leaves_nothing_dry(before, after)
+    and jays_believe_what_they_see(before, after)
+    and doubts_last_until_a_dig(before, after)
+    and raids_keep_time(before, after)
+    and no_trick_is_made_up(before, after)
+}
+
 // The errand that the squirrel will finish in its next step, if it's already at the right spot.
 pub spec fn next_chore(game: Game) -> Errand? {
   match game.errands.first() {
@@ -296,4 +311,17 @@ pub proof fn no_doubt_without_a_trick(game: Game) {
       if jay.doubts(cache) { game.temper == :wily and tricks_noted(game) > 0 }
     }
   }
+}
+
+// Once the last step is over, the squirrel puts away what's dry in its paws.
+
+// It takes no step, and the jays and the diary, which has the times that they were fooled, are as
+// they were.
+pub spec fn has_put_away(dusk: Game, after: Game) -> Bool {
+  after.step == dusk.step
+    and after.squirrel == dusk.squirrel
+    and identical(after.jays, dusk.jays)
+    and identical(after.diary, dusk.diary)
+    and after.harvest.is_put_away_in_order(dusk.squirrel, dusk.harvest)
+    and after.harvest.has_no_more_to_put_away()
 }

@@ -142,7 +142,22 @@ pub fn route(start: Spot, goal: Spot) -> List<Spot> {
   spots
 }
 
-// Every hiding place, by how many steps it is from this spot. A tie keeps the order of their table.
+const steps_by_cache: List<List<Size>> =
+  Cache.all.map(cache => Spot.all.map(spot => route(spot, cache.spot).size))
+
+fn Spot.steps_to(self, cache: Cache) -> Size { steps_by_cache[Int(cache)][Int(self)] }
+
+// Whether the first place is fewer steps from the spot than the second, or wins their tie.
+pub spec fn is_nearer(spot: Spot, first: Cache, second: Cache) -> Bool {
+  lead = spot.steps_to(second) - spot.steps_to(first)
+  lead > 0 or (lead == 0 and Int(first) < Int(second))
+}
+
 pub fn nearest_first(spot: Spot) -> List<Cache> {
-  Cache.all.sorted_by(cache => route(spot, cache.spot).size)
+  claim is_permutation(result, Cache.all)
+  claim every later in 0..result.size {
+    every earlier in 0..later { not is_nearer(spot, result[later], result[earlier]) }
+  }
+
+  Cache.all.sorted_by(cache => (spot.steps_to(cache), Int(cache)))
 }
