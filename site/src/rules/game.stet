@@ -120,6 +120,8 @@ pub fn Game.advance(edit self) {
   if not @is_busy() { return }
   @take_step()
   if not @is_over() { return }
+
+  // This is the dusk that Game's laws speak of.
   spec dusk = self
   @put_away()
   prove laws.are_kept(old self, dusk) and laws.has_put_away(dusk, self)
@@ -143,6 +145,7 @@ fn Game.take_step(edit self) {
   @keep_schedules()
   if since_dawn(@step) == 0 { @rot_overnight() }
 
+  // The prover finds these much sooner one at a time.
   prove laws.only_weather_dries_or_soaks(old self, self)
   prove laws.dries_only_in_sun(old self, self)
   prove laws.no_damp_store_lasts_the_night(old self, self)
@@ -243,6 +246,7 @@ fn Game.continue_raids(edit self) {
   claim every i, jay in old @jays { flock.has_flown(jay, @jays[i]) }
 
   for i in 0..@jays.size {
+    // The jays before this one have had their turn.
     invariant flock.have_robbed((old @jays)[..i], old @harvest, @harvest)
 
     prove identical(@jays[i], (old @jays)[..i + 1][i])

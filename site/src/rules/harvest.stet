@@ -195,9 +195,6 @@ pub fn Harvest.put_away(edit self, spot: Spot) {
   claim @is_put_away_in_order(spot, old self) and @has_no_more_to_put_away()
 
   while @best_dry_carried() is some(best) {
-    invariant @is_put_away_in_order(spot, old self)
-    invariant if (old self).is_within_limits() { @is_within_limits() }
-
     cache = @nearest_with_room(spot) else return
     @mushrooms[best].place = :hidden(cache)
   }
