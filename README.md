@@ -50,8 +50,10 @@ says what went where.
 - The last nightfall is part of the last step, so what rots then leaves room.
 - Damp mushrooms stay in the paws. Stored, they'd have to rot, so they could never be food.
 - Whatever is hanging stays on its twig.
-- No jay sees it, not even one that's tailing. Their maps are compared with the pantry as it ends up.
-- It applies to games that were saved before this rule. A best score stays until it's beaten.
+- No jay sees it, not even one that's tailing. Their maps are compared with the pantry as it ends
+  up.
+- It applies to games that were saved before this rule. A best score stays until it's beaten, which
+  a finished game can do when its tab is reloaded.
 
 ### Wily autumns
 
@@ -86,7 +88,8 @@ still lined up aren't kept.
 ## The rules, and what's proved
 
 The main claims are about a whole step of either kind of autumn, and are in
-site/src/rules/laws.stet.
+site/src/rules/laws.stet. The last step keeps them like any other. Putting away comes after it, and
+has its own law.
 
 **A jay raids only places that it saw used, and goes first to the one it believes is richest.**
 Proved:
@@ -132,10 +135,24 @@ Proved:
 
 - A pick takes as many from its patch as the paws have room for, and adds just those to the record.
   Nothing else adds one, no step drops one, and what's stolen or spoiled stays so.
-- Theft and rot aside, a mushroom moves only by the errand that moves it, done on the spot.
+- Theft, rot and putting away aside, a mushroom moves only by the errand that moves it, done on the
+  spot.
 - Hanging, taking down, hiding and digging up each move as many as they can.
 - Each of the five counts is the number of mushrooms in that state, and they add up to the record.
-- The paws, the twigs and the hiding places are within their limits after every step.
+- The paws, the twigs and the hiding places are within their limits after every step, and after
+  putting away.
+
+**What's dry in the paws is put away when winter comes.** Proved:
+
+- It happens when the last step is over, and at no other time. It takes no step.
+- Only dry, carried mushrooms move, and only into hiding places. One stays carried only if every
+  place is full.
+- None passes over a nearer place that has room, or one that wins the tie. None gets a nearer place
+  than one that's worth more days, or a place while that one has none. How many steps away each
+  place is, and the order for ties, are only tested.
+- It changes nothing about any jay, and nothing in the diary, from which the times fooled are
+  counted.
+- No damp mushroom is in a hiding place in winter.
 
 **A player who never pretends and never digs fools no jay.** That's proved, and so is that a jay is
 fooled no more often than the diary has it finding nothing. Just which of those searches count is
@@ -156,28 +173,28 @@ only tested.
   pretense or a dig only in a step in which the squirrel pretends or digs. The rest of it is only
   tested, as are the squirrel's routes, the showers, the sprouting and the changes of perch.
 - The figures and doubts for each jay's winter map, and the countdown to a raid, are proved. The
-  pantry's own map, each jay's totals, the green labels, the warnings and all drawing are only
-  tested.
+  pantry's own map, the winter's line on what was put away, each jay's totals, the green labels, the
+  warnings and all drawing are only tested.
 - When the coach points to a threatened store, to dry mushrooms to take down or hide, or to damp
   ones to hang, it's proved that they're there. It's also proved that the jay it says is tailing
   you really is, and that it never just says to hide them while you're tailed. Which advice comes
   first, and its wording, are only tested.
 - Saving a game is proved to replace only the saves that it continues, which are never of the other
   kind. Telling which those are, and the rest of saving and resuming, is only tested.
-- That plain autumns play as they did before there were wily ones is only tested, against the raids,
-  pantries and maps of 200 games from that version.
+- That autumns play as they did in earlier versions, until the last step is over, is only tested,
+  against the raids, pantries and maps of 200 games of each kind from those versions.
 - The claims say nothing of a step that panics. Indexes and arithmetic are checked at run time,
   wherever the compiler can't show that they're safe.
 
 **Tests.** rules/model.tests has a plain model of the game, with its own copy of those tables. An
 erratic player plays hundreds of autumns of each kind on both, and the mushrooms, the jays, their
-doubts, the diary and the times fooled have to agree after every step. Such games also check that
-each plan and warning comes true, that the coach names the next theft, and that a save replays to
-the same game. Page tests play through what's drawn, read the figures back, and come and go between
-autumns and tabs. In windows from 360 to 1920 pixels wide, they check that each label is inside the
-picture, is clear of the others and of the patches, and leaves about two thirds or more of each
-hiding place in view. Three simple players check the balance of a plain autumn: one that ignores the
-jays goes hungry, and those that sneak or bluff do more than twice as well.
+doubts, the diary, the times fooled and what's put away have to agree after every step. Such games
+also check that each plan and warning comes true, that the coach names the next theft, and that a
+save replays to the same game. Page tests play through what's drawn, read the figures back, and come
+and go between autumns and tabs. In windows from 360 to 1920 pixels wide, they check that each label
+is inside the picture, is clear of the others and of the patches, and leaves about two thirds or
+more of each hiding place in view. Three simple players check the balance of a plain autumn: one
+that ignores the jays goes hungry, and those that sneak or bluff do more than twice as well.
 
 ## The code
 
