@@ -87,9 +87,8 @@ still lined up aren't kept.
 
 ## The rules, and what's proved
 
-The main claims are about a whole step of either kind of autumn, and are in
-site/src/rules/laws.stet. The last step keeps them like any other. Putting away comes after it, and
-has its own law.
+These hold in both kinds of autumn, and the main claims are in site/src/rules/laws.stet. A jay's
+*count* for a place is how many mushrooms it believes are there.
 
 **A jay raids only places that it saw used, and goes first to the one it believes is richest.**
 Proved:
@@ -99,26 +98,26 @@ Proved:
   landing leaves nothing dry there.
 - A jay that expects food anywhere sets off at its own time each day. No other flight begins, except
   as a raid's next try, and each counts down to its landing a step at a time.
-- A jay's favorite, in a tie, is the place that it saw used first. It flies on from a landing just
-  when it found nothing, has a try left and expects food elsewhere.
+- In a tie, a jay prefers the place that it saw used first.
+- It flies on to a second place exactly when it found nothing, has a try left and expects food
+  elsewhere.
 - A jay starts out knowing nothing, and learns of a place only by watching it used, from a perch
   that overlooks it or while tailing. It stays away until its first day, and then watches whenever
   it isn't raiding and there's no rain.
-- A watching jay sees beyond its perch just when it's wily and all of its counts are zero. A game
-  never changes kind.
-- In a step, its count changes by just the number that it saw leave or enter the squirrel's paws, or
-  by a pretense that it saw, to no less than zero. Its own search sets the count to zero, and a
-  doubt keeps it there.
+- A watching jay tails you, and so sees every place, exactly when the autumn is wily and all of its
+  counts are zero. No step changes a game's kind.
+- Its count rises by what it sees you hide or pretend to bury, and falls by what it sees you dig up,
+  but never below zero. Its own search sets the count to zero, and a doubt keeps it there. Nothing
+  else changes it.
 
 **A jay doubts only places where it was fooled, and never raids a place while it doubts it.**
 Proved:
 
-- For each doubt, the diary has a search of that place by that jay which counts as fooling it. A
-  search leaves a doubt just when it counts so and the autumn is wily. Telling which searches count
-  is only tested, as it is for the winter's totals.
+- Every doubt comes from a search that fooled that jay at that place. In a wily autumn, every such
+  search leaves a doubt.
 - No jay doubts anything in a plain autumn, or until the player has pretended or dug.
-- A doubt can begin only as its jay lands on the place. It ends just when that jay sees at least one
-  mushroom dug up there.
+- A doubt can begin only as its jay lands on the place. It ends exactly when that jay sees at least
+  one mushroom dug up there.
 - A jay's count for a place that it doubts is zero, and that place is never its target.
 
 **A mushroom stored before it is dry will rot.** Proved:
@@ -133,12 +132,14 @@ Proved:
 
 **Every picked mushroom is carried, hanging, hidden, stolen or spoiled.** Proved:
 
-- A pick takes as many from its patch as the paws have room for, and adds just those to the record.
-  Nothing else adds one, no step drops one, and what's stolen or spoiled stays so.
-- Theft, rot and putting away aside, a mushroom moves only by the errand that moves it, done on the
-  spot.
-- Hanging, taking down, hiding and digging up each move as many as they can.
-- Each of the five counts is the number of mushrooms in that state, and they add up to the record.
+- A pick takes as many from its patch as the paws have room for, and nothing else adds a mushroom.
+  None ever vanishes, and what's stolen or spoiled stays so.
+- Apart from theft, rot and putting away, a mushroom moves only when the squirrel is there and
+  hangs it, takes it down, hides it or digs it up.
+- Hanging, taking down, hiding and digging up each move as many as they can. For a swap at a twig,
+  only the number left hanging is proved. That damp and dry really change places is only tested.
+- Each of the five totals is the number of mushrooms in that state, and they add up to the number
+  picked.
 - The paws, the twigs and the hiding places are within their limits after every step, and after
   putting away.
 
@@ -147,40 +148,42 @@ Proved:
 - It happens when the last step is over, and at no other time. It takes no step.
 - Only dry, carried mushrooms move, and only into hiding places. One stays carried only if every
   place is full.
-- None passes over a nearer place that has room, or one that wins the tie. None gets a nearer place
-  than one that's worth more days, or a place while that one has none. How many steps away each
-  place is, and the order for ties, are only tested.
+- Nearer places are filled first, and the mushrooms worth the most days go in first. How many steps
+  away each place is, and the order for ties, are only tested.
 - It changes nothing about any jay, and nothing in the diary, from which the times fooled are
   counted.
 - No damp mushroom is in a hiding place in winter.
 
 **A player who never pretends and never digs fools no jay.** That's proved, and so is that a jay is
-fooled no more often than the diary has it finding nothing. Just which of those searches count is
-only tested.
+fooled no more often than it finds nothing.
 
 **Where the proofs stop.**
 
 - They take the tables and constants as given: what each perch overlooks, each twig's hours of sun,
-  how fast mushrooms dry and soak, the jays' timetable, the size of a pretense, and the limits.
-- The laws of a step bind every public method of Game, including one that's added later. They
-  wouldn't bind a plain function in game.stet, so package.stet lets other modules call only the
-  methods that it lists there, and app.stet claims that every theft is made inside a step. The
-  compiler checks both. Replacing the whole game, as a new autumn does, is outside the laws.
-- Ties, second tries, which search leaves a doubt, how many are hung or taken down, and what a patch
-  loses are proved of the functions that do those jobs. That a whole step uses them rightly is only
-  tested.
-- The diary is proved to name a jay as a witness at each place that it knows of, and to gain a
-  pretense or a dig only in a step in which the squirrel pretends or digs. The rest of it is only
-  tested, as are the squirrel's routes, the showers, the sprouting and the changes of perch.
+  how fast mushrooms dry and soak, how many days each is worth, the jays' timetable, the size of a
+  pretense, and the limits.
+- They say what an errand does once the squirrel is there. That a click lines up the right errand,
+  and that the squirrel gets there, is only tested. So are the showers, the sprouting and the
+  changes of perch.
+- A jay's doubts and its times fooled both depend on which of its empty searches count as fooling
+  it. Telling which those are is only tested.
+- Five things are proved only of the function that does the job, and tested in a whole game: a
+  jay's choice in a tie, second tries, that being fooled leaves a doubt, how many are hung or taken
+  down, and what a patch loses.
+- The diary is proved to name a jay as a witness at each place that it knows of, and never to make
+  up a pretense or a dig. The rest of it is only tested.
 - The figures and doubts for each jay's winter map, and the countdown to a raid, are proved. The
-  pantry's own map, the winter's line on what was put away, each jay's totals, the green labels, the
-  warnings and all drawing are only tested.
-- When the coach points to a threatened store, to dry mushrooms to take down or hide, or to damp
-  ones to hang, it's proved that they're there. It's also proved that the jay it says is tailing
-  you really is, and that it never just says to hide them while you're tailed. Which advice comes
-  first, and its wording, are only tested.
-- Saving a game is proved to replace only the saves that it continues, which are never of the other
-  kind. Telling which those are, and the rest of saving and resuming, is only tested.
+  pantry's own map, the verdict, the winter's line on what was put away, each jay's totals, the
+  green labels, the warnings and all drawing are only tested.
+- The mushrooms that the coach points to are proved to be there, and a jay that it says is tailing
+  you really is. It never just says to hide them while you're tailed. Whether a jay is really after
+  the store that it names, which advice comes first, and the wording are only tested.
+- Saving a game is proved never to replace an unfinished game of the other kind. Otherwise, that
+  games and best scores are kept, and that the right game comes back, is only tested. REVIEWS.md has
+  cases in which a game is lost or goes back to an earlier step.
+- The rules bind every public method of Game, including one that's added later. The compiler checks
+  that other modules change a game only through the methods that package.stet lists, and that every
+  theft is made inside a step. Replacing the whole game, as a new autumn does, is outside the rules.
 - That autumns play as they did in earlier versions, until the last step is over, is only tested,
   against the raids, pantries and maps of 200 games of each kind from those versions.
 - The claims say nothing of a step that panics. Indexes and arithmetic are checked at run time,
