@@ -63,3 +63,78 @@ Everything was on the built page, in Chromium.
 - **Should damp mushrooms be put away?** The ticket says "what it's carrying", and README.md says
   only the dry ones. Pick in the moss and wait for winter: it shows 2 carried, and doesn't say why
   they weren't put away. The score would be the same either way.
+
+## 2027-01-08, a second review, of d17f188
+
+I found three more bugs. All are in the controls and what they say, and none changes a rule or loses
+a save. The code hasn't changed since the review above, so its bugs still stand.
+
+### What I tried
+
+I used the released page in Chromium, with a mouse and with an emulated touch screen.
+
+- What notices and tooltips cover, in short phone and laptop windows, and what refusals and tooltips
+  say while errands are lined up. The bugs are here.
+- Four whole autumns at once, two of each kind, in four tabs of one browser, with random errands
+  lined up and stopped partway. The panels, labels and tooltips were the same after each of 106
+  reloads. Both best scores were right, and no finished game was left among the unfinished.
+- Quitting the browser during a wait, and Back to a page that was still in memory after playing
+  another autumn. No step was lost.
+- Winter coming under an open menu, tooltip, help or "Leave this autumn?". A held Enter, a double
+  click on a menu's choice, AZERTY, Caps Lock, the number pad, dark mode, a phone on its side, and
+  280 steps of pretending on a processor slowed six times.
+- The 28 tests in rules/plain.tests, wily.tests and winter.tests, run as JavaScript. They passed.
+
+### Bugs, worst first
+
+**4. On a phone, a refusal covers Wait and Stop, and tapping them keeps it there.**
+
+- Input: a touch screen whose window is 390 by 664, which is about what a phone has under its
+  browser's bars, and `/?autumn=1`. Pick in the moss, and hang them on the Treetop. Tap the Treetop
+  again, which says "These need more sun." Then tap the middle of Wait 5, every second or two.
+- Right answer: each tap waits five steps. Waiting is just what that notice calls for.
+- What it did: the notice lay over all three buttons, and 12 taps in 24 seconds left the game at
+  step 9, with the notice still there. It goes only by its ×, or when it's left alone for a few
+  seconds. Stop is lost too: pick in the moss, tap the Treetop twice, and tap Stop at step 5. The
+  squirrel ran on and hung both at step 9, while with one tap on the Treetop it stopped at 5. A tap
+  on Wait 5 was also lost at 360 by 640, 375 by 635, 393 by 660 and 412 by 700. At 360 by 740 it
+  takes more than one notice to cover the buttons, and at 390 by 844 three didn't.
+
+**5. Behind a lined-up errand, a refusal gives a reason that the picture contradicts.**
+
+- Input: `/?autumn=1`. Pick in the moss, hang them on the Treetop, and wait until step 40, when both
+  sparkle. Click Wait 5 twice and then the Treetop, at once.
+- Right answer: "The shower will soak these first.", which the page says when the run itself is what
+  takes too long. The two are dry, and Stop and another click would still save them.
+- What it did: at step 42 it said "These need more sun.", with both sparkling in the sun and the
+  shower five steps off. That tells the player to go on waiting, which soaks them.
+- A raid does the same. Take the two down at step 40, and hide them in the Hollow, which Pip sees.
+  Click Wait 5 twice, and open the Hollow's menu. At step 48 it said "2 of 6", and under that
+  "There's nothing good to dig up.", in place of "A jay will get there first."
+
+**6. A lower twig's tooltip stays over the bough above it, and takes the click.**
+
+- Input: a window of 1280 by 720, and `/?autumn=1`. Pick in the moss. Rest the mouse on the Birch
+  Twig, move it straight up to where the Morning Bough's label is, and click.
+- Right answer: the tooltip is the Morning Bough's, "Shade comes in 40 steps", and the click sends
+  the squirrel there.
+- What it did: three seconds later the Birch Twig's tooltip was still under the pointer, in the
+  label's place, saying "Shade comes in 26 steps" with no twig's name. The click sent the squirrel
+  nowhere, and a second one worked. The Pine Twig does the same to the Evening Bough. Both also
+  happened at 1366 by 650 and 1536 by 730, and neither at 1920 by 950.
+
+### For the owner to decide
+
+- **Should the coach give other advice against Old Gall?** In plain autumn 1, take two dry boletes
+  down at step 40, wait until 120, and hide them in the Old Nest. The coach says "Move it, or be
+  seen pretending to bury more somewhere else." Pretend at the Hollow twice, which he sees, and it
+  still says the same. He finds the Hollow empty, flies on, and steals both. One empty decoy never
+  stops him, and the coach doesn't say that it takes two, though the jays' panel does say "The Old
+  Nest is next."
+- **Should "in 6 steps" count the errands that are lined up?** In autumn 1, pick in the moss, and
+  click Wait 5 five times. At step 4 the Birch Twig's tooltip is "Hang 2, in 6 steps. Shade comes in
+  24 steps." Click, and they're hung 29 steps later, in the shade. The first figure counts from the
+  end of the errands, and the second from now, as the countdowns to showers and raids do.
+- **Should S stop the squirrel while a hiding place's menu is open?** Press 5, click the Log, and
+  press S: all five steps pass. README.md says only that S stops, and that menu is where a player
+  learns that a jay will get there first.
