@@ -1,6 +1,6 @@
 // What the page tests share.
 import json
-import test_tabs { BrowserTab, css, open_tab, wait }
+import test_tabs { BoundingBox, BrowserTab, css, open_blank_tab, open_tab, wait }
 import ./rules/errand { Errand }
 import ./rules/jay { Temper }
 import ./rules/recording { Recording }
@@ -11,11 +11,33 @@ pub fn open_game() -> BrowserTab { open_tab("/?autumn=1") }
 
 pub fn open_wily() -> BrowserTab { open_tab("/?autumn=1&jays=wily") }
 
+pub fn open_phone(address: Str, width: Int, height: Int) -> BrowserTab {
+  tab = open_blank_tab()
+  tab.add_touch_screen()
+  tab.resize(width, height)
+  tab.visit(address)
+  tab
+}
+
 pub fn open_saved(recording: Recording) -> BrowserTab {
   tab = open_tab("/?autumn={recording.seed}&jays={recording.temper.name}")
   tab.store(:tab, "game", json.encode(recording))
   tab.reload()
   tab
+}
+
+// A point in the window. `tap` and `click` find their way around whatever covers a target, which a
+// player's finger doesn't.
+pub data Point { x: F64, y: F64 }
+
+pub fn middle(box: BoundingBox) -> Point {
+  Point { x: box.x + box.width / 2.0, y: box.y + box.height / 2.0 }
+}
+
+pub fn tap_at(tab: BrowserTab, point: Point) {
+  page = tab.bounding_box(css("html"))
+  tab.finger_down(css("html"), point.x - page.x, point.y - page.y)
+  tab.finger_up()
 }
 
 pub fn finish_errands(tab: BrowserTab) {
