@@ -1,6 +1,9 @@
 // Notices and tooltips lie over the game. These need layout, so they run in Chromium.
 import test_tabs { BoundingBox, BrowserTab, css, wait }
-import ./steps { finish_errands, middle, open_phone, paws, run, tap_at }
+import ./steps {
+  at_step, finish_errands, is_inside, middle, move_mouse, open_game, open_phone, open_saved, paws,
+  run, start, tap_at,
+}
 
 with test_tabs
 
@@ -42,4 +45,62 @@ test "on a short phone, a tap on Wait waits after the game couldn't be saved" {
   tap_at(tab, middle(tab.bounding_box("Wait 5")))
   finish_errands(tab)
   expect tab.is_visible("Shower in 40 steps")
+}
+
+// Phones both ways up, short windows on each side of where the layout changes, and large screens.
+const windows = [
+  (360, 640), (390, 664), (640, 360), (895, 400), (896, 400), (1280, 720), (1920, 950),
+]
+
+// Returns false if the page was already at its end.
+fn scroll_a_little(tab: BrowserTab) -> Bool {
+  top = tab.bounding_box(css("html")).y
+  tab.scroll_by(css("html"), 0.0, 30.0)
+  tab.bounding_box(css("html")).y < top
+}
+
+test "wherever the page is scrolled, refusals are in view, clear of Wait and Stop, and take no press" {
+  set_time_limit(240s)
+
+  // Every errand is too late, which is the longest refusal.
+  tab = open_saved(at_step(start(:plain), 299))
+  (width, height) = each(windows)
+  tab.resize(width, height)
+  window = BoundingBox { x: 0.0, y: 0.0, width: F64(width), height: F64(height) }
+  for _ in 0..2 { tab.press_in("Treetop", "enter") }
+  loop {
+    tab.press("enter")
+    wait(300ms)
+    buttons = time_buttons(tab)
+    for notice in tab.bounding_boxes(css(".toast")) {
+      expect is_inside(notice, window) and buttons.all(button => not button.overlaps(notice))
+      move_mouse(tab, middle(notice))
+      expect tab.count(css(".toasts:hover")) == 0
+    }
+
+    if not scroll_a_little(tab) { break }
+  }
+}
+
+// This notice has a button of its own, so it can't let presses through.
+test "the notice that the game couldn't be saved lies over no control, and over no refusal" {
+  set_time_limit(240s)
+  tab = open_game()
+  (width, height) = each(windows)
+  tab.resize(width, height)
+  tab.set_storage_full(true)
+  tab.press("1")
+  tab.press_in("Treetop", "enter")
+  loop {
+    tab.press("enter")
+    wait(300ms)
+    (notice, refusals) = (tab.bounding_box(css("#notices")), tab.bounding_boxes(css(".toast")))
+    controls = tab.bounding_boxes(css("header button, .autumn button"))
+    expect (controls + refusals).all(it => not it.overlaps(notice))
+    expect time_buttons(tab).all(button => refusals.all(it => not it.overlaps(button)))
+    if not scroll_a_little(tab) { break }
+  }
+
+  tab.click(css("#notices button"))
+  expect not tab.screen().contains("couldn't be saved")
 }

@@ -40,6 +40,18 @@ pub fn tap_at(tab: BrowserTab, point: Point) {
   tab.finger_up()
 }
 
+pub fn move_mouse(tab: BrowserTab, point: Point) {
+  page = tab.bounding_box(css("html"))
+  tab.point_at(css("html"), point.x - page.x, point.y - page.y)
+}
+
+pub fn is_inside(inner: BoundingBox, outer: BoundingBox) -> Bool {
+  outer.x <= inner.x
+    and inner.x + inner.width <= outer.x + outer.width
+    and outer.y <= inner.y
+    and inner.y + inner.height <= outer.y + outer.height
+}
+
 pub fn finish_errands(tab: BrowserTab) {
   while tab.is_visible("Stop") and not tab.is_disabled("Stop") { wait(1s) }
 }

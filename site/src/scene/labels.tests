@@ -6,18 +6,11 @@ import ../rules/errand { Errand }
 import ../rules/jay { Temper }
 import ../rules/recording { Recording }
 import ../rules/wood { Cache, Twig }
-import ../steps { after, at_step, choose, open_game, open_saved, pass_steps, run, start }
+import ../steps { after, at_step, choose, is_inside, open_game, open_saved, pass_steps, run, start }
 
 with test_tabs
 
 fn picture(tab: BrowserTab) -> BoundingBox { tab.bounding_box(role(:img, "An autumn wood")) }
-
-fn is_inside(inner: BoundingBox, outer: BoundingBox) -> Bool {
-  outer.x <= inner.x
-    and inner.x + inner.width <= outer.x + outer.width
-    and outer.y <= inner.y
-    and inner.y + inner.height <= outer.y + outer.height
-}
 
 test "each hiding place shows its name, and the Stump's two counts are in the picture" {
   set_time_limit(120s)
