@@ -51,3 +51,14 @@ h1, h2, h3 { font-family: var(--font-heading); }
   font-weight: 700;
   line-height: 1.5;
 }
+
+/* A refusal lets presses through to the game. Only the newest shows, so that they never pile up. */
+.toasts, .toasts * { pointer-events: none; }
+.toast ~ .toast, .toast-dismiss { display: none; }
+.toast { padding-inline: 1rem; }
+.toasts.at-top { --toasts-inset: 0 0 auto; width: fit-content; margin-inline: auto; }
+
+/* Stet's own notices, such as that a save failed, have a button, so they can't let presses through.
+   They lie over the title instead, and scroll with it. */
+#notices { position: absolute; inset: 0.3rem auto auto 0.4rem; width: min(24rem, 100% - 6.5rem); font-size: 0.85rem; }
+:root:has(#notices p) .toasts.at-top { --toasts-inset: 6rem 0 auto; }

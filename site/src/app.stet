@@ -1,5 +1,6 @@
 // A game in which a squirrel dries and hides mushrooms, while jays remember what they see.
 import icons { Icon }
+import page
 import widgets/dialog
 import widgets/floating
 import widgets/menus
@@ -73,8 +74,26 @@ view Page() {
     }
     <dialog.ConfirmDialog/>
     <tooltips.Tooltips delay={120ms}/>
-    <toasts.ToastList/>
+    <Refusals/>
   </main>
+}
+
+// Refusals keep to the half of the window that Wait and Stop aren't in.
+view Refusals() {
+  var is_at_top = false
+
+  task keep_clear {
+    restart on play.game.is_over()
+
+    await next_draw()
+    loop {
+      buttons = page.rect("#time-buttons") else return
+      @is_at_top = buttons.y > F64(Window.size().1) / 2.0
+      await Window.wait_for(["scroll", "resize"])
+    }
+  }
+
+  <toasts.ToastList class.at-top={@is_at_top}/>
 }
 
 view Header() {

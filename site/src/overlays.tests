@@ -52,10 +52,11 @@ const windows = [
   (360, 640), (390, 664), (640, 360), (895, 400), (896, 400), (1280, 720), (1920, 950),
 ]
 
-// Returns false if the page was already at its end.
+// A refusal and a button are together taller than this, so one can't skip past the other. Returns
+// false if the page was already at its end.
 fn scroll_a_little(tab: BrowserTab) -> Bool {
   top = tab.bounding_box(css("html")).y
-  tab.scroll_by(css("html"), 0.0, 30.0)
+  tab.scroll_by(css("html"), 0.0, 60.0)
   tab.bounding_box(css("html")).y < top
 }
 

@@ -17,7 +17,7 @@ pub view Paws() {
       }
       for _ in @carried.size..paws_hold { <li aria-hidden="true"></li> }
     </ul>
-    <div class="buttons">
+    <div id="time-buttons" class="buttons">
       <button class="small" on.click={play.wait(1)}>"Wait 1"</button>
       <button class="small" on.click={play.wait(5)}>"Wait 5"</button>
       <button class="small" disabled={not play.game.is_busy()} on.click={play.stop()}>
