@@ -1,8 +1,8 @@
 // Notices and tooltips lie over the game. These need layout, so they run in Chromium.
-import test_tabs { BoundingBox, BrowserTab, css, wait }
+import test_tabs { BoundingBox, BrowserTab, css, role, wait }
 import ./steps {
-  at_step, finish_errands, is_inside, middle, move_mouse, open_game, open_phone, open_saved, paws,
-  run, start, tap_at,
+  Point, at_step, finish_errands, is_inside, middle, move_mouse, open_game, open_phone, open_saved,
+  paws, run, start, tap_at,
 }
 
 with test_tabs
@@ -104,4 +104,31 @@ test "the notice that the game couldn't be saved lies over no control, and over 
 
   tab.click(css("#notices button"))
   expect not tab.screen().contains("couldn't be saved")
+}
+
+test "a twig's tooltip gives way to the bough above it, which takes the click" {
+  set_time_limit(120s)
+  (twig, bough, tip) = each(
+    ("Birch Twig", "Morning Bough", "Hang 2, in 6 steps. Shade comes in 40 steps."),
+    ("Pine Twig", "Evening Bough", "Hang 2, in 6 steps. Shaded for 16 steps."),
+  )
+  (width, height) = each((1280, 720), (1366, 650))
+  tab = open_game()
+  tab.resize(width, height)
+  run(tab, ["Pick in the moss"])
+  label = middle(tab.bounding_box(css("[aria-label='{bough}'] .tag")))
+  from = Point { x: label.x, y: middle(tab.bounding_box(twig)).y }
+  move_mouse(tab, from)
+  wait(1s)
+  expect tab.texts(role(:tooltip)) == [tab.attribute(twig, "data-tip") else ""]
+  for tenth in 1..=10 {
+    move_mouse(tab, Point { x: label.x, y: from.y + (label.y - from.y) * F64(tenth) / 10.0 })
+  }
+
+  wait(1s)
+  expect tab.texts(role(:tooltip)) == [tip]
+  tab.pointer_down()
+  tab.pointer_up()
+  finish_errands(tab)
+  expect tab.is_visible("You hung 2 on the {bough}.") and tab.is_visible("Shower in 39 steps")
 }
