@@ -132,3 +132,21 @@ test "a twig's tooltip gives way to the bough above it, which takes the click" {
   finish_errands(tab)
   expect tab.is_visible("You hung 2 on the {bough}.") and tab.is_visible("Shower in 39 steps")
 }
+
+test "no tooltip holds the pointer, so the one that shows is for whatever a click would reach" {
+  set_time_limit(120s)
+  tab = open_game()
+  (width, height) = each((390, 664), (1280, 720))
+  tab.resize(width, height)
+  run(tab, ["Pick in the moss"])
+  for button in tab.bounding_boxes(css("[data-tip]")) {
+    move_mouse(tab, middle(button))
+    wait(1s)
+    move_mouse(tab, middle(tab.bounding_box(role(:tooltip))))
+    wait(1s)
+    expect tab.count(css(".floating-panel:hover")) == 0
+    pointed_at = css("[data-tip]:hover")
+    tip = if tab.count(pointed_at) > 0 { tab.attribute(pointed_at, "data-tip") } else { none }
+    expect tab.texts(role(:tooltip)).first() == tip
+  }
+}
