@@ -52,8 +52,10 @@ h1, h2, h3 { font-family: var(--font-heading); }
   line-height: 1.5;
 }
 
-/* A refusal lets presses through to the game. Only the newest shows, so that they never pile up. */
-.toasts, .toasts * { pointer-events: none; }
+/* Refusals and tooltips let the pointer through to the game. */
+.toasts, .toasts *, .tip, .tip * { pointer-events: none; }
+
+/* Only the newest refusal shows, so that they never pile up. */
 .toast ~ .toast, .toast-dismiss { display: none; }
 .toast { padding-inline: 1rem; }
 .toasts.at-top { --toasts-inset: 0 0 auto; width: fit-content; margin-inline: auto; }

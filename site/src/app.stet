@@ -73,7 +73,7 @@ view Page() {
       </Help>
     }
     <dialog.ConfirmDialog/>
-    <tooltips.Tooltips delay={120ms}/>
+    <tooltips.Tooltips popup_class="tip" delay={120ms}/>
     <Refusals/>
   </main>
 }
