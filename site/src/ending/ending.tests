@@ -1,12 +1,13 @@
-import test_tabs { BrowserTab, css }
+import json
+import test_tabs { BrowserTab, css, wait }
 import ../rules/errand { Errand }
 import ../rules/jay { Name, Temper }
 import ../rules/model
 import ../rules/players
 import ../rules/recording { Recording }
 import ../steps {
-  after, at_step, choose, hidden_under_pips_beak, open_game, open_saved, open_with_two_dry,
-  pass_steps, run, start, with_two_dry,
+  Point, after, at_step, choose, hidden_under_pips_beak, open_game, open_phone, open_saved,
+  open_with_two_dry, pass_steps, run, start, tap_at, with_two_dry,
 }
 
 with test_tabs
@@ -198,4 +199,20 @@ test "what's hanging or damp isn't put away, and the winter says nothing of it" 
   tab = into_winter(recording)
   expect holdings(tab) == held and not tab.screen().contains("put away")
   expect tab.texts(css("#verdict")) == ["Winter lasts 80 days, and your pantry is empty."]
+}
+
+test "on a phone, the winter outlasts a few taps too many on Wait" {
+  tab = open_phone("/?autumn=1&jays=wily", 390, 844)
+  tab.store(:tab, "game", json.encode(at_step(with_two_dry(start(:wily)), 297)))
+  tab.reload()
+  button = tab.bounding_box("Wait 1")
+  for _ in 0..5 {
+    tap_at(tab, Point { x: button.x + button.width / 2.0, y: button.y + 6.0 })
+    wait(600ms)
+  }
+
+  expect tab.texts(css("#true-map #food")) == ["10 of 80 days"]
+  wait(2400ms)
+  tab.tap("Try this one again")
+  expect tab.address() == "/?autumn=1&jays=wily" and tab.is_visible("Shower in 47 steps")
 }
