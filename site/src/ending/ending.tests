@@ -216,3 +216,38 @@ test "on a phone, the winter outlasts a few taps too many on Wait" {
   tab.tap("Try this one again")
   expect tab.address() == "/?autumn=1&jays=wily" and tab.is_visible("Shower in 47 steps")
 }
+
+const winter_buttons = ["Play a new plain autumn", "Play a new wily autumn", "Try this one again"]
+
+type LastMove = button | key | errand
+
+// The last step is played at once, so no time has passed in the winter when this returns.
+fn make_last_move(tab: BrowserTab, move: LastMove) {
+  match move {
+    :button => tab.click("Wait 5")
+    :key => tab.press("1")
+    :errand => {
+      tab.click("Hollow")
+      tab.click(css(".deed", text: "Pretend to bury 3"))
+    }
+  }
+}
+
+test "however winter comes, none of its buttons can be pressed for two seconds, and then all can" {
+  set_time_limit(120s)
+  at_hollow = after(start(each(:plain, Temper.wily)), [:visit(:hollow, :pretend)])
+  tab = open_saved(at_step(at_hollow, 299))
+  make_last_move(tab, each(LastMove.all))
+  expect tab.count(css(".winter button")) == winter_buttons.size
+  expect winter_buttons.all(label => tab.is_disabled(label))
+  wait(1900ms)
+  expect winter_buttons.all(label => tab.is_disabled(label))
+  wait(100ms)
+  expect winter_buttons.all(label => tab.is_enabled(label))
+}
+
+test "a reloaded winter has no pause" {
+  tab = into_winter(start(:plain))
+  tab.reload()
+  expect winter_buttons.all(label => tab.is_enabled(label))
+}
