@@ -59,6 +59,9 @@ says what went where.
 - It applies to games that were saved before this rule. A best score stays until it's beaten, which
   a finished game can do when its tab is reloaded.
 
+For two seconds after winter comes, its three buttons are dimmed, and can't be pressed in any way. A
+reloaded winter has no such pause.
+
 ### Wily autumns
 
 That's a plain autumn, which is what a first visit gets. "New autumn" and the winter also offer a

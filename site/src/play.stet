@@ -101,8 +101,18 @@ fn take_step() {
   if @game.is_over() {
     saves.forget(@recording)
     note_score()
+    let_winter_settle()
   }
 }
+
+// The winter's buttons may come up under a finger that's still tapping Wait.
+action let_winter_settle() {
+  restart if running
+
+  await sleep(2s)
+}
+
+pub live is_winter_settling = let_winter_settle.running
 
 fn show_move(from: Spot, to: Spot, errand: Errand) {
   @gait = if to != from { :running } else if errand == :wait { :sitting } else { :working }

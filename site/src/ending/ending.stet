@@ -47,12 +47,15 @@ view Verdict() {
         for kind in Temper.all {
           <button
             class={if kind == temper { "primary" } else { "other" }}
+            disabled={play.is_winter_settling}
             on.click={play.start_new(kind)}
           >
             "Play a new {kind.name} autumn"
           </button>
         }
-        <button class="other" on.click={play.start_over()}>"Try this one again"</button>
+        <button class="other" disabled={play.is_winter_settling} on.click={play.start_over()}>
+          "Try this one again"
+        </button>
       </div>
       <p id="difference">
         "In a wily autumn, unlike a plain one, the jays tail you and doubt a place once they're fooled there."

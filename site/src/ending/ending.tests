@@ -51,6 +51,7 @@ test "a thief's card owns up, and the same autumn can be tried again" {
   expect tab.texts(css("#map-pip p"))
     == ["Wrong about 0 of 7 places.", "Stole 2 mushrooms, and was fooled 0 times."]
   expect tab.has_text(css("#map-madge"), "Stole 0 mushrooms")
+  wait(2s)
   run(tab, ["Try this one again"])
   expect tab.texts(css("#day, #outlook")) == ["Day 1 of 5", "Shower in 47 steps"]
   tab.reload()
@@ -79,6 +80,7 @@ test "a new autumn has its own address" {
   set_time_limit(120s)
   tab = open_game()
   pass_steps(tab, 300)
+  wait(2s)
   tab.click("Play a new plain autumn")
   expect tab.is_visible("Day 1 of 5")
   expect tab.address().starts_with("/?autumn=") and tab.address() != "/?autumn=1"
