@@ -1,11 +1,9 @@
 // A game in which a squirrel dries and hides mushrooms, while jays remember what they see.
 import icons { Icon }
-import page
 import widgets/dialog
 import widgets/floating
 import widgets/menus
 import widgets/shortcuts { Command }
-import widgets/toasts
 import widgets/tooltips
 import ./ending/ending { Ending }
 import ./help { Help }
@@ -16,6 +14,7 @@ import ./panels/pantry { Pantry }
 import ./panels/paws { Paws }
 import ./panels/watchers { Watchers }
 import ./play
+import ./refusals { Refusals }
 import ./rules/game { Game }
 import ./rules/harvest { Harvest }
 import ./rules/jay { Temper }
@@ -76,24 +75,6 @@ view Page() {
     <tooltips.Tooltips popup_class="tip" delay={120ms}/>
     <Refusals/>
   </main>
-}
-
-// Refusals keep to the half of the window that Wait and Stop aren't in.
-view Refusals() {
-  var is_at_top = false
-
-  task keep_clear {
-    restart on play.game.is_over()
-
-    await next_draw()
-    loop {
-      buttons = page.rect("#time-buttons") else return
-      @is_at_top = buttons.y > F64(Window.size().1) / 2.0
-      await Window.wait_for(["scroll", "resize"])
-    }
-  }
-
-  <toasts.ToastList class.at-top={@is_at_top}/>
 }
 
 view Header() {

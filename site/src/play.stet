@@ -1,7 +1,7 @@
 // The game that's being played, and all the ways to change it.
 import router
-import widgets/toasts
 import ./art/animals { Gait }
+import ./refusals
 import ./rules/advice { advise }
 import ./rules/errand { Errand }
 import ./rules/game { Game }
@@ -11,7 +11,6 @@ import ./rules/recording { Recording, Seed }
 import ./rules/winter { days_of_food }
 import ./rules/wood { Spot }
 import ./saves
-import ./words
 
 // The scene's transitions last as long, through --step in style.css.
 const step_time = 260ms
@@ -65,7 +64,7 @@ fn start(seed: Seed, temper: Temper) {
 pub fn send(errand: Errand) {
   match plan_for(errand).outcome {
     :done(_) => @game.send(errand)
-    :in_vain(snag) => toasts.show(words.snag(snag), duration: 3s)
+    :in_vain(snag) => refusals.show(snag)
   }
 
   run_errands()
