@@ -1,3 +1,4 @@
+import json
 import random
 import test_tabs { BrowserTab, css, open_tab, wait }
 import ./rules/errand { Errand }
@@ -230,4 +231,63 @@ test "a game that ended before there was putting away gains by it, and can beat 
   expect reopened.has_text(css("#best"), "plain autumn is {best} days.")
   expect finish(start(:plain)).ends_with("plain autumn is {best} days.")
   expect finish(start(:wily)).ends_with("wily autumn is 0 days.")
+}
+
+// The tab that's returned has played to step 5, and another has carried its game on to step 20.
+fn left_behind() -> BrowserTab {
+  tab = open_game()
+  pass_steps(tab, 5)
+  other = open_tab("/")
+  pass_steps(other, 15)
+  other.close()
+  tab
+}
+
+test "a game that the bare address resumed is still there after a reload" {
+  tab = left_behind()
+  tab.visit("/")
+  expect tab.is_visible("Shower in 27 steps")
+  tab.reload()
+  expect tab.is_visible("Shower in 27 steps")
+  run(tab, ["Wait 1"])
+  expect steps_played(open_game(), 1) == 21
+}
+
+test "a tab that's left behind keeps its own game, even after a look at another autumn" {
+  tab = left_behind()
+  tab.reload()
+  expect steps_played(tab, 1) == 5
+  for link in ["/?autumn=2", "/?autumn=1&jays=wily", "/?autumn=1"] { tab.visit(link) }
+  expect steps_played(tab, 1) == 5
+
+  // Once it has caught up, the later game is its own.
+  for link in ["/", "/?autumn=2", "/?autumn=1"] { tab.visit(link) }
+  expect steps_played(tab, 1) == 20
+}
+
+test "a tab that has made no move stays at step 0 when it's reloaded" {
+  tab = open_game()
+  pass_steps(open_game(), 5)
+  tab.reload()
+  expect steps_played(tab, 1) == 0
+}
+
+// A test's Back loads the page afresh, so this does what a browser does with one that it has kept.
+test "a page that Back brings out of memory has the same game after a reload" {
+  tab = open_game()
+  pass_steps(tab, 5)
+  tab.hide()
+  tab.store(:tab, "game", json.encode(at_step(start(:plain), 20)), is_heard: false)
+  tab.show()
+  expect steps_played(tab, 1) == 5
+  tab.reload()
+  expect steps_played(tab, 1) == 5
+}
+
+test "a winter is still there after a look at another autumn" {
+  tab = open_saved(at_step(start(:plain), 299))
+  run(tab, ["Wait 1"])
+  tab.visit("/?autumn=2")
+  tab.visit("/?autumn=1")
+  expect tab.is_visible("Try this one again")
 }
