@@ -291,3 +291,47 @@ test "a winter is still there after a look at another autumn" {
   tab.visit("/?autumn=1")
   expect tab.is_visible("Try this one again")
 }
+
+type Visit = bare | kind_only | plain | wily | another | back | new_tab | step | give_up
+
+// All that a player can see of which game this is, and how far it has got.
+fn game_shown(tab: BrowserTab) -> (Text, List<Text>) {
+  (tab.address(), tab.texts(css("#day, #outlook, #ledger dd")))
+}
+
+test "however two tabs came by their games, a reload changes neither" {
+  set_time_limit(240s)
+  var tabs = [left_behind(), open_wily()], rng = random.new(each(0..3))
+  var visits = Visit.all.flat_map(visit => List.filled(if visit == :step { 6 } else { 2 }, visit))
+  rng.shuffle(edit visits)
+  for visit in visits {
+    which = rng.below(2)
+    tab = tabs[which]
+    match visit {
+      :bare => tab.visit("/")
+      :kind_only => tab.visit("/?jays=wily")
+      :plain => tab.visit("/?autumn=1")
+      :wily => tab.visit("/?autumn=1&jays=wily")
+      :another => tab.visit("/?autumn=2")
+      :back => {
+        tab.visit("/?autumn=3")
+        tab.back()
+      }
+      :new_tab => {
+        tab.close()
+        tabs[which] = open_tab(if rng.below(2) == 0 { "/" } else { "/?autumn=1" })
+      }
+      :step => run(tab, [if rng.below(2) == 0 { "Wait 1" } else { "Pick in the moss" }])
+      :give_up => {
+        run(tab, ["New autumn", "Plain autumn"])
+        if tab.is_visible("Leave it") { tab.click("Leave it") }
+      }
+    }
+
+    for each_tab in tabs {
+      shown = game_shown(each_tab)
+      each_tab.reload()
+      expect game_shown(each_tab) == shown
+    }
+  }
+}
