@@ -92,6 +92,10 @@ An autumn's address resumes its game, and the bare address resumes the latest of
 with `jays` but no number resumes the latest of that kind, or else starts one. Errands that were
 still lined up aren't kept.
 
+A reload shows the game that the tab was showing, at its step, however the tab came by it. So a tab
+that's left behind keeps its own game, even if another has carried that game on, and a move there
+makes it the one that resumes. To catch up, send it to the bare address.
+
 ## The rules, and what's proved
 
 These hold in both kinds of autumn, and the main claims are in site/src/rules/laws.stet. A jay's

@@ -40,6 +40,16 @@ task show_seed {
   }
 }
 
+// Back can bring this page out of the browser's memory after a later one has saved another game in
+// the tab, so this is done whenever the page comes into view.
+task keep_for_reload {
+  loop {
+    saves.keep_for_reload(@recording)
+    await Window.wait_for(["visibilitychange"])
+    while not Window.is_visible() { await Window.wait_for(["visibilitychange"]) }
+  }
+}
+
 // A finished game is played again when it's opened, and may score more than it did under older
 // rules.
 task score_finished_save {

@@ -6,7 +6,10 @@ import ./rules/jay { Temper }
 import ./rules/recording { Recording, Seed, autumn_count }
 import ./rules/shelf { Shelf }
 
-live this_tab = storage.slot<Recording?>("game", none, area: :tab)
+// A tab's two games differ while it's only looking at another autumn.
+live on_screen = storage.slot<Recording?>("game", none, area: :tab)
+live last_played = storage.slot<Recording?>("played", none, area: :tab)
+
 live unfinished = storage.slot("unfinished", Shelf())
 live best_plain = storage.slot("best", 0)
 live best_wily = storage.slot("best_wily", 0)
@@ -26,8 +29,17 @@ pub fn note_score(temper: Temper, days: Int) {
 }
 
 pub fn keep(recording: Recording) {
-  @this_tab.set(copy recording)
+  @on_screen.set(copy recording)
+  @last_played.set(copy recording)
   if not recording.steps.is_empty() { @unfinished.change(it => it.keep(recording)) }
+}
+
+// Has a reload bring this game back, without making it the latest for any other tab.
+pub fn keep_for_reload(recording: Recording) {
+  @on_screen.set(copy recording)
+  @last_played.change(it => {
+    if it is some(played) and played.is_of(recording.seed, recording.temper) { it = copy recording }
+  })
 }
 
 // After this, only a reload of its own tab brings the game back.
@@ -48,7 +60,10 @@ pub fn opening() -> Recording {
     return Recording { seed: random_seed(), temper }
   }
 
-  if @this_tab.value is some(recording) and recording.is_of(seed, temper) { return recording }
+  for own in [@on_screen.value, @last_played.value] {
+    if own is some(recording) and recording.is_of(seed, temper) { return recording }
+  }
+
   games.last_where(game => game.is_of(seed, temper)) else Recording { seed, temper }
 }
 
