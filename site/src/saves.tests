@@ -335,3 +335,15 @@ test "however two tabs came by their games, a reload changes neither" {
     }
   }
 }
+
+test "leaving a winter keeps a second try at that autumn, even one that began the same way" {
+  set_time_limit(120s)
+  tab = open_saved(at_step(start(:plain), 300))
+  second_try = open_game()
+  pass_steps(second_try, 5)
+  second_try.close()
+  clicks: List<Str> =
+    each(["Play a new plain autumn"], ["Try this one again"], ["New autumn", "Wily autumn"])
+  run(tab, clicks)
+  expect tab.is_visible("Day 1 of 5") and steps_played(open_game(), 1) == 5
+}
