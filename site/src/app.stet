@@ -18,11 +18,15 @@ import ./refusals { Refusals }
 import ./rules/game { Game }
 import ./rules/harvest { Harvest }
 import ./rules/jay { Temper }
+import ./saves
 import ./scene/scene { Scene }
 import ./words
 
 // Every theft is part of a step, whose laws allow it only as its thief's raid lands.
 claim never uses Harvest.steal except [Game.advance]
+
+// A save is dropped only by the step that finishes its game, or once the player agrees to leave it.
+claim never uses saves.forget except [play.take_step, offer_new_autumn]
 
 type Shortcut = wait(steps: Int) | stop | help
 
