@@ -26,7 +26,8 @@ import ./words
 claim never uses Harvest.steal except [Game.advance]
 
 // A save is dropped only by the step that finishes its game, or once the player agrees to leave it.
-claim never uses saves.forget except [play.take_step, offer_new_autumn]
+claim never uses saves.forget except [play.take_step, play.give_up]
+claim before play.give_up() { dialog.confirm returned true }
 
 type Shortcut = wait(steps: Int) | stop | help
 
@@ -61,6 +62,7 @@ action offer_new_autumn(temper: Temper) {
       accept: "Leave it",
     )
     if not is_sure { return }
+    play.give_up()
   }
 
   play.start_new(temper)

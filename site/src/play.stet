@@ -58,12 +58,13 @@ task score_finished_save {
 
 fn note_score() { saves.note_score(@game.temper, days_of_food(@game.harvest)) }
 
+pub fn give_up() { saves.forget(@recording) }
+
 pub fn start_new(temper: Temper) { start(saves.random_seed(), temper) }
 
 pub fn start_over() { start(@recording.seed, @recording.temper) }
 
 fn start(seed: Seed, temper: Temper) {
-  saves.forget(@recording)
   @recording = Recording { seed, temper }
   saves.keep(@recording)
   @game = Game(seed, temper: temper)
