@@ -137,3 +137,85 @@ test "no refusal contradicts what the player can see" (seed: Seed) {
     _ = carry_out(edit game, players.whim(game, edit rng))
   }
 }
+
+// The game at each step from now until the squirrel has run its errands and got to this one's spot.
+fn moments_until(take game: Game, errand: Errand) -> List<Game> {
+  var moments: List<Game> = [copy game]
+  game.send(errand)
+  while game.is_busy() and (game.errands.size > 1 or errand.spot() != game.squirrel) {
+    game.advance()
+    moments.push(copy game)
+  }
+
+  moments
+}
+
+// If any of the last dry ones is still on the twig, only rain can have made it damp.
+fn shower_gets_the_last(moments: [Game], twig: Twig) -> Bool {
+  last_dry = moments.last_where(it => it.harvest.count_dry(:hanging(twig)) > 0) else return false
+  on_arrival = moments[moments.size - 1].harvest.mushrooms
+  for i, it in last_dry.harvest.mushrooms {
+    if it.place == :hanging(twig) and it.is_dry() and on_arrival[i].place == it.place {
+      return true
+    }
+  }
+
+  false
+}
+
+fn jay_gets_the_last(moments: [Game], cache: Cache) -> Bool {
+  var is_stolen = false
+  for entry in moments[moments.size - 1].diary[moments[0].diary.size..] {
+    match entry.event {
+      :searched(_, place, stolen) if place == cache and stolen > 0 => is_stolen = true
+      :visited(place, :dig_up, _, _, _) if place == cache => is_stolen = false
+      else => {}
+    }
+  }
+
+  is_stolen
+}
+
+// Lines up a few errands and spells of waiting, each chosen for when its turn comes.
+fn with_a_queue(take game: Game, edit rng: random.Rng) -> Game {
+  for _ in 0..rng.below(7) {
+    if rng.below(3) == 0 {
+      for _ in 0..rng.between(1, 30) { game.send(:wait) }
+    } else {
+      game.send(players.whim(finished(copy game), edit rng))
+    }
+  }
+
+  game
+}
+
+test "whatever is lined up, a shower or a jay is blamed just when it gets the last dry ones" {
+  set_time_limit(240s)
+  errands =
+    Twig.all.map(twig => Errand.tend(twig)) + Cache.all.map(cache => Errand.visit(cache, :dig_up))
+  var given = Set<Snag>()
+  for seed in 1..=40 {
+    var game = Game(seed, temper: Temper.all[seed % 2]), rng = random.new(seed)
+    while not game.is_over() {
+      queued = with_a_queue(copy game, edit rng)
+      for errand in errands {
+        :in_vain(snag) = rehearse(queued, errand).outcome else continue
+        if snag is :too_late | :paws_full | :twig_full { continue }
+        moments = moments_until(copy queued, errand)
+        expect snag == match errand {
+          :tend(twig) if shower_gets_the_last(moments, twig) => :soaked_first
+          :tend(twig) if moments[moments.size - 1].harvest.count(:hanging(twig)) > 0 => :not_dry_yet
+          :visit(cache, _) if jay_gets_the_last(moments, cache) => :robbed_first
+          :visit(_, _) => :nothing_to_dig
+          else => :none_carried(:damp)
+        }
+
+        given.add(snag)
+      }
+
+      _ = carry_out(edit game, players.whim(game, edit rng))
+    }
+  }
+
+  expect given.size == 5
+}
