@@ -26,6 +26,9 @@ turn, not counting waits. Tab and Enter work too, 1 and 5 wait, and S stops.
 - An errand that would come to nothing is refused, and a notice says why for three seconds. Only the
   newest shows. It keeps to the half of the window that Wait and Stop aren't in, and clicks and taps
   go through it. If the game can't be saved, that notice lies over the title until it's dismissed.
+- A refusal allows for the errands that are lined up. If a shower or a jay gets the last dry
+  mushrooms at a place before the squirrel arrives, the notice, tooltip or menu says so, even of ones
+  that are yet to be dried or hidden. It doesn't if your own errands take them.
 - The pointer goes through a tooltip too, to whatever lies under it.
 - Your paws and each twig hold four mushrooms, and a hiding place holds six.
 - A shower soaks whatever is hanging, but jays see nothing in the rain, or while they're raiding.

@@ -6,7 +6,7 @@ import ./rules/advice { advise }
 import ./rules/errand { Errand }
 import ./rules/game { Game }
 import ./rules/jay { Temper }
-import ./rules/plan { Plan, finished, rehearse }
+import ./rules/plan { Plan, foresee }
 import ./rules/recording { Recording, Seed }
 import ./rules/winter { days_of_food }
 import ./rules/wood { Spot }
@@ -24,9 +24,9 @@ pub var faces_left = false
 pub var considered: Errand? = none
 
 // Every button has a plan, and they all start from here, so the queue is played out only once.
-live after_errands = finished(@game)
+live after_errands = foresee(@game)
 
-pub fn plan_for(errand: Errand) -> Plan { rehearse(@after_errands, errand) }
+pub fn plan_for(errand: Errand) -> Plan { @after_errands.plan(errand) }
 
 pub live advice = advise(@game)
 

@@ -1,7 +1,7 @@
 import json
 import random
 import ./harvest { Tally }
-import ./plan { finished }
+import ./players { finished }
 import ./players { Style }
 import ./recording { Recording, Seed }
 import ./wood { Patch, Perch, Spot }

@@ -1,6 +1,6 @@
 import random
 import ./jay { Temper }
-import ./players
+import ./players { finished, rehearse }
 import ./recording { Seed }
 import ./wood { Cache, Patch }
 
@@ -113,7 +113,11 @@ fn rings_true(snag: Snag, errand: Errand, game: Game, steps: Int) -> Bool {
     (:nothing_growing, :pick(patch)) => game.patches.growing(patch).is_empty()
     (:twig_full, :tend(twig)) => harvest.count(:hanging(twig)) == 4
     (:not_dry_yet, :tend(twig)) => harvest.count_dry(:hanging(twig)) == 0
-    (:soaked_first, :tend(twig)) => harvest.count_dry(:hanging(twig)) > 0
+    // One may be dry now, or be about to dry before the shower.
+    (:soaked_first, :tend(twig)) => game.weather.showers.any(start => {
+      until_rain = start - game.step
+      until_rain < steps and harvest.at(:hanging(twig)).any(it => it.sun_needed <= until_rain)
+    })
     (:cache_full, :visit(cache, _)) => harvest.count(:hidden(cache)) == 6
     (:nothing_to_dig, :visit(cache, _)) => harvest.count_dry(:hidden(cache)) == 0
     (:robbed_first, :visit(cache, _)) => harvest.count_dry(:hidden(cache)) > 0

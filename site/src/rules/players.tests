@@ -2,7 +2,7 @@
 import random { Rng }
 import ./errand { Deed, Errand }
 import ./game { Game }
-import ./plan { Plan, rehearse }
+import ./plan { Plan, foresee }
 import ./recording { Recording, Seed }
 import ./wood { Cache, Patch, Twig }
 
@@ -22,6 +22,14 @@ pub fn record(seed: Seed, style: Style) -> Recording {
 
   recording
 }
+
+// The game once the squirrel has run all of its errands.
+pub fn finished(take game: Game) -> Game {
+  while game.is_busy() { game.advance() }
+  game
+}
+
+pub fn rehearse(game: Game, errand: Errand) -> Plan { foresee(game).plan(errand) }
 
 fn next_errand(game: Game, style: Style) -> Errand {
   if style == :sly and way_to_bluff(game) is some(errand) { return errand }

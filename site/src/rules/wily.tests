@@ -3,8 +3,7 @@ import random
 import ./errand { Entry, Errand, Event }
 import ./game { Game }
 import ./jay { Jay, Name, Temper }
-import ./plan { finished }
-import ./players
+import ./players { finished }
 import ./recording { Seed }
 import ./winter { days_of_food, times_fooled }
 import ./wood { Cache }

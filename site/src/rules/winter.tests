@@ -1,5 +1,5 @@
 import ./errand { Entry, Errand, Event }
-import ./plan { finished }
+import ./players { finished }
 import ./players { Style }
 
 expect [39, 40, 79, 80, 99, 100].map(fate) == [:bare, :lean, :lean, :fed, :fed, :feasting]
