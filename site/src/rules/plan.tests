@@ -223,3 +223,23 @@ test "whatever is lined up, a shower or a jay is blamed just when it gets the la
 
   expect given.size == 5
 }
+
+fn line_up_waits(edit game: Game, until: Int) {
+  for _ in finished(copy game).step..until { game.send(:wait) }
+}
+
+test "a jay is blamed for a store that it steals in the very step in which it's hidden" {
+  var game = Game(1, temper: :wily)
+  for errand in [Errand.visit(:hollow, :pretend), :pick(:moss), :tend(:treetop)] {
+    game.send(errand)
+  }
+
+  line_up_waits(edit game, 40)
+  game.send(:tend(:treetop))
+
+  // The Hollow is five steps away, and Pip lands there at step 56.
+  line_up_waits(edit game, 51)
+  game.send(:visit(:hollow, :hide(:dry)))
+  expect finished(copy game).step == 56
+  expect rehearse(game, :visit(:hollow, :dig_up)).outcome == :in_vain(:robbed_first)
+}
