@@ -17,23 +17,18 @@ been tried only in Chromium.
 Click mushrooms to pick them, a sunny twig to hang them, and the twig again once they sparkle. Then
 click a hiding place, where you can hide them, dig them up or only pretend. Time passes only while
 the squirrel runs, works or waits, and clicks line up as errands. A badge gives each place its first
-turn, not counting waits. Tab and Enter work too, 1 and 5 wait, and S stops.
+turn, not counting waits. Tab and Enter work too, 1 and 5 wait, and S stops, though it does nothing
+while a menu is open.
 
 - Beams show what each jay can see now. A green label means that none will see by the time you get
   there.
 - Every hiding place shows its name. On a phone, a twig shows its own only while the coach is naming
   it.
-- An errand that would come to nothing is refused, and a notice says why for three seconds. Only the
-  newest shows. It keeps to the half of the window that Wait and Stop aren't in, and clicks and taps
-  go through it. If the game can't be saved, that notice lies over the title until it's dismissed.
-- A refusal allows for the errands that are lined up. If a shower or a jay gets the last dry
-  mushrooms at a place before the squirrel arrives, the notice, tooltip or menu says so, even of ones
-  that are yet to be dried or hidden. It doesn't if your own errands take them.
-- The pointer goes through a tooltip too, to whatever lies under it.
 - Your paws and each twig hold four mushrooms, and a hiding place holds six.
 - A shower soaks whatever is hanging, but jays see nothing in the rain, or while they're raiding.
 - Each jay raids once a day, and takes all that's dry from one place. Old Gall tries a second place
-  if the first is empty.
+  if the first is empty. The coach's advice to pretend elsewhere is the same for him, though one
+  empty decoy won't stop him.
 - To a jay, the richest place is the one with the most mushrooms, whatever their kind, so cheap ones
   make good decoys. In a tie, it prefers the place that it saw used first.
 - A pretense looks like three mushrooms. A jay doesn't know how much a place holds, so its count has
@@ -43,6 +38,20 @@ turn, not counting waits. Tab and Enter work too, 1 and 5 wait, and S stops.
   or rot also had a part. Each of Old Gall's tries is a search.
 - A damp mushroom spoils only in a hiding place, and never in your paws or on a twig.
 - Only what's dry and hidden counts in winter, and that includes what you put away as it comes.
+
+### Notices and tooltips
+
+No notice or tooltip takes a click or a tap that's meant for the game.
+
+- An errand that would come to nothing is refused, and a notice says why for three seconds. Only the
+  newest shows, and it keeps to the half of the window that Wait and Stop aren't in.
+- The pointer goes through a refusal or a tooltip, to whatever lies under it.
+- If the game can't be saved, that notice lies over the title until it's dismissed.
+- Notices, tooltips and menus allow for the errands that are lined up. "In 6 steps" counts from the
+  end of those, while the countdowns to shade, showers and raids count from now.
+- If a shower or a jay gets the last dry mushrooms at a place before the squirrel arrives, that's
+  the reason given, even if they're yet to be dried or hidden. It isn't if your own errands take
+  them.
 
 ### When winter comes
 
@@ -188,13 +197,14 @@ fooled no more often than it finds nothing.
   up a pretense or a dig. The rest of it is only tested.
 - The figures and doubts for each jay's winter map, and the countdown to a raid, are proved. The
   pantry's own map, the verdict, the winter's line on what was put away, each jay's totals, the
-  green labels, the warnings and all drawing are only tested.
+  green labels, the warnings, the reasons for refusals and all drawing are only tested.
 - The mushrooms that the coach points to are proved to be there, and a jay that it says is tailing
   you really is. It never just says to hide them while you're tailed. Whether a jay is really after
   the store that it names, which advice comes first, and the wording are only tested.
-- Saving a game is proved never to replace an unfinished game of the other kind. Otherwise, that
-  games and best scores are kept, and that the right game comes back, is only tested. REVIEWS.md has
-  cases in which a game is lost or goes back to an earlier step.
+- Saving a game is proved never to replace an unfinished game of the other kind. The compiler checks
+  that a save is dropped only as a step is played or a game is given up, and giving up is proved to
+  follow a yes. Otherwise, that games and best scores are kept, and that the right game comes back,
+  is only tested.
 - The rules bind every public method of Game, including one that's added later. The compiler checks
   that other modules change a game only through the methods that package.stet lists, and that every
   theft is made inside a step. Replacing the whole game, as a new autumn does, is outside the rules.
@@ -206,12 +216,14 @@ fooled no more often than it finds nothing.
 **Tests.** rules/model.tests has a plain model of the game, with its own copy of those tables. An
 erratic player plays hundreds of autumns of each kind on both, and the mushrooms, the jays, their
 doubts, the diary, the times fooled and what's put away have to agree after every step. Such games
-also check that each plan and warning comes true, that the coach names the next theft, and that a
-save replays to the same game. Page tests play through what's drawn, read the figures back, and come
-and go between autumns and tabs. In windows from 360 to 1920 pixels wide, they check that each label
-is inside the picture, is clear of the others and of the patches, and leaves about two thirds or
-more of each hiding place in view. Three simple players check the balance of a plain autumn: one
-that ignores the jays goes hungry, and those that sneak or bluff do more than twice as well.
+also check that each plan and warning comes true, that the coach names the next theft, that a shower
+or a jay is rightly blamed behind any queue, and that a save replays to the same game. Page tests
+play through what's drawn, read the figures back, time the winter's pause, and come and go between
+autumns and tabs, reloading as they go. They check what notices and tooltips cover, and what the
+pointer reaches under them. In windows from 360 to 1920 pixels wide, they check that each label is
+inside the picture, is clear of the others and of the patches, and leaves about two thirds or more
+of each hiding place in view. Three simple players check the balance of a plain autumn: one that
+ignores the jays goes hungry, and those that sneak or bluff do more than twice as well.
 
 ## The code
 
