@@ -31,6 +31,19 @@ test "a twig shows how dry each mushroom is, and gives back only the dry ones" {
   expect paws(tab) == ["dry"]
 }
 
+test "full paws can't pick, but can swap with a full twig" {
+  tab = open_game()
+  run(tab, ["Pick in the moss", "Pick in the clover", "Treetop"])
+  run(tab, ["Pick in the ferns", "Pick in the pine needles"])
+  expect tab.is_visible("Shower in 19 steps")
+  tab.click("Pick in the moss")
+  expect tab.is_visible("Your paws are full.")
+  expect tab.attribute("Treetop", "data-tip") == "Hang 4 and take 4 dry, in 9 steps. Never shaded."
+  run(tab, ["Treetop"])
+  expect tab.is_visible("Shower in 10 steps") and paws(tab) == ["dry", "dry", "dry", "dry"]
+  expect tab.is_visible("You hung 4 on the Treetop, and took 4.")
+}
+
 test "a click that would do nothing says why, and the squirrel stays put" {
   tab = open_game()
   tab.click("Treetop")
@@ -86,6 +99,18 @@ test "the game can be played from the keyboard" {
   tab.press("s")
   wait(2s)
   expect tab.is_visible("Shower in 36 steps")
+}
+
+test "S does nothing while a menu is open, and the keys work again once it's closed" {
+  tab = open_game()
+  tab.press("5")
+  tab.click("Log")
+  tab.press("s")
+  wait(2s)
+  expect tab.is_visible(role(:menu)) and tab.is_visible("Shower in 42 steps")
+  tab.press("escape")
+  tab.press("?")
+  expect tab.is_visible(role(:dialog, "How to play"))
 }
 
 test "the help gives each mushroom's figures, and the keys rest while it's open" {

@@ -1,5 +1,5 @@
-import test_tabs { BrowserTab, css }
-import ./steps { after, at_step, open_saved, start, with_two_dry }
+import test_tabs { BrowserTab, css, wait }
+import ./steps { after, at_step, open_game, open_saved, pass_steps, start, with_two_dry }
 
 with test_tabs
 
@@ -31,4 +31,26 @@ test "a store that a jay will raid during a wait isn't called empty, unless it's
 
   for label in ["Wait 5", "Wait 5", "Hollow"] { tab.click(label) }
   expect tab.texts(css(".choice", showing: "Dig up")) == ["Dig up {reason}"]
+}
+
+test "an errand is offered for as long as it can end by winter" {
+  tab = open_saved(at_step(start(:plain), 298))
+  expect tab.attribute("Pick in the moss", "data-tip") == "Pick 3, in 2 steps."
+  pass_steps(tab, 1)
+  expect tab.attribute("Pick in the moss", "data-tip")
+    == "Winter will be here before you could do that."
+  expect tab.is_visible("Winter in 1 step")
+}
+
+test "only the newest refusal shows, and it has its own three seconds" {
+  tab = open_game()
+  tab.click("Treetop")
+  expect tab.texts(css(".toast span")) == ["You have no damp mushrooms."]
+  wait(1s)
+  for _ in 0..2 { tab.click("Pick in the moss") }
+  expect tab.texts(css(".toast span")) == ["There's nothing here to pick."]
+  wait(2500ms)
+  expect tab.texts(css(".toast span")) == ["There's nothing here to pick."]
+  wait(1500ms)
+  expect tab.texts(css(".toast span")).is_empty()
 }

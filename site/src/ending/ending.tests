@@ -15,6 +15,17 @@ with test_tabs
 expect explanation(80) == "Your pantry lasts 80 days, which is just enough."
 expect explanation(93) == "Your pantry lasts 93 days, with 13 to spare."
 
+fn headline_for(days: Int) -> Text { headline(winter.fate(days)) }
+
+test headline_for {
+  39  => "A long winter of chewing bark"
+  40  => "A lean winter"
+  79  => "A lean winter"
+  80  => "Fed until spring"
+  99  => "Fed until spring"
+  100 => "The fattest squirrel in the wood"
+}
+
 test "winter sets the pantry beside each jay's mistakes" {
   set_time_limit(120s)
   tab = open_with_two_dry()

@@ -29,3 +29,12 @@ test "each jay's own doubts are listed" {
   expect tab.texts(css(".doubts"))
     == ["Doubts the Old Nest.", "Doubts the Old Nest.", "Doubts the Hollow and the Old Nest."]
 }
+
+test "a jay has no raids left from its last time for setting off" {
+  (jay, step) = each(("madge", 258), ("gall", 272), ("pip", 288))
+  intent = css("#about-{jay} .intent")
+  tab = open_saved(at_step(start(:plain), step - 1))
+  expect tab.texts(intent) == ["Knows of nothing to steal."]
+  pass_steps(tab, 1)
+  expect tab.texts(intent) == ["Has no raids left before winter."]
+}

@@ -23,6 +23,24 @@ test "a jay that falls for a pretense is called fooled" {
   expect tab.texts(css(".callout")) == ["Pip is fooled!"]
 }
 
+test "a pretense that no jay sees is wasted, as its menu warns" {
+  tab = open_game()
+  tab.click("Stone")
+  expect tab.texts(css(".choice", showing: "Pretend")) == ["Pretend to bury 3 No jay will see."]
+  run(tab, [css(".deed", text: "Pretend to bury 3")])
+  expect tab.is_visible("Shower in 44 steps") and tab.texts(css(".callout")) == ["Nobody saw"]
+  expect tab.texts(css("#about-pip .intent")) == ["Knows of nothing to steal."]
+}
+
+test "a store that's hidden in the rain is called unseen" {
+  tab = open_game()
+  run(tab, ["Pick in the moss", "Treetop"])
+  pass_steps(tab, 31)
+  run(tab, ["Treetop"])
+  choose(tab, "Stump", "Hide 2 dry")
+  expect tab.texts(css(".callout")) == ["Unseen"] and tab.is_visible("Rain ends in 2 steps")
+}
+
 fn bubble(deed: Deed, seen_by: List<Name>, doubters: List<Name>) -> (Text, Mood)? {
   callout(:visited(:log, deed, 3, seen_by, doubters), []).map(it => (it.text, it.mood))
 }

@@ -82,6 +82,22 @@ test "damp mushrooms can be hidden against advice, and are gone by morning" {
   expect stock(tab, :stone).is_empty()
 }
 
+test "a hiding place takes as many as it has room for, and then says that it's full" {
+  tab = open_game()
+  run(tab, ["Pick in the moss", "Pick in the clover"])
+  choose(tab, "Log", "Hide 4 damp, to rot tonight")
+  run(tab, ["Pick in the pine needles", "Pick in the ferns"])
+  expect tab.is_visible("Shower in 29 steps") and paws(tab).size == 4
+  tab.click("Log")
+  expect tab.is_visible("Log · 4 of 6 · 8 steps")
+  run(tab, [css(".deed", text: "Hide 2 damp, to rot tonight")])
+  expect tab.is_visible("Shower in 21 steps") and paws(tab).size == 2
+  tab.click("Log")
+  expect tab.is_visible("Log · 6 of 6 · 1 step")
+  expect tab.texts(css(".deed")) == ["Hide dry", "Pretend to bury 3", "Dig up"]
+  expect tab.texts(css(".choice small"))[0] == "This hiding place is full."
+}
+
 test "a menu that's opened on the run allows for the errands ahead" {
   tab = open_game()
   tab.click("Pick in the ferns")
