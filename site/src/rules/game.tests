@@ -1,19 +1,10 @@
 import json
 import random
 import ./harvest { Tally }
-import ./players { finished }
+import ./helpers { dry_two, finished, run, searches, wait_until }
 import ./players { Style }
 import ./recording { Recording, Seed }
 import ./wood { Patch, Perch, Spot }
-
-fn run(edit game: Game, errands: [Errand]) {
-  for errand in errands { game.send(errand) }
-  game = finished(game)
-}
-
-fn wait_until(edit game: Game, step: Int) {
-  while game.step < step { run(edit game, [:wait]) }
-}
 
 pub fn advance_without_putting_away(edit game: Game) {
   if game.step == 299 { game.take_step() } else { game.advance() }
@@ -25,12 +16,9 @@ fn with_showers(showers: List<Int>) -> Game {
   game
 }
 
-// At step 29, the squirrel is on the Treetop with two dry mushrooms.
-fn with_two_dry(showers: List<Int>) -> Game {
+fn two_dry_at_29(showers: List<Int>) -> Game {
   var game = with_showers(showers)
-  run(edit game, [:pick(:moss), :tend(:treetop)])
-  wait_until(edit game, 28)
-  run(edit game, [:tend(:treetop)])
+  dry_two(edit game, taken_at: 29)
   game
 }
 
@@ -59,7 +47,7 @@ test "full paws leave the rest growing" {
 }
 
 test "dry mushrooms keep until winter, which ends the game" {
-  var game = with_two_dry([30])
+  var game = two_dry_at_29([30])
   run(edit game, [:visit(:nest, :hide(:dry))])
   wait_until(edit game, 300)
   run(edit game, [:pick(:moss)])
@@ -96,30 +84,30 @@ fn visit_under(edit game: Game, perch: Perch, cache: Cache, deed: Deed) {
 
 fn searches_by_nightfall(edit game: Game) -> List<Event> {
   wait_until(edit game, 60)
-  game.diary.map(entry => entry.event).filter(event => event is :searched(_, _, _))
+  searches(game).map(((_, search)) => search)
 }
 
 test "a jay steals what it saw hidden" {
-  var game = with_two_dry([])
+  var game = two_dry_at_29([])
   visit_under(edit game, :oak_west, :log, :hide(:dry))
   expect searches_by_nightfall(edit game) == [:searched(:pip, :log, 2)]
   expect game.harvest.count(:stolen(:pip, :log)) == 2
 }
 
 test "a jay doesn't raid what was hidden behind its back" {
-  var game = with_two_dry([])
+  var game = two_dry_at_29([])
   visit_under(edit game, :oak_east, :log, :hide(:dry))
   expect searches_by_nightfall(edit game).is_empty()
 }
 
 test "a jay doesn't raid what was hidden in the rain" {
-  var game = with_two_dry([29])
+  var game = two_dry_at_29([29])
   visit_under(edit game, :oak_west, :log, :hide(:dry))
   expect searches_by_nightfall(edit game).is_empty()
 }
 
 test "a pretense draws a jay away from a poorer store" {
-  var game = with_two_dry([])
+  var game = two_dry_at_29([])
   visit_under(edit game, :oak_west, :log, :hide(:dry))
   visit_under(edit game, :oak_west, :leaves, :pretend)
   expect searches_by_nightfall(edit game) == [:searched(:pip, :leaves, 0)]
@@ -127,7 +115,7 @@ test "a pretense draws a jay away from a poorer store" {
 }
 
 test "a store that's moved in secret leaves the jay an empty hole" {
-  var game = with_two_dry([])
+  var game = two_dry_at_29([])
   visit_under(edit game, :oak_west, :log, :hide(:dry))
   visit_under(edit game, :oak_east, :log, :dig_up)
   visit_under(edit game, :oak_east, :leaves, :hide(:dry))
@@ -136,7 +124,7 @@ test "a store that's moved in secret leaves the jay an empty hole" {
 }
 
 test "pretending on top of a secret store gives it away" {
-  var game = with_two_dry([])
+  var game = two_dry_at_29([])
   visit_under(edit game, :oak_east, :log, :hide(:dry))
   visit_under(edit game, :oak_west, :log, :pretend)
   expect searches_by_nightfall(edit game) == [:searched(:pip, :log, 2)]
@@ -144,7 +132,7 @@ test "pretending on top of a secret store gives it away" {
 
 test "every hiding place keeps a dry mushroom through a shower and a night" {
   cache = Cache.all[each(0..Cache.all.size)]
-  var game = with_two_dry([29])
+  var game = two_dry_at_29([29])
   visit_under(edit game, :oak_west, cache, :hide(:dry))
   wait_until(edit game, 60)
   expect game.harvest.count_dry(:hidden(cache)) == 2
@@ -230,18 +218,6 @@ test "the diary accounts for every raid and belief" (seed: Seed, style: Style, w
   audit(game)
 }
 
-test "finishing the errands is just taking their steps" (seed: Seed) {
-  set_time_limit(120s)
-  var game = Game(seed), rng = random.new(seed)
-  while not game.is_over() {
-    for _ in 0..=rng.below(2) { game.send(players.whim(game, edit rng)) }
-    var stepped = copy game
-    while stepped.is_busy() { stepped.advance() }
-    game = finished(game)
-    expect game == stepped
-  }
-}
-
 test "a save replays to the same game, however errands were queued or called off" (seed: Seed) {
   set_time_limit(120s)
   temper = each(:plain, Temper.wily)
@@ -262,9 +238,7 @@ test "a save replays to the same game, however errands were queued or called off
 // The squirrel is at this spot with two dry boletes, and one step is left.
 fn on_the_brink(spot: Spot, temper: Temper = :plain) -> Game {
   var game = Game(1, temper: temper)
-  run(edit game, [:pick(:moss), :tend(:treetop)])
-  wait_until(edit game, 40)
-  run(edit game, [:tend(:treetop)])
+  dry_two(edit game)
   wait_until(edit game, 299)
   game.squirrel = spot
   game

@@ -1,21 +1,17 @@
 import random
+import ./helpers { finished, lined_up, rehearse, run }
 import ./jay { Temper }
-import ./players { finished, rehearse }
+import ./players
 import ./recording { Seed }
 import ./wood { Cache, Patch }
 
-fn after(errands: [Errand]) -> Game {
-  var game = Game(1)
-  for errand in errands { game.send(errand) }
-  game
-}
-
-fn snag_after(errands: [Errand], errand: Errand) -> Snag? {
-  if rehearse(after(errands), errand).outcome is :in_vain(snag) { snag } else { none }
+fn snag_behind(errands: [Errand], errand: Errand) -> Snag? {
+  plan = rehearse(lined_up(Game(1), errands), errand)
+  if plan.outcome is :in_vain(snag) { snag } else { none }
 }
 
 test "a plan starts where the squirrel's errands end" {
-  plan = rehearse(after([:pick(:moss)]), :visit(:hollow, :hide(:damp)))
+  plan = rehearse(lined_up(Game(1), [:pick(:moss)]), :visit(:hollow, :hide(:damp)))
   expect plan.start == :moss and plan.route == [:oak_foot, :hollow] and plan.steps() == 3
   expect plan.outcome is :done(:visited(:hollow, :hide(:damp), 2, _, _))
 }
@@ -25,19 +21,19 @@ test "each errand that's in vain has its own reason" {
   refill: List<Errand> = [:pick(:ferns), :pick(:needles)]
   hang = fill + [Errand.tend(:pine)]
   hide = Errand.visit(:log, :hide(:damp))
-  expect snag_after([:pick(:moss)], :pick(:moss)) == :nothing_growing
-  expect snag_after(fill, :pick(:ferns)) == :paws_full
-  expect snag_after([], :tend(:pine)) == :none_carried(:damp)
-  expect snag_after(hang, :tend(:pine)) == :not_dry_yet
-  expect snag_after(hang + refill, :tend(:pine)) == :twig_full
-  expect snag_after(fill, :visit(:log, :hide(:dry))) == :none_carried(:dry)
-  expect snag_after(fill + [hide] + refill + [hide], hide) == :cache_full
-  expect snag_after(fill + [hide], :visit(:log, :dig_up)) == :nothing_to_dig
+  expect snag_behind([:pick(:moss)], :pick(:moss)) == :nothing_growing
+  expect snag_behind(fill, :pick(:ferns)) == :paws_full
+  expect snag_behind([], :tend(:pine)) == :none_carried(:damp)
+  expect snag_behind(hang, :tend(:pine)) == :not_dry_yet
+  expect snag_behind(hang + refill, :tend(:pine)) == :twig_full
+  expect snag_behind(fill, :visit(:log, :hide(:dry))) == :none_carried(:dry)
+  expect snag_behind(fill + [hide] + refill + [hide], hide) == :cache_full
+  expect snag_behind(fill + [hide], :visit(:log, :dig_up)) == :nothing_to_dig
 }
 
 test "an errand can end on the very last step, and no later" {
-  expect snag_after(List.filled(298, Errand.wait), :pick(:moss)) is none
-  expect snag_after(List.filled(299, Errand.wait), :pick(:moss)) == :too_late
+  expect snag_behind(List.filled(298, Errand.wait), :pick(:moss)) is none
+  expect snag_behind(List.filled(299, Errand.wait), :pick(:moss)) == :too_late
 }
 
 test "the witnesses that a plan warns of are the jays that then remember" {
@@ -45,17 +41,14 @@ test "the witnesses that a plan warns of are the jays that then remember" {
   for _ in 0..each(0, 70, 130, 200) { game.send(:wait) }
   cache = each(:stump, :hollow, :nest, Cache.log)
   warned = rehearse(game, :visit(cache, :pretend)).witnesses()
-  game.send(:visit(cache, :pretend))
-  game = finished(game)
+  run(edit game, [:visit(cache, :pretend)])
   expect game.jays.filter(jay => jay.saw_used(cache)).map(jay => jay.name) == warned
 }
 
-// Runs an errand a step at a time, as the page does, and returns what the squirrel did, if
-// anything.
+// Runs an errand, and returns what the squirrel did, if anything.
 fn carry_out(edit game: Game, errand: Errand) -> Event? {
   written = game.diary.size
-  game.send(errand)
-  while game.is_busy() { game.advance() }
+  run(edit game, [errand])
   game.diary[written..].first_where(entry => entry.event.is_chore())?.event
 }
 
@@ -230,10 +223,7 @@ fn line_up_waits(edit game: Game, until: Int) {
 
 test "a jay is blamed for a store that it steals in the very step in which it's hidden" {
   var game = Game(1, temper: :wily)
-  for errand in [Errand.visit(:hollow, :pretend), :pick(:moss), :tend(:treetop)] {
-    game.send(errand)
-  }
-
+  game = lined_up(game, [:visit(:hollow, :pretend), :pick(:moss), :tend(:treetop)])
   line_up_waits(edit game, 40)
   game.send(:tend(:treetop))
 

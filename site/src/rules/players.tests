@@ -2,7 +2,8 @@
 import random { Rng }
 import ./errand { Deed, Errand }
 import ./game { Game }
-import ./plan { Plan, foresee }
+import ./helpers { rehearse }
+import ./plan { Plan }
 import ./recording { Recording, Seed }
 import ./wood { Cache, Patch, Twig }
 
@@ -22,14 +23,6 @@ pub fn record(seed: Seed, style: Style) -> Recording {
 
   recording
 }
-
-// The game once the squirrel has run all of its errands.
-pub fn finished(take game: Game) -> Game {
-  while game.is_busy() { game.advance() }
-  game
-}
-
-pub fn rehearse(game: Game, errand: Errand) -> Plan { foresee(game).plan(errand) }
 
 fn next_errand(game: Game, style: Style) -> Errand {
   if style == :sly and way_to_bluff(game) is some(errand) { return errand }

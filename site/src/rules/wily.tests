@@ -1,27 +1,15 @@
 // The rules of a wily autumn, played out in autumn 1.
 import random
-import ./errand { Entry, Errand, Event }
+import ./errand { Entry, Errand }
 import ./game { Game }
+import ./helpers { dry_two, fooled_by_winter, run, searches, wait_until }
 import ./jay { Jay, Name, Temper }
-import ./players { finished }
+import ./players
 import ./recording { Seed }
-import ./winter { days_of_food, times_fooled }
+import ./winter { days_of_food }
 import ./wood { Cache }
 
 fn wily() -> Game { Game(1, temper: :wily) }
-
-fn run(edit game: Game, errands: [Errand]) {
-  for errand in errands { game.send(errand) }
-  game = finished(game)
-}
-
-fn wait_until(edit game: Game, step: Int) { run(edit game, List.filled(step - game.step, :wait)) }
-
-fn dry_two(edit game: Game) {
-  run(edit game, [:pick(:moss), :tend(:treetop)])
-  wait_until(edit game, 40)
-  run(edit game, [:tend(:treetop)])
-}
 
 fn pip(game: Game) -> Jay { game.jays[0] }
 
@@ -36,10 +24,6 @@ fn sightings(game: Game) -> List<(Int, List<Name>)> {
   } else {
     none
   })
-}
-
-fn searches(game: Game) -> List<(Int, Event)> {
-  game.diary.filter(it => it.event is :searched(_, _, _)).map(it => (it.step, it.event))
 }
 
 test "a jay that expects nothing tails the squirrel, until a pretense sends it to its perch" {
@@ -105,11 +89,6 @@ test "both kinds of a number have the same showers, sprouting and perches" (seed
 
 // The places that Pip, Madge and Old Gall doubt.
 fn doubts(game: Game) -> List<List<Cache>> { game.jays.map(jay => jay.doubted_places()) }
-
-fn fooled_by_winter(edit game: Game) -> List<Int> {
-  wait_until(edit game, 300)
-  Name.all.map(name => times_fooled(game, name))
-}
 
 test "a fooled jay doubts the place and tails again, and a pretense there no longer works" {
   var game = wily()

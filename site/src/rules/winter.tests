@@ -1,5 +1,5 @@
 import ./errand { Entry, Errand, Event }
-import ./players { finished }
+import ./helpers { dry_two, fooled_by_winter, run, searches, wait_until }
 import ./players { Style }
 
 expect [39, 40, 79, 80, 99, 100].map(fate) == [:bare, :lean, :lean, :fed, :fed, :feasting]
@@ -52,28 +52,6 @@ test "the winter can be got through" {
 }
 
 // The tricks below are played in autumn 1.
-fn run(edit game: Game, errands: [Errand]) {
-  for errand in errands { game.send(errand) }
-  game = finished(game)
-}
-
-fn wait_until(edit game: Game, step: Int) { run(edit game, List.filled(step - game.step, :wait)) }
-
-fn dry_two(edit game: Game) {
-  run(edit game, [:pick(:moss), :tend(:treetop)])
-  wait_until(edit game, 40)
-  run(edit game, [:tend(:treetop)])
-}
-
-fn fooled_by_winter(edit game: Game) -> List<Int> {
-  wait_until(edit game, 300)
-  Name.all.map(name => times_fooled(game, name))
-}
-
-fn searches(game: Game) -> List<(Int, Event)> {
-  game.diary.filter(it => it.event is :searched(_, _, _)).map(it => (it.step, it.event))
-}
-
 test "a damp store fools no jay" {
   var game = Game(1)
   run(edit game, [:pick(:clover), :visit(:leaves, :hide(:damp))])

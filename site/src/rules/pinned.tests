@@ -1,6 +1,6 @@
-// Autumns have to go on playing as they did, since a save is only a list of moves. The plain
-// figures here came from before there were wily autumns, and the wily ones from before putting
-// away.
+// Autumns of both kinds have to go on playing as they did, since a save is only a list of moves.
+// The plain figures here came from before there were wily autumns, and the wily ones from before
+// putting away.
 import codec
 import random
 import sha256
@@ -31,7 +31,7 @@ fn outcome(seed: Int, temper: Temper) -> Text {
   text
 }
 
-test "the same moves give the same raids, pantry and maps as before" {
+test "the same moves give the same plain autumns as before" {
   set_time_limit(120s)
   outcomes = List.filled_by(200, i => outcome(i + 1, :plain))
   expect outcomes[0].starts_with("56 pip stone 2, 116 pip hollow 4, 176 pip leaves 4, ")
