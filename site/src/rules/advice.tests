@@ -1,4 +1,3 @@
-import random
 import ./jay { Temper }
 import ./players
 import ./recording { Seed }
@@ -30,18 +29,18 @@ fn warning(advice: Advice) -> (Name, Cache)? {
   }
 }
 
+fn check_warnings(game: Game) {
+  if coming_theft(game) is some((thief, cache)) {
+    expect threatened_by(game.jays[Int(thief)], game) == cache
+    expect warning(advise(game)) == (thief, cache)
+  } else {
+    expect game.jays.all(jay => threatened_by(jay, game) is none)
+    expect warning(advise(game)) is none
+  }
+}
+
 test "the warnings foretell the next theft, and there are none if it won't come" (seed: Seed) {
   set_time_limit(120s)
-  var game = Game(seed, temper: each(:plain, Temper.wily)), rng = random.new(seed)
-  while not game.is_over() {
-    game.send(players.whim(game, edit rng))
-    while game.is_busy() { game.advance() }
-    if coming_theft(game) is some((thief, cache)) {
-      expect threatened_by(game.jays[Int(thief)], game) == cache
-      expect warning(advise(game)) == (thief, cache)
-    } else {
-      expect game.jays.all(jay => threatened_by(jay, game) is none)
-      expect warning(advise(game)) is none
-    }
-  }
+  ended = players.look_between_errands(seed, each(Temper.all), (game, _) => check_warnings(game))
+  check_warnings(ended)
 }

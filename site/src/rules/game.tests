@@ -6,8 +6,10 @@ import ./players { Style }
 import ./recording { Recording, Seed }
 import ./wood { Patch, Perch, Spot }
 
-pub fn advance_without_putting_away(edit game: Game) {
-  if game.step == 299 { game.take_step() } else { game.advance() }
+// Plays the last step, and stops short of the putting away.
+pub fn at_dusk(take game: Game) -> Game {
+  game.take_step()
+  game
 }
 
 fn with_showers(showers: List<Int>) -> Game {
@@ -149,19 +151,14 @@ test "the jays arrive a day apart, and never share a perch" {
 
 test "each jay changes perch on time, and in the same way whatever the player does" (seed: Seed) {
   set_time_limit(120s)
-  var game = Game(seed, temper: each(:plain, Temper.wily))
   var idle = Game(seed)
-  var rng = random.new(seed)
-  for step in 1..=300 {
-    if not game.is_busy() { game.send(players.whim(game, edit rng)) }
-    perches = game.jays.map(jay => jay.perch)
-    game.advance()
-    wait_until(edit idle, step)
+  _ = players.watch_each_step(seed, each(Temper.all), (before, after) => {
+    run(edit idle, [:wait])
     for i, stay in [9, 13, 17] {
-      expect (game.jays[i].perch != perches[i]) == (step % stay == 0)
-      expect game.jays[i].perch == idle.jays[i].perch
+      expect (after.jays[i].perch != before.jays[i].perch) == (idle.step % stay == 0)
+      expect after.jays[i].perch == idle.jays[i].perch
     }
-  }
+  })
 }
 
 test "a mushroom comes up every five steps, and one in each patch after a shower" (seed: Seed) {
@@ -285,15 +282,8 @@ test "a jay sees a dig in the last step, but not the same mushrooms put back" {
 
 test "putting away changes nothing but where the carried mushrooms are" (seed: Seed) {
   set_time_limit(120s)
-  var game = Game(seed, temper: each(:plain, Temper.wily)), rng = random.new(seed)
-  while game.step < 299 {
-    if not game.is_busy() { game.send(players.whim(game, edit rng)) }
-    game.advance()
-  }
-
-  game.send(players.whim(game, edit rng))
-  var dusk = copy game
-  dusk.take_step()
+  var game = players.with_one_step_left(seed, each(Temper.all))
+  dusk = at_dusk(game)
   game.advance()
   expect game == Game { ..dusk, harvest: game.harvest, last_batches: game.last_batches }
   expect game.last_batches.sum(batch => batch.count) == dusk.harvest.count_dry(:carried)

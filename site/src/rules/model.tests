@@ -2,7 +2,6 @@
 // second tries, how many a chore moves, the diary, and who was fooled. It has its own copy of each
 // number, on purpose. From the real game it takes only the squirrel's walk and what's random: the
 // showers, the perches and what's growing.
-import random
 import ./errand { Deed, Entry, Errand, Event }
 import ./game { Batch, Game }
 import ./harvest { Kind, Mushroom, Place }
@@ -262,16 +261,13 @@ fn compare(game: Game, model: Model) {
 
 // Plays a whole autumn on both, and returns the game as it ends.
 fn play_both(seed: Seed, temper: Temper) -> Game {
-  var game = Game(seed, temper: temper), model = Model { is_wily: temper == :wily }
-  var rng = random.new(seed)
-  for _ in 0..300 {
-    if not game.is_busy() { game.send(players.whim(game, edit rng)) }
-    model.advance(game)
-    game.advance()
-    compare(game, model)
-  }
+  var model = Model { is_wily: temper == :wily }
+  game = players.watch_each_step(seed, temper, (before, after) => {
+    model.advance(before)
+    compare(after, model)
+  })
 
-  expect game.is_over()
+  expect game.is_over() and model.step == 300
   game
 }
 

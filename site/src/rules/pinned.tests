@@ -2,21 +2,17 @@
 // The plain figures here came from before there were wily autumns, and the wily ones from before
 // putting away.
 import codec
-import random
 import sha256
-import ./game { Game, advance_without_putting_away }
+import ./game { at_dusk }
 import ./jay { Temper }
 import ./players
+import ./recording { Seed }
 import ./winter
 
 // The raids, the pantry and the maps of an erratic player's autumn, as its last step ends.
-fn outcome(seed: Int, temper: Temper) -> Text {
-  var game = Game(seed, temper: temper), rng = random.new(seed), text = ""
-  while not game.is_over() {
-    if not game.is_busy() { game.send(players.whim(game, edit rng)) }
-    advance_without_putting_away(edit game)
-  }
-
+fn outcome(seed: Seed, temper: Temper) -> Text {
+  game = at_dusk(players.with_one_step_left(seed, temper))
+  var text = ""
   for entry in game.diary {
     :searched(jay, cache, stolen) = entry.event else continue
     text.add("{entry.step} {jay.name} {cache.name} {stolen}, ")

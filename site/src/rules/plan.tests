@@ -54,34 +54,26 @@ fn carry_out(edit game: Game, errand: Errand) -> Event? {
 
 test "every plan comes true, even if it's made behind another errand" (seed: Seed) {
   set_time_limit(120s)
-  var game = Game(seed, temper: each(:plain, Temper.wily)), rng = random.new(seed)
-  while not game.is_over() {
-    first = players.whim(game, edit rng)
-    var queued = copy game
-    queued.send(first)
-    _ = carry_out(edit game, first)
-
+  _ = players.look_between_errands(seed, each(Temper.all), (idle, edit rng) => {
+    queued = lined_up(idle, [players.whim(idle, edit rng)])
+    var game = finished(queued)
     second = players.whim(game, edit rng)
-    if second == :wait { continue }  // A wait has no plan.
+    if second == :wait { return }  // A wait has no plan.
     plan = rehearse(queued, second)
     expect plan.start == game.squirrel and (plan.route.last() else plan.start) == second.spot()
     due = game.step + plan.steps()
     done = carry_out(edit game, second)
     expect done == if plan.outcome is :done(event) { some(event) } else { none }
     expect game.step == min(due, 300) and (plan.outcome == :in_vain(:too_late)) == (due > 300)
-  }
+  })
 }
 
 test "a burial is called secret just when it raises no jay's count" (seed: Seed) {
   set_time_limit(120s)
-  var game = Game(seed, temper: :wily), rng = random.new(seed)
-  while not game.is_over() {
+  _ = players.look_between_errands(seed, :wily, (game, edit rng) => {
     cache = Cache.all[rng.below(Cache.all.size)]
-    errand = players.whim(game, edit rng)
-    var tried = copy game
-    tried.send(errand)
+    var tried = lined_up(game, [players.whim(game, edit rng)])
     plan = rehearse(tried, :visit(cache, :pretend))
-    _ = carry_out(edit game, errand)
 
     tried.send(:visit(cache, :pretend))
     var counts = List<Size>()
@@ -92,7 +84,7 @@ test "a burial is called secret just when it raises no jay's count" (seed: Seed)
 
     is_believed = tried.jays.any(jay => jay.belief(cache) > counts[Int(jay.name)])
     expect plan.is_secret() == (tried.errands.is_empty() and not is_believed)
-  }
+  })
 }
 
 // Whether the reason fits the wood as the player sees it when it's given.
@@ -124,15 +116,12 @@ test "no refusal contradicts what the player can see" (seed: Seed) {
     + Twig.all.map(twig => Errand.tend(twig))
     + Cache.all.map(cache => Errand.visit(cache, :hide(:dry)))
     + Cache.all.map(cache => Errand.visit(cache, :dig_up))
-  var game = Game(seed), rng = random.new(seed)
-  while not game.is_over() {
+  _ = players.look_between_errands(seed, :plain, (game, edit rng) => {
     for errand in rng.sample(errands, 4) {
       plan = rehearse(game, errand)
       if plan.outcome is :in_vain(snag) { expect rings_true(snag, errand, game, plan.steps()) }
     }
-
-    _ = carry_out(edit game, players.whim(game, edit rng))
-  }
+  })
 }
 
 // The game at each step from now until the squirrel has run its errands and got to this one's spot.
@@ -192,8 +181,7 @@ test "whatever is lined up, a shower or a jay is blamed just when it gets the la
     Twig.all.map(twig => Errand.tend(twig)) + Cache.all.map(cache => Errand.visit(cache, :dig_up))
   var given = Set<Snag>()
   for seed in 1..=40 {
-    var game = Game(seed, temper: Temper.all[seed % 2]), rng = random.new(seed)
-    while not game.is_over() {
+    _ = players.look_between_errands(seed, Temper.all[seed % 2], (game, edit rng) => {
       queued = with_a_queue(copy game, edit rng)
       for errand in errands {
         :in_vain(snag) = rehearse(queued, errand).outcome else continue
@@ -209,9 +197,7 @@ test "whatever is lined up, a shower or a jay is blamed just when it gets the la
 
         given.add(snag)
       }
-
-      _ = carry_out(edit game, players.whim(game, edit rng))
-    }
+    })
   }
 
   expect given.size == 5

@@ -2,7 +2,8 @@
 import random { Rng }
 import ./errand { Deed, Errand }
 import ./game { Game }
-import ./helpers { rehearse }
+import ./helpers { rehearse, run }
+import ./jay { Temper }
 import ./plan { Plan }
 import ./recording { Recording, Seed }
 import ./wood { Cache, Patch, Twig }
@@ -80,6 +81,41 @@ fn quickest(game: Game, errands: [Errand], is_wanted: fn(Plan) -> Bool) -> Erran
   }
 
   best
+}
+
+// Plays an erratic autumn up to a step, and shows `watch` the game before and after each one. The
+// squirrel always has an errand lined up, even in the game that's returned.
+pub fn watch_each_step(
+  seed: Seed,
+  temper: Temper,
+  watch: fn(Game, Game),
+  until: Int = 300,
+) -> Game {
+  var game = Game(seed, temper: temper), rng = random.new(seed)
+  game.send(whim(game, edit rng))
+  while game.step < until {
+    before = copy game
+    game.advance()
+    if game.errands.is_empty() { game.send(whim(game, edit rng)) }
+    watch(before, game)
+  }
+
+  game
+}
+
+pub fn with_one_step_left(seed: Seed, temper: Temper) -> Game {
+  watch_each_step(seed, temper, (_, _) => {}, until: 299)
+}
+
+// Plays an erratic autumn to its end, and shows `look` the game whenever the squirrel is idle.
+pub fn look_between_errands(seed: Seed, temper: Temper, look: fn(Game, edit Rng)) -> Game {
+  var game = Game(seed, temper: temper), rng = random.new(seed)
+  while not game.is_over() {
+    look(game, edit rng)
+    run(edit game, [whim(game, edit rng)])
+  }
+
+  game
 }
 
 // An erratic player's next errand. Wholly random ones would seldom get a mushroom dry, so it mostly
