@@ -1,6 +1,7 @@
 // The game that's being played, and all the ways to change it.
-import router
+import ./address
 import ./art/animals { Gait }
+import ./opening
 import ./refusals
 import ./rules/advice { advise }
 import ./rules/errand { Errand }
@@ -15,7 +16,7 @@ import ./saves
 // The scene's transitions last as long, through --step in style.css.
 const step_time = 260ms
 
-var recording = saves.opening()
+var recording = opening.first_game()
 pub var game = @recording.replay()
 pub var gait = Gait.sitting
 pub var faces_left = false
@@ -30,14 +31,10 @@ pub fn plan_for(errand: Errand) -> Plan { @after_errands.plan(errand) }
 
 pub live advice = advise(@game)
 
-// The address names the autumn, so that a friend can be sent the same one.
-task show_seed {
+task show_address {
   restart on @game.seed, @game.temper
 
-  match @game.temper {
-    :plain => router.replace("?autumn={@game.seed}")
-    :wily => router.replace("?autumn={@game.seed}&jays=wily")
-  }
+  address.show(@game.seed, @game.temper)
 }
 
 // Back can bring this page out of the browser's memory after a later one has saved another game in
@@ -60,7 +57,7 @@ fn note_score() { saves.note_score(@game.temper, days_of_food(@game.harvest)) }
 
 pub fn give_up() { saves.forget(@recording) }
 
-pub fn start_new(temper: Temper) { start(saves.random_seed(), temper) }
+pub fn start_new(temper: Temper) { start(opening.random_seed(), temper) }
 
 pub fn start_over() { start(@recording.seed, @recording.temper) }
 

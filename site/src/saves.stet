@@ -1,9 +1,8 @@
 // What's saved: each tab's own game, and for the whole browser, the unfinished games and the best
 // score of each kind.
-import router
 import storage
 import ./rules/jay { Temper }
-import ./rules/recording { Recording, Seed, autumn_count }
+import ./rules/recording { Recording, Seed }
 import ./rules/shelf { Shelf }
 
 // A tab's two games differ while it's only looking at another autumn.
@@ -45,31 +44,20 @@ pub fn keep_for_reload(recording: Recording) {
 // After this, only a reload of its own tab brings the game back.
 pub fn forget(recording: Recording) { @unfinished.change(it => it.forget(recording)) }
 
-// The autumn that the address names, from where this tab left off, or else from where any tab did.
-// If it has no number, that's the latest unfinished game, of its kind if it names one, or a new
-// one.
-pub fn opening() -> Recording {
-  games = @unfinished.value.games
-  jays = router.query("jays")
-  temper: Temper = if jays == "wily" { :wily } else { :plain }
-  seed = linked_seed() else {
-    if games.last_where(game => jays is none or game.temper == temper) is some(latest) {
-      return latest
-    }
-
-    return Recording { seed: random_seed(), temper }
-  }
-
+pub fn in_this_tab(seed: Seed, temper: Temper) -> Recording? {
   for own in [@on_screen.value, @last_played.value] {
     if own is some(recording) and recording.is_of(seed, temper) { return recording }
   }
 
-  games.last_where(game => game.is_of(seed, temper)) else Recording { seed, temper }
+  none
 }
 
-fn linked_seed() -> Seed? {
-  text = try router.query("autumn")
-  Seed.of(try text.to_int())
+// The latest, if several tabs have played this autumn in different ways.
+pub fn unfinished_game(seed: Seed, temper: Temper) -> Recording? {
+  @unfinished.value.games.last_where(game => game.is_of(seed, temper))
 }
 
-pub fn random_seed() -> Seed { 1 + Random.below(autumn_count) }
+// With no kind given, either will do.
+pub fn latest_unfinished(temper: Temper?) -> Recording? {
+  @unfinished.value.games.last_where(game => temper is none or game.temper == temper)
+}
