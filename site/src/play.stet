@@ -1,6 +1,6 @@
 // The game that's being played, and all the ways to change it.
 import ./address
-import ./art/animals { Gait }
+import ./ending/pause
 import ./opening
 import ./refusals
 import ./rules/advice { advise }
@@ -9,17 +9,15 @@ import ./rules/game { Game }
 import ./rules/jay { Temper }
 import ./rules/plan { Plan, foresee }
 import ./rules/recording { Recording, Seed }
-import ./rules/winter { days_of_food }
-import ./rules/wood { Spot }
 import ./saves
+import ./scene/posture
+import ./scores
 
 // The scene's transitions last as long, through --step in style.css.
 const step_time = 260ms
 
 var recording = opening.first_game()
 pub var game = @recording.replay()
-pub var gait = Gait.sitting
-pub var faces_left = false
 
 // The errand whose button has the pointer or the focus.
 pub var considered: Errand? = none
@@ -47,13 +45,9 @@ task keep_for_reload {
   }
 }
 
-// A finished game is played again when it's opened, and may score more than it did under older
+// A save is played again as it's opened, so a finished one may score more than it did under older
 // rules.
-task score_finished_save {
-  if @game.is_over() { note_score() }
-}
-
-fn note_score() { saves.note_score(@game.temper, days_of_food(@game.harvest)) }
+task score_first_game { scores.note(@game) }
 
 pub fn give_up() { saves.forget(@recording) }
 
@@ -95,35 +89,19 @@ action run_errands() {
     await sleep(step_time)
   }
 
-  @gait = :sitting
+  posture.sit()
 }
 
 fn take_step() {
   from = @game.squirrel
   errand = @game.errands[0]
   @game.advance()
-  show_move(from, @game.squirrel, errand)
+  posture.show_step(from, @game.squirrel, errand)
   @recording.steps.push(errand)
   saves.keep(@recording)
   if @game.is_over() {
     saves.forget(@recording)
-    note_score()
-    let_winter_settle()
+    scores.note(@game)
+    pause.begin()
   }
-}
-
-// The winter's buttons may come up under a finger that's still tapping Wait.
-action let_winter_settle() {
-  restart if running
-
-  await sleep(2s)
-}
-
-pub live is_winter_settling = let_winter_settle.running
-
-fn show_move(from: Spot, to: Spot, errand: Errand) {
-  @gait = if to != from { :running } else if errand == :wait { :sitting } else { :working }
-
-  // A trunk wanders a little, which is no reason to turn around.
-  if (to.x - from.x).abs() > 20 { @faces_left = to.x < from.x }
 }

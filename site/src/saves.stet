@@ -1,5 +1,4 @@
-// What's saved: each tab's own game, and for the whole browser, the unfinished games and the best
-// score of each kind.
+// The games that are saved: each tab's own, and the unfinished ones of the whole browser.
 import storage
 import ./rules/jay { Temper }
 import ./rules/recording { Recording, Seed }
@@ -10,22 +9,6 @@ live on_screen = storage.slot<Recording?>("game", none, area: :tab)
 live last_played = storage.slot<Recording?>("played", none, area: :tab)
 
 live unfinished = storage.slot("unfinished", Shelf())
-live best_plain = storage.slot("best", 0)
-live best_wily = storage.slot("best_wily", 0)
-
-pub fn best_days(temper: Temper) -> Int {
-  match temper {
-    :plain => @best_plain.value
-    :wily => @best_wily.value
-  }
-}
-
-pub fn note_score(temper: Temper, days: Int) {
-  match temper {
-    :plain => @best_plain.change(it => it = max(it, days))
-    :wily => @best_wily.change(it => it = max(it, days))
-  }
-}
 
 pub fn keep(recording: Recording) {
   @on_screen.set(copy recording)

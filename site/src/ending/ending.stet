@@ -5,9 +5,10 @@ import ../panels/pantry { FoodMeter, Ledger }
 import ../play
 import ../rules/jay { Jay, Temper }
 import ../rules/winter { Fate, winter_days }
-import ../saves
+import ../scores
 import ../words
 import ./maps { JayMap, TrueMap }
+import ./pause
 
 pub view Ending() {
   <section class="winter">
@@ -30,7 +31,7 @@ view Verdict() {
   batches = play.game.last_batches
 
   // The saved best leaves this game out if the browser refused to store it.
-  best = max(saves.best_days(temper), days)
+  best = max(scores.best_days(temper), days)
 
   <div class="verdict">
     <Den has_food={days > 0}/>
@@ -47,13 +48,13 @@ view Verdict() {
         for kind in Temper.all {
           <button
             class={if kind == temper { "primary" } else { "other" }}
-            disabled={play.is_winter_settling}
+            disabled={pause.is_on}
             on.click={play.start_new(kind)}
           >
             "Play a new {kind.name} autumn"
           </button>
         }
-        <button class="other" disabled={play.is_winter_settling} on.click={play.start_over()}>
+        <button class="other" disabled={pause.is_on} on.click={play.start_over()}>
           "Try this one again"
         </button>
       </div>

@@ -9,6 +9,7 @@ import ./callouts { Callouts }
 import ./crop { Armful, Growing, Hanging }
 import ./frame { At, Mover }
 import ./jays { Gaze, JayInWood }
+import ./posture
 import ./sky { Air, Sky, Sunlight }
 import ./targets { Targets }
 
@@ -34,12 +35,12 @@ pub view Scene() {
         id="squirrel"
         x={play.game.squirrel.x}
         y={play.game.squirrel.y}
-        faces_left={play.faces_left}
+        faces_left={posture.faces_left}
       >
-        <Squirrel gait={play.gait}><Armful/></Squirrel>
+        <Squirrel gait={posture.gait}><Armful/></Squirrel>
       </Mover>
       for jay in play.game.jays key jay.name {
-        <JayInWood jay={jay} squirrel={play.game.squirrel} squirrel_faces_left={play.faces_left}/>
+        <JayInWood jay={jay} squirrel={play.game.squirrel} squirrel_faces_left={posture.faces_left}/>
       }
       <Air/>
     </svg>
