@@ -6,8 +6,8 @@ import ./saves
 // A saved game that fits the address, or else a new one that does.
 pub fn first_game() -> Recording {
   wanted = address.current()
-  saved_game(wanted)
-    else Recording { seed: wanted.seed else random_seed(), temper: wanted.temper else :plain }
+  if saved_game(wanted) is some(saved) { return saved }
+  Recording { seed: wanted.seed else random_seed(), temper: wanted.temper else :plain }
 }
 
 fn saved_game(wanted: Address) -> Recording? {

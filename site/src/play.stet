@@ -39,7 +39,7 @@ task show_address {
 // the tab, so this is done whenever the page comes into view.
 task keep_for_reload {
   loop {
-    saves.keep_for_reload(@recording)
+    saves.keep(@recording, :viewed)
     await Window.wait_for(["visibilitychange"])
     while not Window.is_visible() { await Window.wait_for(["visibilitychange"]) }
   }
@@ -57,7 +57,7 @@ pub fn start_over() { start(@recording.seed, @recording.temper) }
 
 fn start(seed: Seed, temper: Temper) {
   @recording = Recording { seed, temper }
-  saves.keep(@recording)
+  saves.keep(@recording, :played)
   @game = Game(seed, temper: temper)
   @considered = none
 }
@@ -98,10 +98,12 @@ fn take_step() {
   @game.advance()
   posture.show_step(from, @game.squirrel, errand)
   @recording.steps.push(errand)
-  saves.keep(@recording)
-  if @game.is_over() {
-    saves.forget(@recording)
-    scores.note(@game)
-    pause.begin()
-  }
+  saves.keep(@recording, :played)
+  if not @game.is_over() { return }
+
+  // The last step was saved like any other, so that this tab's winter outlasts a reload. But
+  // there's nothing left to resume, so another tab should start this autumn afresh.
+  saves.forget(@recording)
+  scores.note(@game)
+  pause.begin()
 }

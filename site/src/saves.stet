@@ -4,27 +4,34 @@ import ./rules/jay { Temper }
 import ./rules/recording { Recording, Seed }
 import ./rules/shelf { Shelf }
 
-// A tab's two games differ while it's only looking at another autumn.
+// The game that this tab is showing, which a reload brings back.
 live on_screen = storage.slot<Recording?>("game", none, area: :tab)
+
+// The game that this tab last began or made a move in, which outlasts a look at another autumn.
 live last_played = storage.slot<Recording?>("played", none, area: :tab)
 
+// The games that any tab can resume.
 live unfinished = storage.slot("unfinished", Shelf())
 
-pub fn keep(recording: Recording) {
+// Whether the player has just begun this game or moved in it, or only has it in view.
+pub type Occasion = played | viewed
+
+pub fn keep(recording: Recording, occasion: Occasion) {
   @on_screen.set(copy recording)
-  @last_played.set(copy recording)
-  if not recording.steps.is_empty() { @unfinished.change(it => it.keep(recording)) }
+  match occasion {
+    :played => {
+      @last_played.set(copy recording)
+      if not recording.steps.is_empty() { @unfinished.change(it => it.keep(recording)) }
+    }
+    // Viewing changes nothing for other tabs. But if the bare address has brought this tab another
+    // game of the autumn that it was playing, that game is its own from now on.
+    :viewed => @last_played.change(it => {
+      if it is some(own) and own.is_of(recording.seed, recording.temper) { it = copy recording }
+    })
+  }
 }
 
-// Has a reload bring this game back, without making it the latest for any other tab.
-pub fn keep_for_reload(recording: Recording) {
-  @on_screen.set(copy recording)
-  @last_played.change(it => {
-    if it is some(played) and played.is_of(recording.seed, recording.temper) { it = copy recording }
-  })
-}
-
-// After this, only a reload of its own tab brings the game back.
+// Other tabs can no longer resume this game, though its own tab still has it.
 pub fn forget(recording: Recording) { @unfinished.change(it => it.forget(recording)) }
 
 pub fn in_this_tab(seed: Seed, temper: Temper) -> Recording? {

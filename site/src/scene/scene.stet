@@ -40,7 +40,11 @@ pub view Scene() {
         <Squirrel gait={posture.gait}><Armful/></Squirrel>
       </Mover>
       for jay in play.game.jays key jay.name {
-        <JayInWood jay={jay} squirrel={play.game.squirrel} squirrel_faces_left={posture.faces_left}/>
+        <JayInWood
+          jay={jay}
+          squirrel={play.game.squirrel}
+          squirrel_faces_left={posture.faces_left}
+        />
       }
       <Air/>
     </svg>
