@@ -1,5 +1,6 @@
 // Puts plans and events into words.
-import ./rules/errand { Deed, Event }
+import ./rules/diary { Event }
+import ./rules/errand { Deed }
 import ./rules/game { Batch, pretended_count }
 import ./rules/jay { Name, Temper }
 import ./rules/plan { Plan, Snag }

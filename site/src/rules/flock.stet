@@ -1,6 +1,6 @@
 // The jays' day: arriving, changing perches and raiding.
 import random { Rng }
-import ./errand { Event }
+import ./diary { Event }
 import ./harvest { Harvest, Mushroom }
 import ./jay { Jay, Name, Temper }
 import ./laws

@@ -1,7 +1,9 @@
 // One autumn. Time passes only while the squirrel has an errand, a step at a time, and the seed
 // settles all that's random, so the same errands always have the same outcome.
 import random { Rng }
-import ./errand { Deed, Entry, Errand, Event, is_misled }
+import ./diary { Entry, Event }
+import ./errand { Deed, Errand }
+import ./fooling { is_misled }
 import ./flock
 import ./harvest { Harvest, Mushroom }
 import ./jay { Jay, Name, Temper, Use }

@@ -1,6 +1,7 @@
 // What the tests of the rules share. The players that get through a whole autumn are in
 // players.tests.
-import ./errand { Errand, Event }
+import ./diary { Event }
+import ./errand { Errand }
 import ./game { Game }
 import ./jay { Name }
 import ./plan { Plan, foresee }

@@ -3,7 +3,9 @@
 //
 // They don't call the likes of `is_dry` or `is_sunny`, so that a slip in one of those can't change
 // a law along with the code.
-import ./errand { Entry, Errand, is_misled }
+import ./diary { Entry }
+import ./errand { Errand }
+import ./fooling { is_misled }
 import ./game { Game, pretended_count }
 import ./harvest { Dryness, Kind, Mushroom, Place, cache_holds, paws_hold, soaking }
 import ./jay { Jay, Name, Raid, flight_steps }

@@ -2,7 +2,8 @@
 // second tries, how many a chore moves, the diary, and who was fooled. It has its own copy of each
 // number, on purpose. From the real game it takes only the squirrel's walk and what's random: the
 // showers, the perches and what's growing.
-import ./errand { Deed, Entry, Errand, Event }
+import ./diary { Entry, Event }
+import ./errand { Deed, Errand }
 import ./game { Batch, Game }
 import ./harvest { Kind, Mushroom, Place }
 import ./jay { Name, Temper }

@@ -1,6 +1,7 @@
 // Looks ahead by playing an errand out on a copy of the game, so that a warning such as "Pip will
 // see" comes from the same rules as the outcome.
-import ./errand { Errand, Event }
+import ./diary { Event }
+import ./errand { Errand }
 import ./game { Game }
 import ./harvest { Dryness, Harvest, Place, cache_holds, paws_hold }
 import ./jay { Name }

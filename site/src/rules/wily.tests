@@ -1,6 +1,7 @@
 // The rules of a wily autumn, played out in autumn 1.
 import random
-import ./errand { Entry, Errand }
+import ./diary { Entry }
+import ./errand { Errand }
 import ./game { Game }
 import ./helpers { dry_two, fooled_by_winter, run, searches, wait_until }
 import ./jay { Jay, Name, Temper }

@@ -1,5 +1,5 @@
 // The reckoning: how long the pantry lasts, and where each jay has it wrong.
-import ./errand { is_misled }
+import ./fooling { is_misled }
 import ./game { Game }
 import ./harvest { Harvest, Mushroom }
 import ./jay { Jay, Name }

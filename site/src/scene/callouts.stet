@@ -1,6 +1,7 @@
 // Speech bubbles, which say what has just happened at a hiding place.
 import ../play
-import ../rules/errand { Entry, Event, is_misled }
+import ../rules/diary { Entry, Event }
+import ../rules/fooling { is_misled }
 import ../rules/wood { Cache }
 import ./frame { percent_across, percent_down }
 
