@@ -1,10 +1,16 @@
 // When a search fools a jay.
-import ./diary { Entry }
+import ./diary { Entry, Event }
 import ./jay { Name }
 import ./wood { Cache }
 
+// Whether this event is a search that fools its jay. It's judged by the diary before it, since the
+// search itself sets the jay's count to zero, which ends any trick.
+pub fn fools_the_jay(event: Event, earlier: [Entry]) -> Bool {
+  event is :searched(name, cache, 0) and is_misled(name, cache, earlier)
+}
+
 // Whether, since this jay's count for the place was last zero, it has seen a pretense there or
-// missed a dig. If so, it's fooled by a search that finds nothing.
+// missed a dig.
 pub fn is_misled(name: Name, cache: Cache, diary: [Entry]) -> Bool {
   claim if result {
     any entry in diary { entry.event.is_trick() }

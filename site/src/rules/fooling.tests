@@ -1,5 +1,4 @@
 // The whole games here are played in autumn 1.
-import ./diary { Event }
 import ./game { Game }
 import ./helpers { dry_two, fooled_by_winter, run, searches, wait_until }
 

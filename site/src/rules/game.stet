@@ -3,7 +3,7 @@
 import random { Rng }
 import ./diary { Entry, Event }
 import ./errand { Deed, Errand }
-import ./fooling { is_misled }
+import ./fooling { fools_the_jay, is_misled }
 import ./flock
 import ./harvest { Harvest, Mushroom }
 import ./jay { Jay, Name, Temper, Use }
@@ -271,9 +271,9 @@ fn Game.continue_raid(edit self, i: Int) {
   }
 
   event = flock.raid(edit @jays[i], edit @harvest) else return
+  learns_to_doubt = @temper == :wily and fools_the_jay(event, @diary)
   @note(event)
-  :searched(name, cache, 0) = event else return
-  if @temper == :wily and is_misled(name, cache, @diary[..@diary.size - 1]) {
+  if learns_to_doubt and event is :searched(name, cache, _) {
     @jays[i].begin_doubting(cache)
     @note(:began_doubting(name, cache))
   }

@@ -1,5 +1,5 @@
 // The reckoning: how long the pantry lasts, and where each jay has it wrong.
-import ./fooling { is_misled }
+import ./fooling { fools_the_jay }
 import ./game { Game }
 import ./harvest { Harvest, Mushroom }
 import ./jay { Jay, Name }
@@ -84,8 +84,8 @@ pub fn times_fooled(game: Game, name: Name) -> Int {
 
   var times = 0
   for line, entry in game.diary {
-    if entry.event is :searched(jay, cache, 0) and jay == name {
-      times += Int(is_misled(name, cache, game.diary[..line]))
+    if entry.event is :searched(jay, _, _) and jay == name {
+      times += Int(fools_the_jay(entry.event, game.diary[..line]))
     }
   }
 

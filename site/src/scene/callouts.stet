@@ -1,7 +1,7 @@
 // Speech bubbles, which say what has just happened at a hiding place.
 import ../play
 import ../rules/diary { Entry, Event }
-import ../rules/fooling { is_misled }
+import ../rules/fooling { fools_the_jay }
 import ../rules/wood { Cache }
 import ./frame { percent_across, percent_down }
 
@@ -23,7 +23,7 @@ fn callout(event: Event, earlier: [Entry]) -> Callout? {
     :visited(cache, :hide(_), _, seen_by, doubters) if seen_by == doubters =>
       (cache, "Not believed", Mood.good)
     :visited(cache, _, _, _, _) => (cache, "Seen!", Mood.bad)
-    :searched(jay, cache, 0) if is_misled(jay, cache, earlier) =>
+    :searched(jay, cache, _) if fools_the_jay(event, earlier) =>
       (cache, "{jay.label} is fooled!", Mood.good)
     :searched(jay, cache, 0) => (cache, "{jay.label} found nothing", Mood.good)
     :searched(jay, cache, stolen) => (cache, "{jay.label} stole {stolen}!", Mood.bad)
