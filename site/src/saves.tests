@@ -292,7 +292,7 @@ test "a winter is still there after a look at another autumn" {
   expect tab.is_visible("Try this one again")
 }
 
-type Visit = bare | kind_only | plain | wily | another | back | new_tab | step | give_up
+type Turn = bare | kind_only | plain | wily | another | back | new_tab | step | give_up
 
 // All that a player can see of which game this is, and how far it has got.
 fn game_shown(tab: BrowserTab) -> (Text, List<Text>) {
@@ -302,12 +302,12 @@ fn game_shown(tab: BrowserTab) -> (Text, List<Text>) {
 test "however two tabs came by their games, a reload changes neither" {
   set_time_limit(240s)
   var tabs = [left_behind(), open_wily()], rng = random.new(each(0..3))
-  var visits = Visit.all.flat_map(visit => List.filled(if visit == :step { 6 } else { 2 }, visit))
-  rng.shuffle(edit visits)
-  for visit in visits {
+  var turns = Turn.all.flat_map(turn => List.filled(if turn == :step { 6 } else { 2 }, turn))
+  rng.shuffle(edit turns)
+  for turn in turns {
     which = rng.below(2)
     tab = tabs[which]
-    match visit {
+    match turn {
       :bare => tab.visit("/")
       :kind_only => tab.visit("/?jays=wily")
       :plain => tab.visit("/?autumn=1")

@@ -1,5 +1,5 @@
 // Puts plans and events into words.
-import ./rules/diary { Event }
+import ./rules/diary { Event, Visit }
 import ./rules/errand { Deed }
 import ./rules/game { Batch, pretended_count }
 import ./rules/jay { Name, Temper }
@@ -51,7 +51,7 @@ expect sunshine(:birch, 28) == "Shaded until tomorrow."
 
 // A choice in a hiding place's menu.
 pub fn deed(deed: Deed, plan: Plan) -> Text {
-  amount = if plan.outcome is :done(:visited(_, _, count, _, _)) { " {count}" } else { "" }
+  amount = if plan.visit() is some(visit) { " {visit.count}" } else { "" }
   match deed {
     :hide(:dry) => "Hide{amount} dry"
     :hide(:damp) => "Hide{amount} damp, to rot tonight"
@@ -60,20 +60,30 @@ pub fn deed(deed: Deed, plan: Plan) -> Text {
   }
 }
 
-pub fn warning(planned: Deed, witnesses: [Name], doubters: [Name]) -> Text {
-  if witnesses.is_empty() { return "No jay will see." }
-  if doubters.is_empty() { return "{names(witnesses)} will see." }
-  if planned == :dig_up {
-    return "{names(witnesses)} will see. That will end {doubts_of(doubters)}!"
-  }
+// A menu warns of who will see, and the diary tells who saw.
+pub table Tense | see: Str   | see_and_believe: Str      | do_not: Str | end: Str   | stop: Str {
+  future        | "will see" | "will see and believe it" | "won't"     | "will end" | "!"
+  past          | "saw"      | "saw"                     | "didn't"    | "ended"    | "."
+}
 
-  believers = witnesses.filter(name => not doubters.has(name))
-  disbelief = "{names(doubters)} will see, but won't believe it."
-  if believers.is_empty() {
-    disbelief
-  } else {
-    "{names(believers)} will see and believe it. {disbelief}"
+pub fn who_sees(visit: Visit, tense: Tense) -> Text {
+  match visit.reaction() {
+    :unseen => "No jay {tense.see}."
+    :believed => "{names(visit.witnesses)} {tense.see}."
+    :partly_believed => {
+      believers = visit.witnesses.filter(name => not visit.doubters.has(name))
+      "{names(believers)} {tense.see_and_believe}. {disbelief(visit.doubters, tense)}"
+    }
+    :not_believed => disbelief(visit.doubters, tense)
+    :doubt_ended => {
+      doubt_ends = "That {tense.end} {doubts_of(visit.doubters)}{tense.stop}"
+      "{names(visit.witnesses)} {tense.see}. {doubt_ends}"
+    }
   }
+}
+
+fn disbelief(doubters: [Name], tense: Tense) -> Text {
+  "{names(doubters)} {tense.see}, but {tense.do_not} believe it."
 }
 
 fn names(jays: [Name]) -> Text { listed(jays.map(name => "{name.label}")) }
@@ -87,8 +97,6 @@ fn listed(items: [Text]) -> Text {
   last = items.size - 1
   if last < 1 { items.join("") } else { "{items[..last].join(", ")} and {items[last]}" }
 }
-
-expect warning(:pretend, Name.all, []) == "Pip, Madge and Old Gall will see."
 
 pub fn doubts(places: [Cache]) -> Text {
   "Doubts {listed(places.map(cache => "the {cache.label}"))}."
@@ -125,8 +133,8 @@ pub fn report(event: Event) -> Text {
     :tended(twig, hung, 0) => "You hung {hung} on the {twig.label}."
     :tended(twig, 0, taken) => "You took {taken} from the {twig.label}."
     :tended(twig, hung, taken) => "You hung {hung} on the {twig.label}, and took {taken}."
-    :visited(cache, done, count, seen_by, doubters) =>
-      "You {did(done, count)} at the {cache.label}. {who_saw(done, seen_by, doubters)}"
+    :visited(visit) =>
+      "You {did(visit.deed, visit.count)} at the {visit.cache.label}. {who_sees(visit, :past)}"
     :soaked(count) => "The shower caught {count} on the twigs."
     :rotted(cache, count) => "{count} rotted at the {cache.label}."
     :arrived(jay) => "{jay.label} flew into the wood."
@@ -136,28 +144,6 @@ pub fn report(event: Event) -> Text {
     :began_doubting(jay, cache) => "{jay.label} was fooled, and now doubts the {cache.label}."
   }
 }
-
-fn who_saw(done: Deed, seen_by: [Name], doubters: [Name]) -> Text {
-  if seen_by.is_empty() { return "No jay saw." }
-  if doubters.is_empty() { return "{names(seen_by)} saw." }
-  if done == :dig_up {
-    return "{names(seen_by)} saw. That ended {doubts_of(doubters)}."
-  }
-
-  believers = seen_by.filter(name => not doubters.has(name))
-  disbelief = "{names(doubters)} saw, but didn't believe it."
-  if believers.is_empty() { disbelief } else { "{names(believers)} saw. {disbelief}" }
-}
-
-expect who_saw(:pretend, [:pip], [:pip]) == "Pip saw, but didn't believe it."
-
-expect who_saw(:hide(:dry), Name.all, [:madge])
-  == "Pip and Old Gall saw. Madge saw, but didn't believe it."
-
-expect who_saw(:dig_up, [:pip, :madge], [:pip]) == "Pip and Madge saw. That ended Pip's doubt."
-
-expect who_saw(:dig_up, [:pip, :gall], [:pip, :gall])
-  == "Pip and Old Gall saw. That ended Pip's and Old Gall's doubts."
 
 fn did(done: Deed, count: Int) -> Text {
   match done {

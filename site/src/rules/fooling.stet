@@ -20,12 +20,12 @@ pub fn is_misled(name: Name, cache: Cache, diary: [Entry]) -> Bool {
   for entry in diary {
     match entry.event {
       // A doubter's count stays at zero, whatever it sees.
-      :visited(_, _, _, _, doubters) if doubters.has(name) => {}
-      :visited(place, deed, count, seen_by, _) if place == cache and seen_by.has(name) => {
-        believed += if deed == :dig_up { -count } else { count }
-        if deed == :pretend { is_tricked = true }
+      :visited(visit) if visit.doubters.has(name) => {}
+      :visited(visit) if visit.cache == cache and visit.witnesses.has(name) => {
+        believed += if visit.deed == :dig_up { -visit.count } else { visit.count }
+        if visit.deed == :pretend { is_tricked = true }
       }
-      :visited(place, :dig_up, _, _, _) if place == cache => is_tricked = true
+      :visited(visit) if visit.cache == cache and visit.deed == :dig_up => is_tricked = true
       :searched(jay, place, _) if place == cache and jay == name => believed = 0
       else => {}
     }

@@ -1,6 +1,6 @@
 // The whole games here are played in autumn 1.
 import ./game { Game }
-import ./helpers { dry_two, fooled_by_winter, run, searches, wait_until }
+import ./helpers { dry_two, fooled_by_winter, log_visit, run, searches, wait_until }
 
 test "a damp store fools no jay" {
   var game = Game(1)
@@ -36,27 +36,27 @@ fn misleads_pip(events: [Event]) -> Bool {
 }
 
 test "a trick lasts until the jay's count for that place is back to zero" {
-  hide = Event.visited(:log, :hide(:dry), 2, [:pip], [])
-  pretend = Event.visited(:log, :pretend, 3, [:pip], [])
-  sneak_out = Event.visited(:log, :dig_up, 2, [:madge], [])
+  hide = Event.visited(log_visit(:hide(:dry), 2, [:pip]))
+  pretend = Event.visited(log_visit(:pretend, 3, [:pip]))
+  sneak_out = Event.visited(log_visit(:dig_up, 2, [:madge]))
   expect misleads_pip([hide, sneak_out, hide])
-  expect misleads_pip([pretend, :visited(:log, :dig_up, 2, [:pip], [])])
+  expect misleads_pip([pretend, :visited(log_visit(:dig_up, 2, [:pip]))])
   expect misleads_pip([pretend, :searched(:madge, :log, 2), :searched(:pip, :nest, 0)])
-  expect not misleads_pip([pretend, :visited(:log, :dig_up, 4, [:pip], []), hide])
+  expect not misleads_pip([pretend, :visited(log_visit(:dig_up, 4, [:pip])), hide])
   expect not misleads_pip([pretend, :searched(:pip, :log, 2), hide])
   expect not misleads_pip([sneak_out, hide])
-  expect not misleads_pip([hide, :visited(:log, :pretend, 3, [:madge], [])])
+  expect not misleads_pip([hide, :visited(log_visit(:pretend, 3, [:madge]))])
 }
 
 test "a pretense that a jay didn't believe has no part in fooling it" {
   doubted: List<Event> = [
-    :visited(:log, :pretend, 3, [:pip, :madge], [:pip]),
-    :visited(:log, :hide(:dry), 2, [:pip], [:pip]),
-    :visited(:log, :dig_up, 2, [:pip], [:pip]),
-    :visited(:log, :hide(:dry), 2, [:pip], []),
+    :visited(log_visit(:pretend, 3, [:pip, :madge], doubters: [:pip])),
+    :visited(log_visit(:hide(:dry), 2, [:pip], doubters: [:pip])),
+    :visited(log_visit(:dig_up, 2, [:pip], doubters: [:pip])),
+    :visited(log_visit(:hide(:dry), 2, [:pip])),
   ]
   expect not misleads_pip(doubted)
-  expect misleads_pip([:visited(:log, :pretend, 3, [:pip, :madge], [:madge])])
+  expect misleads_pip([:visited(log_visit(:pretend, 3, [:pip, :madge], doubters: [:madge]))])
 }
 
 test "each of Old Gall's tries can be fooled" {

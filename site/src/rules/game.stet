@@ -1,7 +1,7 @@
 // One autumn. Time passes only while the squirrel has an errand, a step at a time, and the seed
 // settles all that's random, so the same errands always have the same outcome.
 import random { Rng }
-import ./diary { Entry, Event }
+import ./diary { Entry, Event, Visit }
 import ./errand { Deed, Errand }
 import ./fooling { fools_the_jay, is_misled }
 import ./flock
@@ -236,9 +236,9 @@ fn Game.visit(edit self, cache: Cache, deed: Deed) {
 
   if count == 0 { return }
 
-  seen_by = @jays.filter(jay => jay.sees(cache)).map(jay => jay.name)
+  witnesses = @jays.filter(jay => jay.sees(cache)).map(jay => jay.name)
   doubters = @jays.filter(jay => jay.sees(cache) and jay.doubts(cache)).map(jay => jay.name)
-  @note(:visited(cache, deed, count, seen_by, doubters))
+  @note(:visited(Visit { cache, deed, count, witnesses, doubters }))
   use: Use = if deed == :dig_up { :took_out(count) } else { :put_in(count) }
   for edit jay in @jays { jay.witness(cache, use) }
 }

@@ -178,7 +178,7 @@ fn audit(game: Game) {
   var beliefs = Map<(Name, Cache), Int>()
   for entry in game.diary {
     match entry.event {
-      :visited(cache, deed, count, seen_by, _) => for name in seen_by {
+      :visited(Visit { cache, deed, count, witnesses, .. }) => for name in witnesses {
         believed = beliefs.get((name, cache)) else 0
         beliefs[(name, cache)] = if deed == :dig_up {
           max(believed - count, 0)

@@ -1,7 +1,7 @@
 // What the tests of the rules share. The players that get through a whole autumn are in
 // players.tests.
-import ./diary { Event }
-import ./errand { Errand }
+import ./diary { Event, Visit }
+import ./errand { Deed, Errand }
 import ./game { Game }
 import ./jay { Name }
 import ./plan { Plan, foresee }
@@ -34,6 +34,8 @@ pub fn dry_two(edit game: Game, taken_at: Int = 41) {
 
 pub fn rehearse(game: Game, errand: Errand) -> Plan { foresee(game).plan(errand) }
 
+pub fn witnesses_of(plan: Plan) -> List<Name> { plan.visit()?.witnesses else [] }
+
 // Each search in the diary, with its step.
 pub fn searches(game: Game) -> List<(Int, Event)> {
   game.diary.filter(it => it.event is :searched(_, _, _)).map(it => (it.step, it.event))
@@ -43,4 +45,14 @@ pub fn searches(game: Game) -> List<(Int, Event)> {
 pub fn fooled_by_winter(edit game: Game) -> List<Int> {
   wait_until(edit game, 300)
   Name.all.map(name => times_fooled(game, name))
+}
+
+// A made-up visit to the Log.
+pub fn log_visit(
+  deed: Deed,
+  count: Int,
+  witnesses: List<Name>,
+  doubters: List<Name> = [],
+) -> Visit {
+  Visit { cache: :log, deed, count, witnesses, doubters }
 }

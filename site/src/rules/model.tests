@@ -2,7 +2,7 @@
 // second tries, how many a chore moves, the diary, and who was fooled. It has its own copy of each
 // number, on purpose. From the real game it takes only the squirrel's walk and what's random: the
 // showers, the perches and what's growing.
-import ./diary { Entry, Event }
+import ./diary { Entry, Event, Visit }
 import ./errand { Deed, Errand }
 import ./game { Batch, Game }
 import ./harvest { Kind, Mushroom, Place }
@@ -179,12 +179,12 @@ fn Model.visit(edit self, game: Game, cache: Cache, deed: Deed) {
   }
 
   if change == 0 { return }
-  var seen_by = List<Name>(), doubters = List<Name>()
+  var witnesses = List<Name>(), doubters = List<Name>()
   for i, edit bird in @birds {
     is_watching = game.step >= bird.arrives and bird.flight is none and not is_wet(game, game.step)
     is_tailing = @is_wily and not bird.beliefs.any(it => it.count > 0)
     if is_watching and (is_tailing or is_in_view(cache, game.jays[i].perch)) {
-      seen_by.push(bird.name)
+      witnesses.push(bird.name)
       if bird.doubts.has(cache) {
         doubters.push(bird.name)
         if deed == :dig_up { bird.doubts.retain(it => it != cache) }
@@ -198,7 +198,7 @@ fn Model.visit(edit self, game: Game, cache: Cache, deed: Deed) {
     }
   }
 
-  @note(:visited(cache, deed, change.abs(), seen_by, doubters))
+  @note(:visited(Visit { cache, deed, count: change.abs(), witnesses, doubters }))
 }
 
 fn Model.apply_weather(edit self, game: Game) {
@@ -301,7 +301,9 @@ test "the games that are compared reach the rare cases" {
   expect entries.any(it => it.event is :searched(:madge, _, 0))
   expect entries.any(it => it.event is :searched(:gall, _, 1) and it.step % 60 == 40)
   expect entries.any(it => it.event is :searched(:gall, _, 1..=6) and it.step % 60 == 48)
-  expect entries.any(it => it.event is :visited(_, :dig_up, 4, [_, ..], _))
+  expect entries.any(
+    it => it.event is :visited(Visit { deed: :dig_up, count: 4, witnesses: [_, ..], .. })
+  )
   for cache in Cache.all {
     expect entries.any(it => it.event is :searched(_, robbed, 1..=6) and robbed == cache)
     expect entries.any(it => it.event is :rotted(rotten, _) and rotten == cache)
@@ -314,12 +316,13 @@ test "the wily games that are compared reach the rare cases" {
     .filled_by(300, i => i + 1)
     .flat_map(seed => play_both(seed, :wily).diary)
     .map(it => it.event)
+  visits = events.filter_map(it => if it is :visited(visit) { some(visit) } else { none })
   for deed in [Deed.hide(:dry), :hide(:damp), :pretend, :dig_up] {
-    expect events.any(it => it is :visited(_, done, _, _, [_, ..]) and done == deed)
+    expect visits.any(it => it.deed == deed and it.doubters.size > 0)
   }
 
-  expect events.any(it => it is :visited(_, _, _, [_, _, ..], [_]))
-  expect events.any(it => it is :visited(_, _, _, _, [_, _, ..]))
+  expect visits.any(it => it.witnesses.size > 1 and it.doubters.size == 1)
+  expect visits.any(it => it.doubters.size > 1)
   for name in Name.all {
     expect events.any(it => it is :began_doubting(jay, _) and jay == name)
   }

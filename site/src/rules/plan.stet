@@ -1,10 +1,9 @@
 // Looks ahead by playing an errand out on a copy of the game, so that a warning such as "Pip will
 // see" comes from the same rules as the outcome.
-import ./diary { Event }
+import ./diary { Event, Visit }
 import ./errand { Errand }
 import ./game { Game }
 import ./harvest { Dryness, Harvest, Place, cache_holds, paws_hold }
-import ./jay { Name }
 import ./wood { Spot, Twig }
 
 // Why an errand would come to nothing.
@@ -27,20 +26,12 @@ pub data Plan { start: Spot, route: List<Spot>, outcome: Outcome }
 
 pub fn Plan.steps(self) -> Int { @route.size + 1 }
 
-pub fn Plan.witnesses(self) -> List<Name> {
-  if @outcome is :done(:visited(_, _, _, seen_by, _)) { seen_by } else { [] }
+// What the diary will say, if the errand is to a hiding place and isn't in vain.
+pub fn Plan.visit(self) -> read Visit? {
+  if @outcome is :done(:visited(visit)) { visit } else { none }
 }
 
-// The witnesses that will be doubting the place when the squirrel gets there.
-pub fn Plan.doubters(self) -> List<Name> {
-  if @outcome is :done(:visited(_, _, _, _, doubters)) { doubters } else { [] }
-}
-
-// Whether it can be done with no jay the wiser. A doubter believes a dig, though not a burial.
-pub fn Plan.is_secret(self) -> Bool {
-  :done(:visited(_, deed, _, seen_by, doubters)) = @outcome else return false
-  seen_by.all(name => deed != :dig_up and doubters.has(name))
-}
+pub fn Plan.is_secret(self) -> Bool { @visit() is some(visit) and visit.is_secret() }
 
 // A copy of the game that has been played ahead. `lost` has the twigs and hiding places whose
 // latest dry mushrooms went to a shower or a jay on the way, and not to the squirrel.

@@ -1,5 +1,5 @@
 import random
-import ./helpers { finished, lined_up, rehearse, run }
+import ./helpers { finished, lined_up, rehearse, run, witnesses_of }
 import ./jay { Temper }
 import ./players
 import ./recording { Seed }
@@ -13,7 +13,7 @@ fn snag_behind(errands: [Errand], errand: Errand) -> Snag? {
 test "a plan starts where the squirrel's errands end" {
   plan = rehearse(lined_up(Game(1), [:pick(:moss)]), :visit(:hollow, :hide(:damp)))
   expect plan.start == :moss and plan.route == [:oak_foot, :hollow] and plan.steps() == 3
-  expect plan.outcome is :done(:visited(:hollow, :hide(:damp), 2, _, _))
+  expect plan.visit() is Visit { cache: :hollow, deed: :hide(:damp), count: 2, .. }
 }
 
 test "each errand that's in vain has its own reason" {
@@ -40,7 +40,7 @@ test "the witnesses that a plan warns of are the jays that then remember" {
   var game = Game(each(1..4))
   for _ in 0..each(0, 70, 130, 200) { game.send(:wait) }
   cache = each(:stump, :hollow, :nest, Cache.log)
-  warned = rehearse(game, :visit(cache, :pretend)).witnesses()
+  warned = witnesses_of(rehearse(game, :visit(cache, :pretend)))
   run(edit game, [:visit(cache, :pretend)])
   expect game.jays.filter(jay => jay.saw_used(cache)).map(jay => jay.name) == warned
 }
@@ -154,7 +154,7 @@ fn jay_gets_the_last(moments: [Game], cache: Cache) -> Bool {
   for entry in moments[moments.size - 1].diary[moments[0].diary.size..] {
     match entry.event {
       :searched(_, place, stolen) if place == cache and stolen > 0 => is_stolen = true
-      :visited(place, :dig_up, _, _, _) if place == cache => is_stolen = false
+      :visited(visit) if visit.cache == cache and visit.deed == :dig_up => is_stolen = false
       else => {}
     }
   }

@@ -2,7 +2,7 @@
 import random { Rng }
 import ./errand { Deed, Errand }
 import ./game { Game }
-import ./helpers { rehearse, run }
+import ./helpers { rehearse, run, witnesses_of }
 import ./jay { Temper }
 import ./plan { Plan }
 import ./recording { Recording, Seed }
@@ -53,7 +53,7 @@ fn way_to_bluff(game: Game) -> Errand? {
   threats = game.jays.filter(jay => jay.favorite() is some(cache) and has_food(game, cache))
   empty = Cache.all.filter(cache => not has_food(game, cache))
   quickest(game, empty.map(cache => Errand.visit(cache, :pretend)), plan => {
-    threats.any(jay => plan.witnesses().has(jay.name))
+    threats.any(jay => witnesses_of(plan).has(jay.name))
   })
 }
 
@@ -62,9 +62,9 @@ fn has_food(game: Game, cache: Cache) -> Bool { game.harvest.count(:hidden(cache
 fn way_to_hide(game: Game, style: Style) -> Errand? {
   if style == :careless { return quickest(game, hiding_in(Cache.all), _ => true) }
   errands = hiding_in(Cache.all.filter(cache => game.jays.all(jay => jay.belief(cache) == 0)))
-  secret = quickest(game, errands, plan => plan.witnesses().is_empty())
+  secret = quickest(game, errands, plan => witnesses_of(plan).is_empty())
   if secret is not none or style == :wary { return secret }
-  quickest(game, errands, plan => plan.witnesses().size == 1)
+  quickest(game, errands, plan => witnesses_of(plan).size == 1)
 }
 
 fn hiding_in(caches: [Cache]) -> List<Errand> {

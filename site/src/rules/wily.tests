@@ -1,6 +1,6 @@
 // The rules of a wily autumn, played out in autumn 1.
 import random
-import ./diary { Entry }
+import ./diary { Entry, Visit }
 import ./errand { Errand }
 import ./game { Game }
 import ./helpers { dry_two, fooled_by_winter, run, searches, wait_until }
@@ -20,8 +20,8 @@ fn tails(game: Game) -> List<Name> {
 
 // The step of each visit to a hiding place, and who saw it.
 fn sightings(game: Game) -> List<(Int, List<Name>)> {
-  game.diary.filter_map(it => if it.event is :visited(_, _, _, seen_by, _) {
-    some((it.step, seen_by))
+  game.diary.filter_map(it => if it.event is :visited(visit) {
+    some((it.step, visit.witnesses))
   } else {
     none
   })
@@ -99,7 +99,8 @@ test "a fooled jay doubts the place and tails again, and a pretense there no lon
   wait_until(edit game, 56)
   expect doubts(game) == [[:stone], [], []] and tails(game) == [:pip]
   run(edit game, [:visit(:stone, :pretend)])
-  expect game.diary.last()?.event == :visited(:stone, :pretend, 3, [:pip], [:pip])
+  doubted = Visit { cache: :stone, deed: :pretend, count: 3, witnesses: [:pip], doubters: [:pip] }
+  expect game.diary.last()?.event == :visited(doubted)
   expect pip(game).belief(:stone) == 0 and tails(game) == [:pip]
   expect fooled_by_winter(edit game) == [1, 0, 0]
   expect searches(game) == [(56, :searched(:pip, :stone, 0))]

@@ -1,6 +1,7 @@
 // Speech bubbles, which say what has just happened at a hiding place.
 import ../play
-import ../rules/diary { Entry, Event }
+import ../rules/diary { Entry, Event, Reaction }
+import ../rules/errand { Deed }
 import ../rules/fooling { fools_the_jay }
 import ../rules/wood { Cache }
 import ./frame { percent_across, percent_down }
@@ -12,17 +13,23 @@ type Mood = good | bad
 
 data Callout { cache: Cache, text: Text, mood: Mood }
 
+// A pretense is meant to be believed, and anything else to be kept secret.
+table remark_on(deed: Deed, reaction: Reaction) -> (Str, Mood) {
+  :pretend | :unseen          => ("Nobody saw", :bad)
+  :pretend | :believed        => ("They fell for it", :good)
+  :pretend | :partly_believed => ("Not all fell for it", :good)
+  :pretend | :not_believed    => ("Not believed", :bad)
+  _        | :unseen          => ("Unseen", :good)
+  _        | :not_believed    => ("Not believed", :good)
+  _        | _                => ("Seen!", :bad)
+}
+
 fn callout(event: Event, earlier: [Entry]) -> Callout? {
   (cache, text, mood) = match event {
-    :visited(cache, :pretend, _, [], _) => (cache, "Nobody saw", Mood.bad)
-    :visited(cache, :pretend, _, _, []) => (cache, "They fell for it", Mood.good)
-    :visited(cache, :pretend, _, seen_by, doubters) if seen_by == doubters =>
-      (cache, "Not believed", Mood.bad)
-    :visited(cache, :pretend, _, _, _) => (cache, "Not all fell for it", Mood.good)
-    :visited(cache, _, _, [], _) => (cache, "Unseen", Mood.good)
-    :visited(cache, :hide(_), _, seen_by, doubters) if seen_by == doubters =>
-      (cache, "Not believed", Mood.good)
-    :visited(cache, _, _, _, _) => (cache, "Seen!", Mood.bad)
+    :visited(visit) => {
+      (remark, luck) = remark_on(visit.deed, visit.reaction())
+      (visit.cache, "{remark}", luck)
+    }
     :searched(jay, cache, _) if fools_the_jay(event, earlier) =>
       (cache, "{jay.label} is fooled!", Mood.good)
     :searched(jay, cache, 0) => (cache, "{jay.label} found nothing", Mood.good)

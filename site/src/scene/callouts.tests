@@ -1,5 +1,5 @@
 import test_tabs { css }
-import ../rules/errand { Deed }
+import ../rules/helpers { log_visit }
 import ../rules/jay { Name }
 import ../steps { choose, open_game, pass_steps, run }
 
@@ -41,8 +41,9 @@ test "a store that's hidden in the rain is called unseen" {
   expect tab.texts(css(".callout")) == ["Unseen"] and tab.is_visible("Rain ends in 2 steps")
 }
 
-fn bubble(deed: Deed, seen_by: List<Name>, doubters: List<Name>) -> (Text, Mood)? {
-  callout(:visited(:log, deed, 3, seen_by, doubters), []).map(it => (it.text, it.mood))
+fn bubble(deed: Deed, witnesses: List<Name>, doubters: List<Name>) -> (Text, Mood)? {
+  visit = log_visit(deed, 3, witnesses, doubters: doubters)
+  callout(:visited(visit), []).map(it => (it.text, it.mood))
 }
 
 test "a doubter isn't said to have fallen for a pretense, or to have seen through a burial" {

@@ -89,9 +89,10 @@ view Choice(cache: Cache, deed: Deed) {
       <span class="deed">{words.deed(deed, plan)}</span>
       match plan.outcome {
         :in_vain(snag) => <small>{words.snag(snag)}</small>
-        :done(_) => <small class={if plan.is_secret() { "safe" } else { "seen" }}>
-          {words.warning(deed, plan.witnesses(), plan.doubters())}
+        :done(:visited(visit)) => <small class={if visit.is_secret() { "safe" } else { "seen" }}>
+          {words.who_sees(visit, :future)}
         </small>
+        :done(_) => {}
       }
     </span>
   </menus.MenuItem>
