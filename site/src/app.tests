@@ -1,5 +1,5 @@
 import test_tabs { BrowserTab, css, role, wait }
-import ./steps { finish_errands, open_game, open_wily, pass_steps, paws, run }
+import ./testing/tabs { finish_errands, open_game, open_wily, pass_steps, paws, run }
 
 with test_tabs
 

@@ -1,9 +1,8 @@
 // Notices and tooltips lie over the game. These need layout, so they run in Chromium.
 import test_tabs { BoundingBox, BrowserTab, css, role, wait }
-import ./steps {
-  Point, at_step, finish_errands, is_inside, middle, move_mouse, open_game, open_phone, open_saved,
-  paws, run, start, tap_at,
-}
+import ./testing/games { at_step, start }
+import ./testing/pointer { Point, is_inside, middle, move_mouse, tap_at }
+import ./testing/tabs { finish_errands, open_game, open_phone, open_saved, paws, run }
 
 with test_tabs
 

@@ -1,5 +1,6 @@
 import test_tabs { BrowserTab, css, wait }
-import ./steps { after, at_step, open_game, open_saved, pass_steps, start, with_two_dry }
+import ./testing/games { after, at_step, start, two_dry_at_41 }
+import ./testing/tabs { open_game, open_saved, pass_steps }
 
 with test_tabs
 
@@ -22,7 +23,7 @@ test "mushrooms that a shower will soak during a wait aren't said to need more s
 test "a store that a jay will raid during a wait isn't called empty, unless it's dug up first" {
   (digs_first, reason) =
     each((false, "A jay will get there first."), (true, "There's nothing good to dig up."))
-  tab = open_saved(after(with_two_dry(start(:plain)), [:visit(:hollow, :hide(:dry))]))
+  tab = open_saved(after(two_dry_at_41(start(:plain)), [:visit(:hollow, :hide(:dry))]))
   expect tab.is_visible("You hid 2 dry at the Hollow. Pip saw.")
   if digs_first {
     for label in ["Wait 1", "Hollow"] { tab.click(label) }

@@ -3,10 +3,8 @@ import random
 import test_tabs { BrowserTab, css, open_tab, wait }
 import ./rules/errand { Errand }
 import ./rules/weather { Weather }
-import ./steps {
-  at_step, hidden_under_pips_beak, open_game, open_saved, open_wily, pass_steps, paws, run, start,
-  with_two_dry,
-}
+import ./testing/games { at_step, hidden_under_pips_beak, start, two_dry_at_41 }
+import ./testing/tabs { open_game, open_saved, open_wily, pass_steps, paws, run }
 
 with test_tabs
 
@@ -226,7 +224,7 @@ test "a game that ended before there was putting away gains by it, and can beat 
   (kept, best) = each((4, 10), (42, 42))
   tab = open_game()
   tab.store(:local, "best", "{kept}")
-  reopened = open_saved(at_step(with_two_dry(start(:plain)), 300))
+  reopened = open_saved(at_step(two_dry_at_41(start(:plain)), 300))
   expect reopened.texts(css("#food")) == ["10 of 80 days"]
   expect reopened.has_text(css("#best"), "plain autumn is {best} days.")
   expect finish(start(:plain)).ends_with("plain autumn is {best} days.")

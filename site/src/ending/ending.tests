@@ -5,9 +5,10 @@ import ../rules/jay { Name, Temper }
 import ../rules/model
 import ../rules/players
 import ../rules/recording { Recording }
-import ../steps {
-  Point, after, at_step, choose, hidden_under_pips_beak, open_game, open_phone, open_saved,
-  open_with_two_dry, pass_steps, run, start, tap_at, with_two_dry,
+import ../testing/games { after, at_step, hidden_under_pips_beak, start, two_dry_at_41 }
+import ../testing/pointer { Point, tap_at }
+import ../testing/tabs {
+  choose, open_game, open_phone, open_saved, open_two_dry_at_28, pass_steps, run,
 }
 
 with test_tabs
@@ -28,7 +29,7 @@ test headline_for {
 
 test "winter sets the pantry beside each jay's mistakes" {
   set_time_limit(120s)
-  tab = open_with_two_dry()
+  tab = open_two_dry_at_28()
   choose(tab, "Stone", "Hide 2 dry")
   choose(tab, "Stone", "Dig up 2")
   choose(tab, "Stump", "Hide 2 dry")
@@ -53,7 +54,7 @@ test "winter sets the pantry beside each jay's mistakes" {
 
 test "a thief's card owns up, and the same autumn can be tried again" {
   set_time_limit(120s)
-  tab = open_with_two_dry()
+  tab = open_two_dry_at_28()
   choose(tab, "Stone", "Hide 2 dry")
 
   // The last wait runs past the end of the autumn.
@@ -140,7 +141,7 @@ fn marks_at(tab: BrowserTab, cache: Str) -> List<Text> {
 }
 
 test "what's in the paws is put away as winter comes, and counts" {
-  tab = open_saved(at_step(with_two_dry(start(:plain)), 299))
+  tab = open_saved(at_step(two_dry_at_41(start(:plain)), 299))
   expect tab.texts(css("#food")) == ["0 of 80 days"] and holdings(tab) == ["2", "0", "0"]
   run(tab, ["Wait 1"])
   expect tab.texts(css("#food")) == ["10 of 80 days"] and holdings(tab) == ["0", "0", "2"]
@@ -153,7 +154,7 @@ test "what's in the paws is put away as winter comes, and counts" {
 }
 
 test "not even a tail sees what's put away" {
-  recording = at_step(with_two_dry(start(:wily)), 299)
+  recording = at_step(two_dry_at_41(start(:wily)), 299)
   expect recording.replay().jays.all(jay => jay.is_tailing())
   tab = into_winter(recording)
   expect tab.texts(css("#food")) == ["10 of 80 days"]
@@ -161,7 +162,7 @@ test "not even a tail sees what's put away" {
 }
 
 test "of two places that are as near to a squirrel that was stopped, the Stump comes first" {
-  var recording = with_two_dry(start(:plain))
+  var recording = two_dry_at_41(start(:plain))
   while recording.replay().squirrel != :ferns { recording.steps.push(:visit(:stump, :hide(:dry))) }
   tab = into_winter(recording)
   expect tab.texts(css("#put-away")) == ["As the snow began, you put away 2 at the Stump."]
@@ -185,7 +186,7 @@ test "the boletes fill the nearest place, and the chanterelles go to the next" {
 }
 
 test "putting away at a doubted place leaves the doubt, and fools no jay" {
-  tab = into_winter(with_two_dry(after(start(:wily), [:visit(:nest, :pretend)])))
+  tab = into_winter(two_dry_at_41(after(start(:wily), [:visit(:nest, :pretend)])))
   expect tab.texts(css("#food")) == ["10 of 80 days"]
   expect marks_at(tab, "nest") == [
     "Old Nest: doubted, really 2",
@@ -198,7 +199,7 @@ test "putting away at a doubted place leaves the doubt, and fools no jay" {
 }
 
 test "the jays' maps are compared with the pantry as it ends up" {
-  tab = into_winter(after(at_step(with_two_dry(start(:plain)), 293), [:visit(:nest, :pretend)]))
+  tab = into_winter(after(at_step(two_dry_at_41(start(:plain)), 293), [:visit(:nest, :pretend)]))
   expect tab.texts(css("[data-cache=nest] .guess")) == ["3", "3"]
   expect tab.texts(css("[data-cache=nest] .correction")) == ["really 2", "really 2", "missed 2"]
 }
@@ -216,7 +217,7 @@ test "what's hanging or damp isn't put away, and the winter says nothing of it" 
 
 test "on a phone, the winter outlasts a few taps too many on Wait" {
   tab = open_phone("/?autumn=1&jays=wily", 390, 844)
-  tab.store(:tab, "game", json.encode(at_step(with_two_dry(start(:wily)), 297)))
+  tab.store(:tab, "game", json.encode(at_step(two_dry_at_41(start(:wily)), 297)))
   tab.reload()
   button = tab.bounding_box("Wait 1")
   for _ in 0..5 {

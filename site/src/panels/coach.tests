@@ -1,10 +1,8 @@
 import test_tabs { BrowserTab, css, open_tab }
 import ../rules/errand { Errand }
 import ../rules/recording { Recording }
-import ../steps {
-  after, at_step, choose, open_game, open_saved, open_with_two_dry, pass_steps, paws, run, start,
-  with_two_dry,
-}
+import ../testing/games { after, at_step, start, two_dry_at_41 }
+import ../testing/tabs { choose, open_game, open_saved, open_two_dry_at_28, pass_steps, paws, run }
 
 with test_tabs
 
@@ -28,7 +26,7 @@ test "the coach leads a newcomer through picking, drying, hiding and bluffing" {
 }
 
 test "once a jay has set off, the advice is to dig, which works up to the last step" {
-  tab = open_with_two_dry()
+  tab = open_two_dry_at_28()
   choose(tab, "Stone", "Hide 2 dry")
   pass_steps(tab, 19)
   expect says(tab, "Pip is flying to the Stone!")
@@ -45,7 +43,7 @@ test "the coach warns of showers and of winter" {
 }
 
 test "the warning of winter says what will be put away, and what won't" {
-  tab = open_saved(at_step(with_two_dry(start(:plain)), 280))
+  tab = open_saved(at_step(two_dry_at_41(start(:plain)), 280))
   expect says(tab, "You'll put away what's dry in your paws")
     and says(tab, "Nothing damp or hanging")
 }
@@ -65,7 +63,7 @@ test "before a shower, the coach says to take mushrooms down only if some are dr
 
 test "one pretense doesn't put Old Gall off, and the warnings say so" {
   set_time_limit(120s)
-  tab = open_with_two_dry()
+  tab = open_two_dry_at_28()
   pass_steps(tab, 95)
   choose(tab, "Old Nest", "Hide 2 dry")
   expect says(tab, "Old Gall is after your store at the Old Nest")
@@ -82,7 +80,7 @@ test "one pretense doesn't put Old Gall off, and the warnings say so" {
 }
 
 test "of two jays that are after a store, the coach names the one that will get it" {
-  tab = open_with_two_dry()
+  tab = open_two_dry_at_28()
   pass_steps(tab, 30)
   choose(tab, "Hollow", "Hide 2 dry")
   expect tab.texts(css(".danger")) == [
@@ -93,14 +91,14 @@ test "of two jays that are after a store, the coach names the one that will get 
 }
 
 test "the coach teaches shaking off a tail, and its advice works" {
-  tab = open_saved(at_step(with_two_dry(start(:wily)), 53))
+  tab = open_saved(at_step(two_dry_at_41(start(:wily)), 53))
   expect says(tab, "Pip is tailing you. To shake off a tail, pretend")
   choose(tab, "Old Nest", "Pretend to bury 3")
   expect says(tab, "Hide your dry mushrooms. A green label means that no jay would believe")
 }
 
 test "a tail isn't mentioned with nothing dry to hide, or if something is more urgent" {
-  dry = with_two_dry(start(:wily))
+  dry = two_dry_at_41(start(:wily))
   expect says(open_saved(after(start(:wily), [:pick(:moss)])), "Hang them")
   expect says(open_saved(at_step(dry, 47)), "shut their eyes")
   expect says(open_saved(at_step(dry, 280)), "nearly here")
@@ -108,7 +106,7 @@ test "a tail isn't mentioned with nothing dry to hide, or if something is more u
 
 test "a threatened store comes before a tail" {
   // Pip sees two hidden. Two more are dried, and Madge arrives to tail the squirrel.
-  hidden = after(at_step(with_two_dry(start(:wily)), 53), [:visit(:nest, :hide(:dry))])
+  hidden = after(at_step(two_dry_at_41(start(:wily)), 53), [:visit(:nest, :hide(:dry))])
   drying = after(hidden, [:pick(:clover), :tend(:treetop)])
   tab = open_saved(after(at_step(drying, 90), [:tend(:treetop)]))
   expect paws(tab).has("dry") and tab.is_visible("Madge is tailing you")

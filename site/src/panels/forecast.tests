@@ -1,5 +1,5 @@
 import test_tabs { BrowserTab, css }
-import ../steps { open_game, pass_steps, run }
+import ../testing/tabs { open_game, pass_steps, run }
 
 with test_tabs
 

@@ -1,5 +1,5 @@
 import test_tabs { BrowserTab, css }
-import ../steps { choose, open_with_two_dry, pass_steps, run }
+import ../testing/tabs { choose, open_two_dry_at_28, pass_steps, run }
 
 with test_tabs
 
@@ -14,7 +14,7 @@ fn figures(tab: BrowserTab) -> Text {
 }
 
 test "the pantry and the diary follow each mushroom to its end" {
-  tab = open_with_two_dry()
+  tab = open_two_dry_at_28()
   expect figures(tab) == "2 picked, 2 carried" and tab.texts(css("#food")) == ["0 of 80 days"]
   choose(tab, "Stone", "Hide 2 dry")
   expect tab.texts(css("#food")) == ["10 of 80 days"] and tab.texts(css(".callout")) == ["Seen!"]
@@ -42,7 +42,7 @@ test "the pantry and the diary follow each mushroom to its end" {
 
 test "ten days of food fill an eighth of the meter" {
   set_time_limit(120s)
-  tab = open_with_two_dry()
+  tab = open_two_dry_at_28()
   choose(tab, "Old Nest", "Hide 2 dry")
   expect tab.attribute(css(".track div"), "style") == "width: 12%;"
 }

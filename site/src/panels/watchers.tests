@@ -1,5 +1,6 @@
 import test_tabs { BrowserTab, css }
-import ../steps { after, at_step, choose, open_saved, open_wily, pass_steps, start }
+import ../testing/games { after, at_step, start }
+import ../testing/tabs { choose, open_saved, open_wily, pass_steps }
 
 with test_tabs
 

@@ -1,7 +1,7 @@
 import test_tabs { css }
 import ../rules/helpers { log_visit }
 import ../rules/jay { Name }
-import ../steps { choose, open_game, pass_steps, run }
+import ../testing/tabs { choose, open_game, pass_steps, run }
 
 with test_tabs
 

@@ -1,9 +1,10 @@
 import test_tabs { BrowserTab, css, wait }
 import ../rules/errand { Errand }
 import ../rules/recording { Recording }
-import ../steps {
-  at_step, choose, crying_wolf, finish_errands, hidden_under_pips_beak, open_game, open_saved,
-  open_wily, open_with_two_dry, pass_steps, paws, run,
+import ../testing/games { at_step, crying_wolf, hidden_under_pips_beak }
+import ../testing/tabs {
+  choose, finish_errands, open_game, open_saved, open_wily, open_two_dry_at_28, pass_steps, paws,
+  run,
 }
 
 with test_tabs
@@ -20,7 +21,7 @@ fn stock(tab: BrowserTab, cache: Cache) -> List<Text> { tab.texts(css("#stock-{c
 fn pips_intent(tab: BrowserTab) -> Text { tab.texts(css("#about-pip .intent")).join("") }
 
 test "the beams show what's watched now, and the labels what will be on arrival" {
-  tab = open_with_two_dry()
+  tab = open_two_dry_at_28()
   expect watched(tab) == [:stump, :stone, :knothole]
 
   // The Stump and the Log are so far off that Pip will have moved by then.
@@ -30,7 +31,7 @@ test "the beams show what's watched now, and the labels what will be on arrival"
 }
 
 test "the menu warns of a witness, who then sets off and steals the store" {
-  tab = open_with_two_dry()
+  tab = open_two_dry_at_28()
   tab.click("Stone")
   expect tab.texts(css(".choice small"))
     == ["Pip will see.", "Pip will see.", "There's nothing good to dig up."]
@@ -49,7 +50,7 @@ test "the menu warns of a witness, who then sets off and steals the store" {
 }
 
 test "a pretense turns a jay's eye from the real store" {
-  tab = open_with_two_dry()
+  tab = open_two_dry_at_28()
   choose(tab, "Stone", "Hide 2 dry")
   choose(tab, "Hollow", "Pretend to bury 3")
   expect pips_intent(tab) == "Expects 3 at the Hollow, and sets off in 8 steps."
@@ -62,7 +63,7 @@ test "a pretense turns a jay's eye from the real store" {
 }
 
 test "a store can be moved behind a jay's back" {
-  tab = open_with_two_dry()
+  tab = open_two_dry_at_28()
   choose(tab, "Stone", "Hide 2 dry")
   choose(tab, "Stone", "Dig up 2")
   expect paws(tab) == ["dry", "dry"]
@@ -114,7 +115,7 @@ test "a place is no nearer for winter's being close" {
 }
 
 test "a store that a jay will reach first isn't called empty" {
-  tab = open_with_two_dry()
+  tab = open_two_dry_at_28()
   choose(tab, "Stone", "Hide 2 dry")
   run(tab, ["Pick in the pine needles"])
   pass_steps(tab, 10)

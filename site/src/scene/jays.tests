@@ -1,5 +1,5 @@
 import test_tabs { BrowserTab, css }
-import ../steps { choose, open_wily, run }
+import ../testing/tabs { choose, open_wily, run }
 
 test "a raider flies straight to its target, even if its perch changes on the way" {
   var jay = Jay(:pip, :oak_east)

@@ -6,7 +6,9 @@ import ../rules/errand { Errand }
 import ../rules/jay { Temper }
 import ../rules/recording { Recording }
 import ../rules/wood { Cache, Twig }
-import ../steps { after, at_step, choose, is_inside, open_game, open_saved, pass_steps, run, start }
+import ../testing/games { after, at_step, start }
+import ../testing/pointer { is_inside }
+import ../testing/tabs { choose, open_game, open_saved, pass_steps, run }
 
 with test_tabs
 

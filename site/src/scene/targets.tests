@@ -1,6 +1,6 @@
 import random
 import test_tabs { BrowserTab, css, wait }
-import ../steps { open_game, paws }
+import ../testing/tabs { open_game, paws }
 
 with test_tabs
 
