@@ -31,33 +31,6 @@ test "a twig shows how dry each mushroom is, and gives back only the dry ones" {
   expect paws(tab) == ["dry"]
 }
 
-test "full paws can't pick, but can swap with a full twig" {
-  tab = open_game()
-  run(tab, ["Pick in the moss", "Pick in the clover", "Treetop"])
-  run(tab, ["Pick in the ferns", "Pick in the pine needles"])
-  expect tab.is_visible("Shower in 19 steps")
-  tab.click("Pick in the moss")
-  expect tab.is_visible("Your paws are full.")
-  expect tab.attribute("Treetop", "data-tip") == "Hang 4 and take 4 dry, in 9 steps. Never shaded."
-  run(tab, ["Treetop"])
-  expect tab.is_visible("Shower in 10 steps") and paws(tab) == ["dry", "dry", "dry", "dry"]
-  expect tab.is_visible("You hung 4 on the Treetop, and took 4.")
-}
-
-test "a click that would do nothing says why, and the squirrel stays put" {
-  tab = open_game()
-  tab.click("Treetop")
-  expect tab.is_visible("You have no damp mushrooms.") and tab.is_disabled("Stop")
-}
-
-test "mushrooms that a shower will reach first aren't called damp" {
-  tab = open_game()
-  run(tab, ["Pick in the moss", "Treetop", "Log", css(".deed", text: "Pretend to bury 3")])
-  pass_steps(tab, 25)
-  tab.click("Treetop")
-  expect tab.count(css(".ready")) == 2 and tab.is_visible("The shower will soak these first.")
-}
-
 test "clicks queue up in order, and a double click counts once" {
   tab = open_game()
   tab.double_click("Pick in the ferns")

@@ -1,10 +1,9 @@
 import json
 import random
 import test_tabs { BrowserTab, css, open_tab, wait }
-import ./rules/errand { Errand }
 import ./rules/weather { Weather }
-import ./testing/games { at_step, hidden_under_pips_beak, start, two_dry_at_41 }
-import ./testing/tabs { open_game, open_saved, open_wily, pass_steps, paws, run }
+import ./testing/games { after, at_step, hidden_under_pips_beak, start, two_dry_at_41, two_hanging }
+import ./testing/tabs { into_winter, open_game, open_saved, open_wily, pass_steps, paws, run }
 
 with test_tabs
 
@@ -34,25 +33,15 @@ test "a bad link or a damaged save starts a new game" {
   expect tab.is_visible("Day 1 of 5")
 }
 
-// Two boletes are dried on the Treetop and hidden in the Old Nest, and one step is left.
-fn nearly_ten_days() -> Recording {
-  var steps = List.filled(2, Errand.pick(:moss))
-  steps.grow_by(7, :tend(:treetop))
-  steps.grow_by(18, :wait)
-  steps.push(:tend(:treetop))
-  steps.grow_by(4, :visit(:nest, :hide(:dry)))
-  steps.grow_by(299 - steps.size, :wait)
-  Recording { seed: 1, steps }
-}
+// What this game's winter says of the best score.
+fn best_after(recording: Recording) -> Text { into_winter(recording).texts(css("#best")).join("") }
 
 test "the best score rises, is shared between tabs, and never falls" {
-  idle = Recording { seed: 1, steps: List.filled(299, Errand.wait) }
-  for (recording, days) in [(idle, 0), (nearly_ten_days(), 10), (idle, 10)] {
-    tab = open_saved(recording)
-    run(tab, ["Wait 1"])
-    expect tab.is_visible(
-      "That was plain autumn no. 1. Your best in any plain autumn is {days} days."
-    )
+  idle = start(:plain)
+  stocked = after(at_step(two_hanging(idle), 27), [:tend(:treetop), :visit(:nest, :hide(:dry))])
+  for (recording, days) in [(idle, 0), (stocked, 10), (idle, 10)] {
+    expect best_after(recording)
+      == "That was plain autumn no. 1. Your best in any plain autumn is {days} days."
   }
 }
 
@@ -142,7 +131,7 @@ test "two tabs that play one autumn at once each keep their own game" {
 }
 
 test "winter outlasts a reload, but a new tab starts that autumn afresh" {
-  tab = open_saved(Recording { seed: 1, steps: List.filled(298, Errand.wait) })
+  tab = open_saved(at_step(start(:plain), 298))
   run(tab, ["Wait 5"])
   tab.reload()
   expect tab.is_visible("Try this one again")
@@ -190,18 +179,11 @@ test "a first visit is plain, unless its address says otherwise" {
   expect open_tab("/?jays=wily").address().ends_with("&jays=wily")
 }
 
-// Plays the last step, and returns what's said of the best score.
-fn finish(recording: Recording) -> Text {
-  tab = open_saved(at_step(recording, 299))
-  run(tab, ["Wait 1"])
-  tab.texts(css("#best")).join("")
-}
-
 test "each kind has its own best score" {
   wily_best = "That was wily autumn no. 1. Your best in any wily autumn is 10 days."
-  expect finish(hidden_under_pips_beak()) == wily_best
-  expect finish(start(:plain)).ends_with("Your best in any plain autumn is 0 days.")
-  expect finish(start(:wily)) == wily_best
+  expect best_after(hidden_under_pips_beak()) == wily_best
+  expect best_after(start(:plain)).ends_with("Your best in any plain autumn is 0 days.")
+  expect best_after(start(:wily)) == wily_best
 }
 
 test "the games and the best score from before there were two kinds are plain" {
@@ -209,8 +191,8 @@ test "the games and the best score from before there were two kinds are plain" {
   tab.store(:local, "unfinished", `{"games":[{"seed":1,"steps":["wait","wait"]}]}`)
   tab.store(:local, "best", "42")
   expect steps_played(open_wily(), 1) == 0 and steps_played(open_game(), 1) == 2
-  expect finish(start(:wily)).ends_with("wily autumn is 0 days.")
-  expect finish(start(:plain)).ends_with("plain autumn is 42 days.")
+  expect best_after(start(:wily)).ends_with("wily autumn is 0 days.")
+  expect best_after(start(:plain)).ends_with("plain autumn is 42 days.")
 }
 
 test "a wily autumn that's tried again is still wily" {
@@ -227,8 +209,8 @@ test "a game that ended before there was putting away gains by it, and can beat 
   reopened = open_saved(at_step(two_dry_at_41(start(:plain)), 300))
   expect reopened.texts(css("#food")) == ["10 of 80 days"]
   expect reopened.has_text(css("#best"), "plain autumn is {best} days.")
-  expect finish(start(:plain)).ends_with("plain autumn is {best} days.")
-  expect finish(start(:wily)).ends_with("wily autumn is 0 days.")
+  expect best_after(start(:plain)).ends_with("plain autumn is {best} days.")
+  expect best_after(start(:wily)).ends_with("wily autumn is 0 days.")
 }
 
 // The tab that's returned has played to step 5, and another has carried its game on to step 20.
@@ -283,8 +265,7 @@ test "a page that Back brings out of memory has the same game after a reload" {
 }
 
 test "a winter is still there after a look at another autumn" {
-  tab = open_saved(at_step(start(:plain), 299))
-  run(tab, ["Wait 1"])
+  tab = into_winter(start(:plain))
   tab.visit("/?autumn=2")
   tab.visit("/?autumn=1")
   expect tab.is_visible("Try this one again")

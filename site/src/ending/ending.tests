@@ -1,14 +1,13 @@
-import json
 import test_tabs { BrowserTab, css, wait }
 import ../rules/errand { Errand }
 import ../rules/jay { Name, Temper }
 import ../rules/model
 import ../rules/players
-import ../rules/recording { Recording }
 import ../testing/games { after, at_step, hidden_under_pips_beak, start, two_dry_at_41 }
 import ../testing/pointer { Point, tap_at }
 import ../testing/tabs {
-  choose, open_game, open_phone, open_saved, open_two_dry_at_28, pass_steps, run,
+  choose, into_winter, load_saved, open_game, open_phone, open_saved, open_two_dry_at_28,
+  pass_steps, run,
 }
 
 with test_tabs
@@ -124,13 +123,6 @@ test "each map has its own jay's doubts" {
   expect doubted == [["Old Nest"], ["Old Nest"], ["Hollow", "Old Nest"]]
 }
 
-// Waits for winter, and plays its last step on the page.
-fn into_winter(recording: Recording) -> BrowserTab {
-  tab = open_saved(at_step(recording, 299))
-  run(tab, ["Wait 1"])
-  tab
-}
-
 // How many are carried, hanging and hidden.
 fn holdings(tab: BrowserTab) -> List<Text> { tab.texts(css("#ledger dd"))[1..4] }
 
@@ -217,8 +209,7 @@ test "what's hanging or damp isn't put away, and the winter says nothing of it" 
 
 test "on a phone, the winter outlasts a few taps too many on Wait" {
   tab = open_phone("/?autumn=1&jays=wily", 390, 844)
-  tab.store(:tab, "game", json.encode(at_step(two_dry_at_41(start(:wily)), 297)))
-  tab.reload()
+  load_saved(tab, at_step(two_dry_at_41(start(:wily)), 297))
   button = tab.bounding_box("Wait 1")
   for _ in 0..5 {
     tap_at(tab, Point { x: button.x + button.width / 2.0, y: button.y + 6.0 })

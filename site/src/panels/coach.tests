@@ -1,7 +1,5 @@
 import test_tabs { BrowserTab, css, open_tab }
-import ../rules/errand { Errand }
-import ../rules/recording { Recording }
-import ../testing/games { after, at_step, start, two_dry_at_41 }
+import ../testing/games { after, at_step, start, two_dry_at_41, two_hanging }
 import ../testing/tabs { choose, open_game, open_saved, open_two_dry_at_28, pass_steps, paws, run }
 
 with test_tabs
@@ -37,9 +35,7 @@ test "once a jay has set off, the advice is to dig, which works up to the last s
 
 test "the coach warns of showers and of winter" {
   (step, warning) = each((37, "A shower is coming"), (47, "shut their eyes"), (280, "nearly here"))
-  var errands = List.filled(2, Errand.pick(:moss)) + List.filled(7, Errand.tend(:treetop))
-  errands.grow_by(step - errands.size, :wait)
-  expect says(open_saved(Recording { seed: 1, steps: errands }), warning)
+  expect says(open_saved(at_step(two_hanging(start(:plain)), step)), warning)
 }
 
 test "the warning of winter says what will be put away, and what won't" {

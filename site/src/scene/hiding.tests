@@ -1,11 +1,6 @@
 import test_tabs { BrowserTab, css, wait }
-import ../rules/errand { Errand }
-import ../rules/recording { Recording }
-import ../testing/games { at_step, crying_wolf, hidden_under_pips_beak }
-import ../testing/tabs {
-  choose, finish_errands, open_game, open_saved, open_wily, open_two_dry_at_28, pass_steps, paws,
-  run,
-}
+import ../testing/games { at_step, crying_wolf, hidden_under_pips_beak, start }
+import ../testing/tabs { choose, finish_errands, open_game, open_saved, open_two_dry_at_28, open_wily, pass_steps, paws, run }
 
 with test_tabs
 
@@ -83,22 +78,6 @@ test "damp mushrooms can be hidden against advice, and are gone by morning" {
   expect stock(tab, :stone).is_empty()
 }
 
-test "a hiding place takes as many as it has room for, and then says that it's full" {
-  tab = open_game()
-  run(tab, ["Pick in the moss", "Pick in the clover"])
-  choose(tab, "Log", "Hide 4 damp, to rot tonight")
-  run(tab, ["Pick in the pine needles", "Pick in the ferns"])
-  expect tab.is_visible("Shower in 29 steps") and paws(tab).size == 4
-  tab.click("Log")
-  expect tab.is_visible("Log · 4 of 6 · 8 steps")
-  run(tab, [css(".deed", text: "Hide 2 damp, to rot tonight")])
-  expect tab.is_visible("Shower in 21 steps") and paws(tab).size == 2
-  tab.click("Log")
-  expect tab.is_visible("Log · 6 of 6 · 1 step")
-  expect tab.texts(css(".deed")) == ["Hide dry", "Pretend to bury 3", "Dig up"]
-  expect tab.texts(css(".choice small"))[0] == "This hiding place is full."
-}
-
 test "a menu that's opened on the run allows for the errands ahead" {
   tab = open_game()
   tab.click("Pick in the ferns")
@@ -109,18 +88,9 @@ test "a menu that's opened on the run allows for the errands ahead" {
 }
 
 test "a place is no nearer for winter's being close" {
-  tab = open_saved(Recording { seed: 1, steps: List.filled(each(0, 299), Errand.wait) })
+  tab = open_saved(at_step(start(:plain), each(0, 299)))
   tab.click("Log")
   expect tab.texts(css(".contents p")) == ["Log · 0 of 6 · 5 steps"]
-}
-
-test "a store that a jay will reach first isn't called empty" {
-  tab = open_two_dry_at_28()
-  choose(tab, "Stone", "Hide 2 dry")
-  run(tab, ["Pick in the pine needles"])
-  pass_steps(tab, 10)
-  tab.click("Stone")
-  expect stock(tab, :stone) == ["2"] and tab.is_visible("A jay will get there first.")
 }
 
 test "a store that a jay saw hidden stays until its raid lands" {

@@ -1,5 +1,4 @@
 // Where the labels lie in the picture. These need layout, so they run in Chromium.
-import json
 import test_tabs { BoundingBox, BrowserTab, css, role }
 import ../rules/advice { advise }
 import ../rules/errand { Errand }
@@ -8,7 +7,7 @@ import ../rules/recording { Recording }
 import ../rules/wood { Cache, Twig }
 import ../testing/games { after, at_step, start }
 import ../testing/pointer { is_inside }
-import ../testing/tabs { choose, open_game, open_saved, pass_steps, run }
+import ../testing/tabs { choose, load_saved, open_game, open_saved, pass_steps, run }
 
 with test_tabs
 
@@ -85,8 +84,7 @@ test "every label is named, inside the picture, and clear of the others and of t
   cases = Cache.all.map(cache => (cache.label, with_both_counts(cache, temper), 2))
     + Twig.all.map(twig => (twig.label, with_coach_naming(twig, temper), 0))
   for (name, recording, counts) in cases {
-    tab.store(:tab, "game", json.encode(recording))
-    tab.reload()
+    load_saved(tab, recording)
     tag = "[aria-label='{name}'] .tag"
     expect tab.count(css("{tag} b")) == counts
     expect tab.count(css("{tag} .doubter")) == if temper == :wily and counts > 0 { 3 } else { 0 }

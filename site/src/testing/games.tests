@@ -23,9 +23,14 @@ pub fn at_step(take recording: Recording, step: Int) -> Recording {
   recording
 }
 
+// The squirrel has just hung two boletes on the Treetop.
+pub fn two_hanging(recording: Recording) -> Recording {
+  after(recording, [:pick(:moss), :tend(:treetop)])
+}
+
 // The squirrel is on the Treetop with two dry boletes.
 pub fn two_dry_at_41(recording: Recording) -> Recording {
-  after(at_step(after(recording, [:pick(:moss), :tend(:treetop)]), 40), [:tend(:treetop)])
+  after(at_step(two_hanging(recording), 40), [:tend(:treetop)])
 }
 
 // The same, after a pretense at the Hollow that will fool Pip at step 56.

@@ -2,6 +2,7 @@
 import json
 import test_tabs { BrowserTab, css, open_blank_tab, open_tab, wait }
 import ../rules/recording { Recording }
+import ./games { at_step }
 
 // In this autumn, the moss starts with two boletes, and the clover with a chanterelle and an
 // agaric.
@@ -19,8 +20,20 @@ pub fn open_phone(address: Str, width: Int, height: Int) -> BrowserTab {
 
 pub fn open_saved(recording: Recording) -> BrowserTab {
   tab = open_tab("/?autumn={recording.seed}&jays={recording.temper.name}")
+  load_saved(tab, recording)
+  tab
+}
+
+// The tab has to be at this game's address already.
+pub fn load_saved(tab: BrowserTab, recording: Recording) {
   tab.store(:tab, "game", json.encode(recording))
   tab.reload()
+}
+
+// Waits for winter, and plays its last step on the page.
+pub fn into_winter(recording: Recording) -> BrowserTab {
+  tab = open_saved(at_step(recording, 299))
+  run(tab, ["Wait 1"])
   tab
 }
 
