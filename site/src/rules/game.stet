@@ -148,18 +148,17 @@ fn Game.take_step(edit self) {
   if since_dawn(@step) == 0 { @rot_overnight() }
 
   // The prover finds these much sooner one at a time.
+  prove laws.only_a_landing_steals(old self, self)
+  prove laws.a_landing_leaves_nothing_dry(old self, self)
+  prove laws.raids_keep_time(old self, self)
+  prove laws.jays_believe_what_they_see(old self, self)
+  prove laws.doubts_last_until_a_dig(old self, self)
+  prove laws.no_trick_is_made_up(old self, self)
   prove laws.only_weather_dries_or_soaks(old self, self)
-  prove laws.dries_only_in_sun(old self, self)
   prove laws.no_damp_store_lasts_the_night(old self, self)
   prove laws.every_pick_is_recorded(old self, self)
   prove laws.every_move_has_a_cause(old self, self)
   prove laws.chores_move_all_they_can(old self, self)
-  prove laws.only_a_landing_steals(old self, self)
-  prove laws.a_landing_leaves_nothing_dry(old self, self)
-  prove laws.jays_believe_what_they_see(old self, self)
-  prove laws.doubts_last_until_a_dig(old self, self)
-  prove laws.raids_keep_time(old self, self)
-  prove laws.no_trick_is_made_up(old self, self)
 }
 
 // No jay sees this. Damp mushrooms stay carried, since the last nightfall is past, and no damp

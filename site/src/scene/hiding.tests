@@ -1,6 +1,9 @@
 import test_tabs { BrowserTab, css, wait }
 import ../testing/games { at_step, crying_wolf, hidden_under_pips_beak, start }
-import ../testing/tabs { choose, finish_errands, open_game, open_saved, open_two_dry_at_28, open_wily, pass_steps, paws, run }
+import ../testing/tabs {
+  choose, finish_errands, open_game, open_saved, open_two_dry_at_28, open_wily, pass_steps, paws,
+  run,
+}
 
 with test_tabs
 
