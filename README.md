@@ -1,59 +1,93 @@
 # The Jays Are Watching
 
-You're a squirrel with five days to dry and hide 80 days' worth of mushrooms. Three jays remember
-exactly what they see you put where, and come back for it. When winter comes, your pantry is laid
-beside each jay's map of it.
+This is a game for the browser. You're a squirrel with five days to dry and hide 80 days' worth of
+mushrooms. Three jays remember exactly what they see you put where, and come back for it, so you
+sneak, move your stores and pretend to bury things. When winter comes, your pantry is laid beside
+each jay's map of it.
 
-It's a web page of HTML and SVG, written in Stet. Stet's pages are experimental, and this one has
-been tried only in Chromium.
+It's a page of HTML and SVG, written in Stet. Stet's pages are experimental, and this one has been
+tried only in Chromium.
 
     stet run --watch    # serves the page, and prints its address (needs Node 22.15 or later)
     stet test           # runs the tests, a few of them in Chromium
     stet prove          # proves the claims
     stet release        # writes the site to site/dist
 
-## How to play
+## A first game
 
-Click mushrooms to pick them, a sunny twig to hang them, and the twig again once they sparkle. Then
-click a hiding place, where you can hide them, dig them up or only pretend. Time passes only while
-the squirrel runs, works or waits, and clicks line up as errands. A badge gives each place its first
-turn, not counting waits. Tab and Enter work too, 1 and 5 wait, and S stops, though it does nothing
-while a menu is open.
+Serve the page, and add `?autumn=1` to its address. Let the squirrel finish each move before you
+make the next.
 
-- Beams show what each jay can see now. A green label means that none will see by the time you get
-  there.
-- Every hiding place shows its name. On a phone, a twig shows its own only while the coach is naming
-  it.
-- Your paws and each twig hold four mushrooms, and a hiding place holds six.
-- A shower soaks whatever is hanging, but jays see nothing in the rain, or while they're raiding.
-- Each jay raids once a day, and takes all that's dry from one place. Old Gall tries a second place
-  if the first is empty. The coach's advice to pretend elsewhere is the same for him, though one
-  empty decoy won't stop him.
-- To a jay, the richest place is the one with the most mushrooms, whatever their kind, so cheap ones
+1. Click the two brown mushrooms just left of the squirrel. The diary says "You picked 2 in the
+   moss."
+2. Click the Treetop. The diary says "You hung 2 on the Treetop."
+3. Click Wait 5 four times. Both mushrooms now sparkle, which means that they're dry.
+4. Click the Treetop again. The diary says "You took 2 from the Treetop."
+5. Click the Old Nest, whose label is green. Under "Hide 2 dry", its menu says "No jay will see."
+6. Choose that. The diary says "You hid 2 dry at the Old Nest. No jay saw." Your pantry now shows
+   "10 of 80 days".
+
+If you've played this autumn before, the page resumes that game, so use a private window.
+
+## The rules
+
+### Errands and time
+
+Time passes in steps, and only while the squirrel runs, works or waits. Clicks line up as errands,
+and a badge gives each place its first turn, not counting waits. Tab and Enter work too. The keys 1
+and 5 wait, and S stops the squirrel, though it does nothing while a menu is open.
+
+### Mushrooms
+
+Every picked mushroom is carried, hanging, hidden, stolen or spoiled, and the last two are for good.
+Your score is the days of food in those that are dry and hidden in winter.
+
+- Your paws and each twig hold four mushrooms, and a hiding place holds six. Each errand moves as
+  many as it can. At a twig, you hang the damp ones and take down the dry ones.
+- A mushroom is picked damp, and dries only while it hangs in the sun. A shower soaks whatever is
+  hanging, even if it was dry. One that you've taken down stays dry.
+- At a hiding place, you can hide mushrooms, dig them up or only pretend.
+- A mushroom that's hidden damp can't be dried, dug up or stolen, and rots at the next nightfall.
+  Nothing spoils in your paws or on a twig.
+
+### Jays
+
+A jay's *count* for a place is how many mushrooms it believes are there. It starts out knowing
+nothing.
+
+- From the day that it arrives, a jay watches from a perch, and beams show what it can see now. It
+  sees nothing in the rain, or while it's raiding.
+- Its count rises by what it sees you hide, and by three for a pretense. A jay doesn't know how much
+  a place holds, so there's no cap. The count falls by what it sees you dig up, but never below
+  zero, and its own search sets it to zero.
+- A jay that expects food anywhere raids once a day, at its own time. It goes to the place with its
+  highest count, and takes all that's dry there. The kind of mushroom doesn't matter, so cheap ones
   make good decoys. In a tie, it prefers the place that it saw used first.
-- A pretense looks like three mushrooms. A jay doesn't know how much a place holds, so its count has
-  no cap.
-- A jay is fooled by a search that finds nothing to eat if, since its count for that place was last
-  zero, it saw a pretense there or missed you digging something up there. That holds even if a rival
-  or rot also had a part. Each of Old Gall's tries is a search.
-- A damp mushroom spoils only in a hiding place, and never in your paws or on a twig.
-- Only what's dry and hidden counts in winter, and that includes what you put away as it comes.
+- If Old Gall finds nothing, and expects food elsewhere, he searches a second place. So one empty
+  decoy won't stop him, though the coach's advice to pretend elsewhere is the same for him.
+- A jay is *fooled* by any search that finds nothing to eat if, since its count for that place was
+  last zero, it believed a pretense there or missed you digging something up there. That holds even
+  if a rival or rot also had a part.
+- A hiding place's label is green if no jay would believe a burial there by the time you arrive. In
+  a plain autumn, that means that none will see.
 
-### Notices and tooltips
+### Wily autumns
 
-No notice or tooltip takes a click or a tap that's meant for the game.
+A first visit gets a plain autumn. "New autumn" and the winter also offer a wily one, which has the
+same showers, sprouting and perches, and two more rules. A game never changes kind.
 
-- An errand that would come to nothing is refused, and a notice says why for three seconds. Only the
-  newest shows, and it keeps to the half of the window that Wait and Stop aren't in.
-- The pointer goes through a refusal or a tooltip, to whatever lies under it.
-- If the game can't be saved, that notice lies over the title until it's dismissed.
-- Notices, tooltips and menus allow for the errands that are lined up. "In 6 steps" counts from the
-  end of those, while the countdowns to shade, showers and raids count from now.
-- If a shower or a jay gets the last dry mushrooms at a place before the squirrel arrives, that's
-  the reason given, even if they're yet to be dried or hidden. It isn't if your own errands take
-  them.
+- **Tailing.** A jay that would be watching, and whose count is zero for every place, tails you. It
+  has no beams, and sees whatever you do at any hiding place. It goes back to its perch while any
+  count is above zero, and to shelter from the rain.
+- **Doubt.** A jay that's fooled at a place doubts it, and shows under its label with a question
+  mark. It believes no burial there, real or pretended, so its count stays zero and it never raids
+  there. The doubt ends only when that jay sees you dig something up there, and its count then stays
+  zero until the next burial that it sees.
 
-### When winter comes
+When you're tailed and carry dry mushrooms, the coach teaches the pretense. Its warnings of a raid,
+of winter and of the weather come first.
+
+### Winter
 
 Once the last step is over, in either kind of autumn, the squirrel puts the dry mushrooms in its
 paws into the nearest hiding place that has room. That takes no step and no click, and the winter
@@ -64,172 +98,134 @@ says what went where.
 - Those worth the most days go in first. When a place is full, the rest go to the next nearest,
   measured from the same spot. Any that fit nowhere stay carried.
 - The last nightfall is part of the last step, so what rots then leaves room.
-- Damp mushrooms stay in the paws. Stored, they'd have to rot, so they could never be food.
-- Whatever is hanging stays on its twig.
-- No jay sees it, not even one that's tailing. Their maps are compared with the pantry as it ends
+- Damp mushrooms stay in the paws, since they could only rot. Whatever is hanging stays on its twig.
+- No jay sees this, not even one that's tailing. Their maps are compared with the pantry as it ends
   up.
-- It applies to games that were saved before this rule. A best score stays until it's beaten, which
-  a finished game can do when its tab is reloaded.
 
-For two seconds after winter comes, its three buttons are dimmed, and can't be pressed in any way. A
-reloaded winter has no such pause.
+## Fine points
 
-### Wily autumns
+### Notices, tooltips and labels
 
-That's a plain autumn, which is what a first visit gets. "New autumn" and the winter also offer a
-wily one, which has the same showers, sprouting and perches, and two more rules. A game never
-changes kind.
-
-- **Tailing.** A jay that would be watching, and whose count is zero for every place, tails you. It
-  has no beams, and sees whatever you do at any hiding place. While any count is above zero, it
-  watches from its perch. It shelters there from the rain too.
-- **Doubt.** A jay that's fooled at a place doubts it, and nothing that it sees buried there raises
-  its count. The doubt ends only when that jay sees you dig something up there, and its count stays
-  zero until the next burial that it sees.
-- A label is green if no jay would believe a burial there by the time you arrive, because none will
-  see or all who will see doubt the place. Under it, a jay with a question mark doubts the place
-  now.
-- A pretense that a jay didn't believe has no part in fooling it later.
-- When you're tailed and carry dry mushrooms, the coach teaches the pretense. Its warnings of a
-  raid, of winter and of the weather come first.
+- No notice or tooltip takes a click or a tap that's meant for the game. The pointer goes through a
+  refusal or a tooltip, to whatever lies under it.
+- An errand that would come to nothing is refused, and a notice says why for three seconds. Only the
+  newest shows, and it keeps to the half of the window that Wait and Stop aren't in.
+- If the game can't be saved, that notice lies over the title until it's dismissed.
+- Notices, tooltips and menus allow for the errands that are lined up. "In 6 steps" counts from the
+  end of those, while the countdowns to shade, showers and raids count from now.
+- If a shower or a jay gets the last dry mushrooms at a place before the squirrel arrives, that's
+  the reason given, even if they're yet to be dried or hidden. It isn't if your own errands take
+  them.
+- Every hiding place shows its name. On a phone, a twig shows its own only while the coach is naming
+  it.
+- For two seconds after winter comes, its three buttons are dimmed, and can't be pressed in any way.
+  A reloaded winter has no such pause.
 
 ### Addresses and saves
 
 The address names the autumn, as in `?autumn=7` or `?autumn=7&jays=wily`, so a friend who opens it
-gets the same weather and the same jays. Any other value for `jays` means plain. The browser keeps
-your best score of each kind, and each game until you finish it or agree to leave it. The two kinds
-of a number are separate games, and saves from before there were two are plain.
+gets the same weather and the same jays. Any other value for `jays` means plain.
 
-An autumn's address resumes its game, and the bare address resumes the latest of either kind. One
-with `jays` but no number resumes the latest of that kind, or else starts one. Errands that were
-still lined up aren't kept.
+- The browser keeps each game until you finish it or agree to leave it, but not the errands that
+  were still lined up. It also keeps your best score of each kind until that's beaten.
+- The two kinds of a number are separate games. A save or a score that names no kind is plain.
+- An autumn's address resumes its game, and the bare address resumes the latest of either kind. One
+  with `jays` but no number resumes the latest of that kind, or else starts one.
+- A reload shows the game that the tab was showing, at its step, however the tab came by it. So a
+  tab that's left behind keeps its own game, even if another has carried that game on, and a move
+  there makes it the one that resumes. To catch up, send it to the bare address.
+- A save is a list of moves, which is played again under all of these rules when it's opened. So
+  reloading a finished game scores it afresh, and that can beat the best score.
 
-A reload shows the game that the tab was showing, at its step, however the tab came by it. So a tab
-that's left behind keeps its own game, even if another has carried that game on, and a move there
-makes it the one that resumes. To catch up, send it to the bare address.
+## What's proved
 
-## The rules, and what's proved
+These six rules are proved for both kinds of autumn, and site/src/rules/laws.stet has the main
+claims in the same order.
 
-These hold in both kinds of autumn, and the main claims are in site/src/rules/laws.stet. A jay's
-*count* for a place is how many mushrooms it believes are there.
+1. **A jay raids only places that it saw used, and goes first to the one it believes is richest.**
+   One that expects food sets off at its own time. No other flight begins, except as a raid's next
+   try, and each counts down a step at a time. A mushroom is stolen only as its thief lands on its
+   hiding place, and a landing leaves nothing dry there.
+2. **A jay counts what it sees, and doubts only places where it was fooled.** The rules above for
+   when it watches, when it tails and how its counts change all hold, and it learns in no other way.
+   A doubt begins only as its jay lands on the place, keeps that count at zero and that jay away,
+   and ends exactly when the jay sees a dig there. No jay doubts in a plain autumn, and no step
+   changes a game's kind.
+3. **A player who never pretends and never digs fools no jay,** and causes no doubt. A jay is fooled
+   no more often than it finds nothing. The diary never makes up a pretense or a dig, and names a
+   jay as a witness at each place that it knows of.
+4. **A mushroom stored before it is dry will rot** at the next nightfall. Nothing saves it, and
+   nothing else spoils. A mushroom is picked needing all of its sun, and gets that only on a sunny
+   twig, a step at a time. Only rain makes it damper, and one that has once been dry never spoils.
+   The score is the food in the dry, hidden mushrooms, and no others.
+5. **Every picked mushroom is carried, hanging, hidden, stolen or spoiled.** The five totals are
+   right, and add up to the number picked. Only a pick adds a mushroom, and none vanishes or comes
+   back from theft or rot. Apart from those and putting away, one moves only when the squirrel is
+   there and moves it. Picking, hiding and digging up move as many as they can, and no step or
+   putting away leaves the paws, a twig or a hiding place over its limit.
+6. **What's dry in the paws is put away when winter comes,** and at no other time. Nearer places are
+   filled first, the most filling mushrooms go in first, and one stays carried only if every place
+   is full. No other mushroom moves, the clock, the jays and the diary don't change, and no damp
+   mushroom is in a hiding place in winter.
 
-**A jay raids only places that it saw used, and goes first to the one it believes is richest.**
-Proved:
+These are proved too:
 
-- A raiding jay's target is a place that it saw used, and it believes that no other holds more.
-- A mushroom is stolen only in the step in which its thief's raid lands on its hiding place. A
-  landing leaves nothing dry there.
-- A jay that expects food anywhere sets off at its own time each day. No other flight begins, except
-  as a raid's next try, and each counts down to its landing a step at a time.
-- In a tie, a jay prefers the place that it saw used first.
-- It flies on to a second place exactly when it found nothing, has a try left and expects food
-  elsewhere.
-- A jay starts out knowing nothing, and learns of a place only by watching it used, from a perch
-  that overlooks it or while tailing. It stays away until its first day, and then watches whenever
-  it isn't raiding and there's no rain.
-- A watching jay tails you, and so sees every place, exactly when the autumn is wily and all of its
-  counts are zero. No step changes a game's kind.
-- Its count rises by what it sees you hide or pretend to bury, and falls by what it sees you dig up,
-  but never below zero. Its own search sets the count to zero, and a doubt keeps it there. Nothing
-  else changes it.
+- The figures and doubts for each jay's winter map are right, and so is the countdown to a raid.
+- The mushrooms that the coach points to are there, and a jay that it says is tailing you really is.
+  It never just says to hide them while you're tailed.
+- Saving a game never replaces an unfinished game of the other kind. A save is dropped only as a
+  step is played or a game is given up, and giving up follows a yes.
 
-**A jay doubts only places where it was fooled, and never raids a place while it doubts it.**
-Proved:
+The six rules bind every public method of Game, including one that's added later. The compiler
+checks that other modules change a game only through the methods that package.stet lists, and that
+every theft is made inside a step. Replacing the whole game, as a new autumn does, is outside them.
+They say nothing of a step that panics, and indexes and arithmetic are checked at run time wherever
+the compiler can't show that they're safe.
 
-- Every doubt comes from a search that fooled that jay at that place. In a wily autumn, every such
-  search leaves a doubt.
-- No jay doubts anything in a plain autumn, or until the player has pretended or dug.
-- A doubt can begin only as its jay lands on the place. It ends exactly when that jay sees at least
-  one mushroom dug up there.
-- A jay's count for a place that it doubts is zero, and that place is never its target.
+## What's only tested
 
-**A mushroom stored before it is dry will rot.** Proved:
+- **The numbers.** The proofs take these as given: what each perch overlooks, each twig's hours of
+  sun, how fast mushrooms dry and soak, how many days each is worth, the jays' timetable, the size
+  of a pretense, the limits, how far away each place is, and the order for places that are as near.
+- **The wood.** No proof says that a click lines up the right errand, or that the squirrel gets
+  there. None covers the showers, the sprouting or the changes of perch.
+- **Which empty searches fool a jay.** Its doubts and its times fooled both depend on that.
+- **Five rules in a whole game.** Each is proved only of the function that does the job: a jay's
+  choice in a tie, second tries, that being fooled leaves a doubt, how many are hung or taken down,
+  and what a patch loses. In a swap at a twig, even that proof gives only the number left hanging,
+  and not that damp and dry really change places.
+- **What the page says and draws.** That's the rest of the diary, the green labels, the warnings,
+  the reasons for refusals, the pantry's own map, the verdict, the line on what was put away, each
+  jay's totals, and all wording, timing and layout.
+- **The coach's judgment.** No proof says that a jay is really after the store that it names, or
+  which advice comes first.
+- **The rest of saving.** Only tests show that games and best scores are kept, that the right game
+  comes back, and that its moves play out as they did when it was saved.
 
-- A mushroom is picked needing all of its sun, and dries only while it hangs on a twig in the sun,
-  by one step at a time. Rain soaks all that's hanging, and nothing else makes a mushroom damper.
-- Once it's hidden damp, it can only stay there or spoil, so it can't be dried, dug up or stolen. It
-  spoils at the next nightfall, and nothing spoils in any other way.
-- A mushroom that has once been dry never spoils. Rain can soak it again on its twig, but it comes
-  down only when it's dry, and then stays dry.
-- The winter's score is the food in the dry, hidden mushrooms, and no others.
+An erratic player plays hundreds of autumns of each kind, both on the game and on a plain model with
+its own copy of the numbers. The mushrooms, the jays, the diary, the times fooled and what's put
+away have to agree after every step. Such games also check the plans, the warnings, the reasons for
+refusals and the replay of a save, and 200 of each kind are pinned to known raids, pantries and
+maps. Three simple players check the balance of a plain autumn: one that ignores the jays goes
+hungry, and those that sneak or bluff do more than twice as well.
 
-**Every picked mushroom is carried, hanging, hidden, stolen or spoiled.** Proved:
-
-- A pick takes as many from its patch as the paws have room for, and nothing else adds a mushroom.
-  None ever vanishes, and what's stolen or spoiled stays so.
-- Apart from theft, rot and putting away, a mushroom moves only when the squirrel is there and
-  hangs it, takes it down, hides it or digs it up.
-- Hanging, taking down, hiding and digging up each move as many as they can. For a swap at a twig,
-  only the number left hanging is proved. That damp and dry really change places is only tested.
-- Each of the five totals is the number of mushrooms in that state, and they add up to the number
-  picked.
-- The paws, the twigs and the hiding places are within their limits after every step, and after
-  putting away.
-
-**What's dry in the paws is put away when winter comes.** Proved:
-
-- It happens when the last step is over, and at no other time. It takes no step.
-- Only dry, carried mushrooms move, and only into hiding places. One stays carried only if every
-  place is full.
-- Nearer places are filled first, and the mushrooms worth the most days go in first. How many steps
-  away each place is, and the order for ties, are only tested.
-- It changes nothing about any jay, and nothing in the diary, from which the times fooled are
-  counted.
-- No damp mushroom is in a hiding place in winter.
-
-**A player who never pretends and never digs fools no jay.** That's proved, and so is that a jay is
-fooled no more often than it finds nothing.
-
-**Where the proofs stop.**
-
-- They take the tables and constants as given: what each perch overlooks, each twig's hours of sun,
-  how fast mushrooms dry and soak, how many days each is worth, the jays' timetable, the size of a
-  pretense, and the limits.
-- They say what an errand does once the squirrel is there. That a click lines up the right errand,
-  and that the squirrel gets there, is only tested. So are the showers, the sprouting and the
-  changes of perch.
-- A jay's doubts and its times fooled both depend on which of its empty searches count as fooling
-  it. Telling which those are is only tested.
-- Five things are proved only of the function that does the job, and tested in a whole game: a
-  jay's choice in a tie, second tries, that being fooled leaves a doubt, how many are hung or taken
-  down, and what a patch loses.
-- The diary is proved to name a jay as a witness at each place that it knows of, and never to make
-  up a pretense or a dig. The rest of it is only tested.
-- The figures and doubts for each jay's winter map, and the countdown to a raid, are proved. The
-  pantry's own map, the verdict, the winter's line on what was put away, each jay's totals, the
-  green labels, the warnings, the reasons for refusals and all drawing are only tested.
-- The mushrooms that the coach points to are proved to be there, and a jay that it says is tailing
-  you really is. It never just says to hide them while you're tailed. Whether a jay is really after
-  the store that it names, which advice comes first, and the wording are only tested.
-- Saving a game is proved never to replace an unfinished game of the other kind. The compiler checks
-  that a save is dropped only as a step is played or a game is given up, and giving up is proved to
-  follow a yes. Otherwise, that games and best scores are kept, and that the right game comes back,
-  is only tested.
-- The rules bind every public method of Game, including one that's added later. The compiler checks
-  that other modules change a game only through the methods that package.stet lists, and that every
-  theft is made inside a step. Replacing the whole game, as a new autumn does, is outside the rules.
-- That autumns play as they did in earlier versions, until the last step is over, is only tested,
-  against the raids, pantries and maps of 200 games of each kind from those versions.
-- The claims say nothing of a step that panics. Indexes and arithmetic are checked at run time,
-  wherever the compiler can't show that they're safe.
-
-**Tests.** rules/model.tests has a plain model of the game, with its own copy of those tables. An
-erratic player plays hundreds of autumns of each kind on both, and the mushrooms, the jays, their
-doubts, the diary, the times fooled and what's put away have to agree after every step. Such games
-also check that each plan and warning comes true, that the coach names the next theft, that a shower
-or a jay is rightly blamed behind any queue, and that a save replays to the same game. Page tests
-play through what's drawn, read the figures back, time the winter's pause, and come and go between
-autumns and tabs, reloading as they go. They check what notices and tooltips cover, and what the
-pointer reaches under them. In windows from 360 to 1920 pixels wide, they check that each label is
-inside the picture, is clear of the others and of the patches, and leaves about two thirds or more
-of each hiding place in view. Three simple players check the balance of a plain autumn: one that
-ignores the jays goes hungry, and those that sneak or bluff do more than twice as well.
+Page tests play through what's drawn, including the first game above, and read the figures back.
+They come and go between autumns and tabs, and check what notices and tooltips cover. In windows
+from 360 to 1920 pixels wide, they check that each label is inside the picture, is clear of the
+others and of the patches, and leaves about two thirds or more of each hiding place in view.
 
 ## The code
 
-All of it is in site/src. rules/ is the game, with its claims and no page code. play.stet has the
-state, art/ the drawings, scene/ the wood as it's played, panels/ what's around that, and ending/
-the winter.
+All of it is in site/src.
+
+- rules/ is the game, with its claims and no page code. The spec functions and rules/model.tests
+  repeat the code on purpose, so that one slip can't change both.
+- play.stet has the game that's being played. opening.stet chooses the first one, from what
+  address.stet and saves.stet give it, and scores.stet keeps the best scores.
+- art/ has the drawings, scene/ the wood as it's played, panels/ what's around that, and ending/ the
+  winter.
+- The rules' tests share rules/helpers.tests and rules/players.tests, and the page tests share
+  testing/.
 
 The page uses Stet's look, icons, dialog, menus, tooltips, toasts and shortcuts. It leaves out
 extra/data_table: the winter's comparison is drawn as maps, and the three kinds of mushroom in the

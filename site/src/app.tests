@@ -7,6 +7,24 @@ fn is_squirrel_at(tab: BrowserTab, place: Str) -> Bool {
   (tab.attribute(css("#squirrel"), "style") else "").contains(place)
 }
 
+test "the first game in README.md plays as it's shown" {
+  tab = open_game()
+  run(tab, ["Pick in the moss"])
+  expect tab.is_visible("You picked 2 in the moss.")
+  run(tab, ["Treetop"])
+  expect tab.is_visible("You hung 2 on the Treetop.")
+  run(tab, ["Wait 5", "Wait 5", "Wait 5", "Wait 5"])
+  expect tab.count(css(".ready")) == 2
+  run(tab, ["Treetop"])
+  expect tab.is_visible("You took 2 from the Treetop.")
+  expect tab.count(css(".green[data-cache=nest]")) == 1
+  tab.click("Old Nest")
+  expect tab.texts(css(".choice", showing: "Hide")) == ["Hide 2 dry No jay will see."]
+  run(tab, [css(".deed", text: "Hide 2 dry")])
+  expect tab.is_visible("You hid 2 dry at the Old Nest. No jay saw.")
+  expect tab.texts(css("#food")) == ["10 of 80 days"]
+}
+
 test "mushrooms go from the ground to the paws, and from there to a twig" {
   tab = open_game()
   expect tab.attribute("Pick in the moss", "data-tip") == "Pick 2, in 2 steps."
